@@ -28,7 +28,7 @@ pub data Mark { landmark: Landmark, spot: Spot }
 pub data Site { spot: Spot, flow: Flow }
 
 // There's a mark for each side, in order. A hole is known everywhere by its position in `sites`.
-pub data Tree { marks: List<Mark>, sites: List<Site>, hops: Int }
+pub data Tree { marks: List<Mark>, sites: List<Site>, hops: Size }
 
 // Where a hole is, such as "above the fern".
 pub fn Tree.place_of(self, hole: Int) -> Text {

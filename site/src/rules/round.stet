@@ -1,0 +1,93 @@
+// A morning on one tree, hop by hop.
+import ./hole { Hole, Sip }
+import ./tree { Tree }
+import ./trunk { Spot, is_in_sight, reach, side_count }
+
+// She can hop to a hole and drink, or circle to the furthest landmark in sight without drinking.
+// Circling is always allowed, so nobody is ever forced into a premature return.
+pub type Hop = to_hole(hole: Int) | circle_left | circle_right
+
+pub type Round {
+  pub readonly tree: Tree,
+  pub readonly holes: List<Hole>,
+  pub readonly spot: Spot,
+  pub readonly hops: List<Hop> = [],
+}
+  claim @hops.size <= @tree.hops
+  claim @holes.size == @tree.sites.size
+  // A hole's rate and capacity never change, and it seeps once for each hop, in sight or not.
+  claim every i, hole in @holes { hole.flow == @tree.sites[i].flow and hole.hops == @hops.size }
+
+pub fn Round.new(tree: Tree) -> Round {
+  Round { tree, holes: tree.sites.map(site => Hole(site.flow)), spot: tree.marks[0].spot }
+}
+
+// Plays these hops from dawn, and stops at the first that isn't allowed.
+pub fn replay(tree: Tree, hops: [Hop]) -> Round {
+  var round = Round(tree)
+  for hop in hops {
+    if not round.make(hop) { break }
+  }
+
+  round
+}
+
+pub fn Round.is_noon(self) -> Bool { @hops.size == @tree.hops }
+pub fn Round.drunk(self) -> Int { @holes.sum(hole => hole.drunk()) }
+
+pub fn Round.current_hole(self) -> Int? {
+  if @hops.last() is some(:to_hole(hole)) { hole } else { none }
+}
+
+// The drink that she has just had, if she's at a hole.
+pub fn Round.current_sip(self) -> Sip? { @holes[try @current_hole()].sips.last() }
+
+pub fn Round.allows(self, hop: Hop) -> Bool {
+  if @is_noon() { return false }
+  :to_hole(hole) = hop else return true
+  site = @tree.sites.get(hole) else return false
+  is_in_sight(@spot.side, site.spot.side) and @current_hole() != hole
+}
+
+pub fn Round.holes_in_reach(self) -> List<Int> {
+  List.filled_by(@holes.size, hole => hole).filter(hole => @allows(:to_hole(hole)))
+}
+
+fn Round.landing(self, hop: Hop) -> Spot {
+  match hop {
+    :to_hole(hole) => @tree.sites[hole].spot
+    :circle_left => @tree.marks[(@spot.side - reach).floor_mod(side_count)].spot
+    :circle_right => @tree.marks[(@spot.side + reach) % side_count].spot
+  }
+}
+
+// Sap seeps while she's in the air, and she drinks as she lands. Returns false if she can't go
+// there.
+pub fn Round.make(edit self, hop: Hop) -> Bool {
+  claim result == old @allows(hop)
+  claim if result { @hops == old @hops + [hop] } else { identical(self, old self) }
+
+  // She never drinks through the trunk.
+  claim if result and hop is :to_hole(target) {
+    is_in_sight(old @spot.side, @tree.sites[target].spot.side)
+  }
+
+  // The hole that she lands at is emptied, and every other gains its rate, up to its capacity.
+  claim if result {
+    every i, before in old @holes {
+      @holes[i].drops
+        == if hop == :to_hole(i) {
+          0
+        } else {
+          min(before.flow.capacity, before.drops + before.flow.rate)
+        }
+    }
+  }
+
+  if not @allows(hop) { return false }
+  @spot = @landing(hop)
+  for edit hole in @holes { hole.seep() }
+  if hop is :to_hole(chosen) { @holes[chosen].drink() }
+  @hops.push(hop)
+  true
+}

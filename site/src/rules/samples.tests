@@ -1,0 +1,31 @@
+// A tree that's small enough to work out by hand.
+import ./hole { Flow }
+import ./round { Hop, Round, replay }
+import ./tree { Mark, Site, Tree }
+import ./trunk { Landmark, Spot, side_count }
+
+pub const quick = 0
+pub const steady = 1
+pub const slow = 2
+pub const hidden = 3
+
+// The first three holes are in sight of each other, and the last is behind the trunk.
+pub fn small_tree(hops: Size) -> Tree {
+  marks = List.filled_by(side_count, side => Mark {
+    landmark: Landmark.all[side],
+    spot: Spot { side, level: 4 },
+  })
+
+  sites: List<Site> = [
+    Site { spot: Spot { side: 0, level: 7 }, flow: Flow { rate: 5, capacity: 12, at_dawn: 4 } },
+    Site { spot: Spot { side: 1, level: 1 }, flow: Flow { rate: 3, capacity: 10, at_dawn: 10 } },
+    Site { spot: Spot { side: 2, level: 6 }, flow: Flow { rate: 1, capacity: 14, at_dawn: 6 } },
+    Site { spot: Spot { side: 6, level: 0 }, flow: Flow { rate: 2, capacity: 10, at_dawn: 0 } },
+  ]
+  Tree { marks, sites, hops }
+}
+
+// A whole morning, spent visiting these holes of the small tree.
+pub fn visiting(holes: [Int]) -> Round {
+  replay(small_tree(holes.size), holes.map(hole => Hop.to_hole(hole)))
+}
