@@ -4,7 +4,7 @@ import ./hole { Flow }
 import ./trunk { Landmark, Level, Side, Spot, is_in_sight, side_count, top_level }
 
 pub table Species | title: Str | mood: Str  | hops: Int | least_capacity: Int {
-  inga            | "Inga"     | "Gentle"   | 36        | 16
+  inga            | "Inga"     | "Gentle"   | 36        | 20
   cedro           | "Cedro"    | "Tricky"   | 45        | 26
   kapok           | "Kapok"    | "Dizzying" | 60        | 36
 }
@@ -14,7 +14,7 @@ const capacity_spread = 8
 // Half of the holes are so slow that simply going round and round finds them about half empty.
 pub fn Species.rates(self) -> List<Int> {
   match self {
-    :inga => [6, 4, 3, 2, 1, 1, 1, 1]
+    :inga => [7, 5, 3, 2, 1, 1, 1, 1]
     :cedro => [7, 6, 4, 3, 2, 2, 1, 1, 1, 1, 1, 1]
     :kapok => [8, 7, 6, 4, 3, 3, 2, 2, 1, 1, 1, 1, 1, 1, 1, 1]
   }

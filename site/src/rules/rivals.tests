@@ -1,0 +1,24 @@
+import ./samples { quick, small_tree, steady }
+import ./tree { Seed, Species, grow }
+
+test "Grandmother leaves the quick hole to fill while she drinks from a full one" {
+  round = grandmother(small_tree(2))
+  expect round.hops == [:to_hole(steady), :to_hole(quick)]
+  expect round.drunk() == 22
+}
+
+test "the baby's one hop averages between the holes in sight, which hold 9, 10 and 7" {
+  expect baby_total(small_tree(1)) == 8
+}
+
+test "memory pays on every species" {
+  set_time_limit(120s)
+  tree = grow(Species.all[each(0..3)], each(1, 2))
+  expect grandmother(tree).drunk() * 10 > baby_total(tree) * 12
+}
+
+test "each rank begins at its share of the way from the baby to Grandmother" {
+  totals = [0, 100, 101, 139, 140, 174, 175, 199, 200]
+  ranks = totals.map(player => Int(Standing { player, baby: 100, grandmother: 200 }.rank()))
+  expect ranks == [0, 0, 1, 1, 2, 2, 3, 3, 4]
+}
