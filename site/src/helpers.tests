@@ -1,0 +1,28 @@
+// Steps that the page tests share. They all play Inga 1, whose holes are these, from left to right.
+//
+//     hole  side  place                 rate  capacity  at dawn
+//     A     0     below the butterfly   1     25        21
+//     B     1     below the snail       1     23        9
+//     C     3     above the frog        1     20        7
+//     D     4     below the orchid      2     23        16
+//     E     5     below the cobweb      3     22        9
+//     F     6     below the fern        1     26        8
+//     G     8     above the bromeliad   5     23        17
+//     H     9     below the berries     7     20        20
+import test_tabs { BrowserTab, css, open_tab }
+
+pub const butterfly = "Hole below the butterfly"
+pub const snail = "Hole below the snail"
+pub const bromeliad = "Hole above the bromeliad"
+pub const berries = "Hole below the berries"
+
+pub fn open_inga() -> BrowserTab { open_tab("/") }
+
+pub fn hop(tab: BrowserTab, targets: [Str]) {
+  for target in targets { tab.click(target) }
+}
+
+// The time of day, and the drops drunk.
+pub fn tally(tab: BrowserTab) -> List<Text> { tab.texts(css(".tally strong")) }
+
+pub fn remark(tab: BrowserTab) -> List<Text> { tab.texts(css(".remark > *")) }

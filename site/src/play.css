@@ -1,0 +1,59 @@
+.play {
+  position: relative;
+  display: grid;
+  grid-template: "tally" auto "stage" minmax(15rem, 1fr) "controls" auto / minmax(0, 1fr);
+  flex: 1;
+  overflow: clip;
+}
+
+.stage { grid-area: stage; position: relative; }
+
+.tally, .controls {
+  position: relative;
+  border: 1px solid #ffffff1f;
+  border-radius: 1.1rem;
+  background: var(--glass);
+  box-shadow: 0 6px 24px #0005;
+}
+
+p { margin: 0; }
+.tally p, .remark { display: grid; }
+strong { font-family: var(--font-heading); line-height: 1.15; }
+
+.tally {
+  grid-area: tally;
+  display: flex;
+  justify-content: space-between;
+  gap: 1.5rem;
+  margin: 0.5rem 0.5rem 0;
+  padding: 0.4rem 1rem;
+}
+
+.tally strong { font-size: 1.5rem; font-variant-numeric: lining-nums tabular-nums; }
+.tally span { color: var(--muted-foreground); font-size: 0.85rem; }
+.drunk { text-align: end; }
+.drunk strong, .remark strong { color: var(--sap); }
+
+.controls {
+  grid-area: controls;
+  display: grid;
+  grid-template-columns: auto 1fr auto;
+  align-items: center;
+  gap: 0.5rem;
+  justify-self: center;
+  width: min(40rem, 100% - 1rem);
+  margin-bottom: 0.6rem;
+  padding: 0.5rem;
+}
+
+.controls button { flex-direction: column; gap: 0; height: auto; padding: 0.4rem 0.7rem; line-height: 1.2; }
+.controls small { color: var(--muted-foreground); font-weight: 400; }
+.remark { align-content: center; min-height: 4.2rem; text-align: center; line-height: 1.3; }
+.remark strong { font-size: clamp(1rem, 4.2vw, 1.45rem); }
+.remark span { font-size: clamp(0.82rem, 3.4vw, 1rem); }
+
+/* A wide window has room for the tally beside the trunk. */
+@media (min-width: 66rem) {
+  .tally { position: absolute; grid-area: stage; top: 1rem; right: 1rem; min-width: 15rem; padding: 0.9rem 1.2rem; }
+  .tally strong { font-size: 2.2rem; }
+}

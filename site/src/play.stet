@@ -1,0 +1,53 @@
+// The screen on which the morning is played.
+import icons { Icon }
+import ./game
+import ./narration { in_hops, latest_remark, time_of_day }
+import ./scene/scene { Scene }
+
+pub view Play() {
+  <main class="play">
+    <div class="stage">
+      <Scene round={game.round} seed={1} on.choose={game.make(:to_hole(value))}/>
+    </div>
+    <Tally/>
+    <Controls/>
+  </main>
+}
+
+view Tally() {
+  live made = game.round.hops.size
+
+  <div class="tally">
+    <p class="clock">
+      <strong>{time_of_day(@made, game.tree.hops)}</strong>
+      <span>"{in_hops(game.tree.hops - @made)} to noon"</span>
+    </p>
+    <p class="drunk">
+      <strong>{game.round.drunk().with_commas()}</strong><span>"drops drunk"</span>
+    </p>
+  </div>
+}
+
+view Controls() {
+  live remark = latest_remark(game.round)
+
+  <div class="controls">
+    <button
+      aria-label="Circle left"
+      disabled={game.round.is_noon()}
+      on.click={game.make(:circle_left)}
+    >
+      <Icon name={icons.undo_2}/>"Circle"<small>"1 hop"</small>
+    </button>
+    <p class="remark" role="status">
+      <strong>{@remark.headline}</strong><span>{@remark.detail}</span>
+    </p>
+    <button
+      aria-label="Circle right"
+      disabled={game.round.is_noon()}
+      on.click={game.make(:circle_right)}
+    >
+      <Icon name={icons.redo_2}/>"Circle"<small>"1 hop"</small>
+    </button>
+  </div>
+}

@@ -1,0 +1,43 @@
+import test_tabs { css }
+import ./helpers { berries, bromeliad, butterfly, hop, open_inga, remark, snail, tally }
+
+with test_tabs
+
+test "a drink shows how full the hole was, and a return shows its rate unless it's full" {
+  tab = open_inga()
+  expect tally(tab) == ["6:00", "0"] and tab.is_visible("36 hops to noon")
+  hop(tab, [berries])
+  expect remark(tab) == ["20 of 20 drops", "A first taste. Come back to learn how fast it refills."]
+  hop(tab, [bromeliad, butterfly, bromeliad])
+  expect remark(tab) == ["10 of 23 drops", "That took 2 hops, so it gains 5 drops a hop."]
+  hop(tab, [berries])
+  expect remark(tab) == ["20 of 20 drops", "Full after 4 hops. It may have filled sooner."]
+  expect tally(tab) == ["6:50", "{20 + 23 + 24 + 10 + 20}"] and tab.is_visible("31 hops to noon")
+}
+
+test "circling costs a hop, and always leaves half of the holes in sight" {
+  tab = open_inga()
+  expect tab.is_visible(snail) and not tab.is_visible("Hole below the fern")
+  hop(tab, ["Circle left"])
+  expect not tab.is_visible(snail) and tab.is_visible("Hole below the fern")
+  expect tally(tab) == ["6:10", "0"]
+  for landmark in ["butterfly", "fungus", "orchid", "fern", "bromeliad"] {
+    hop(tab, ["Circle right"])
+    expect remark(tab)[0] == "Round to the {landmark}"
+    expect tab.count(css(".hole")) == 4
+  }
+}
+
+test "pressing the hole that she's at costs nothing" {
+  tab = open_inga()
+  hop(tab, [berries])
+  expect tab.is_disabled(berries)
+  tab.press_in(berries, "enter")
+  expect tally(tab) == ["6:10", "20"]
+}
+
+test "a hole can be pressed from the keyboard" {
+  tab = open_inga()
+  tab.press_in(snail, each("enter", "space"))
+  expect tally(tab) == ["6:10", "10"]
+}

@@ -1,0 +1,44 @@
+// The picture that the game is played in.
+import ../rules/round { Round }
+import ./bark { Bark }
+import ./projection { on_bark }
+
+pub view Scene(round: Round, seed: Int, on.choose: Int) {
+  live facing = F64(round.spot.side)
+
+  <svg class="scene" viewBox="-275 0 550 740" role="group" aria-label="The trunk">
+    <Bark seed={seed} facing={@facing}/>
+    for hole, site in round.tree.sites key hole {
+      placement = on_bark(F64(site.spot.side), F64(site.spot.level), @facing) else continue
+      <SapHole
+        place={round.tree.place_of(hole)}
+        placement={placement}
+        is_in_reach={round.allows(:to_hole(hole))}
+        on.choose={on.choose(hole)}
+      />
+    }
+  </svg>
+}
+
+// This is told nothing about sap, so no hole can look different from another.
+view SapHole(place: Str, placement: Str, is_in_reach: Bool, on.choose) {
+  <g
+    class="hole"
+    transform={placement}
+    role="button"
+    tabindex="0"
+    aria-label="Hole {place}"
+    aria-disabled={not is_in_reach}
+    on.click={on.choose()}
+    on.keydown.enter={on.choose()}
+    on.keydown.space.prevent={on.choose()}
+  >
+    <ellipse class="target" rx="58" ry="54"/>
+    <circle class="halo" r="36"/>
+    <ellipse cy="2" rx="27" ry="28" fill="#3d2614"/>
+    <circle r="24" fill="#e0b880"/>
+    <circle r="21" fill="none" stroke="#b98a50" stroke-width="6" stroke-dasharray="2 4.6"/>
+    <circle r="16.5" fill="#6a3c16"/>
+    <ellipse cy="-2" rx="15" ry="14" fill="#1d0f06"/>
+  </g>
+}
