@@ -9,17 +9,24 @@
 //     F     6     below the fern        1     26        8
 //     G     8     above the bromeliad   5     23        17
 //     H     9     below the berries     7     20        20
-import test_tabs { BrowserTab, css, open_tab }
+import test_tabs { BrowserTab, css, open_tab, wait }
 
 pub const butterfly = "Hole below the butterfly"
 pub const snail = "Hole below the snail"
 pub const bromeliad = "Hole above the bromeliad"
 pub const berries = "Hole below the berries"
 
-pub fn open_inga() -> BrowserTab { open_tab("/") }
+pub fn open_inga() -> BrowserTab {
+  tab = open_tab("/")
+  tab.set_frame_rate(8)
+  tab
+}
 
 pub fn hop(tab: BrowserTab, targets: [Str]) {
-  for target in targets { tab.click(target) }
+  for target in targets {
+    tab.click(target)
+    wait(1s)
+  }
 }
 
 // The time of day, and the drops drunk.

@@ -7,7 +7,7 @@ import ./scene/scene { Scene }
 pub view Play() {
   <main class="play">
     <div class="stage">
-      <Scene round={game.round} seed={1} on.choose={game.make(:to_hole(value))}/>
+      <Scene round={game.round} seed={1} leap={game.leap} on.choose={game.make(:to_hole(value))}/>
     </div>
     <Tally/>
     <Controls/>

@@ -1,4 +1,4 @@
-import test_tabs { css }
+import test_tabs { css, role, wait }
 import ./helpers { berries, bromeliad, butterfly, hop, open_inga, remark, snail, tally }
 
 with test_tabs
@@ -33,11 +33,48 @@ test "pressing the hole that she's at costs nothing" {
   hop(tab, [berries])
   expect tab.is_disabled(berries)
   tab.press_in(berries, "enter")
+  wait(1s)
   expect tally(tab) == ["6:10", "20"]
 }
 
 test "a hole can be pressed from the keyboard" {
   tab = open_inga()
   tab.press_in(snail, each("enter", "space"))
+  wait(1s)
   expect tally(tab) == ["6:10", "10"]
+}
+
+test "landmarks go round with the trunk" {
+  tab = open_inga()
+  expect tab.is_visible(role(:img, "The snail")) and not tab.is_visible(role(:img, "The beetle"))
+  hop(tab, [berries])
+  expect tab.is_visible(role(:img, "The snail")) and tab.is_visible(role(:img, "The beetle"))
+  hop(tab, [bromeliad])
+  expect not tab.is_visible(role(:img, "The snail"))
+}
+
+test "a hole's sap shows only once she has landed, and only until she leaves" {
+  tab = open_inga()
+  tab.click(snail)
+  wait(200ms)
+  expect tab.count(css(".gauge")) == 0 and tally(tab) == ["6:00", "0"]
+  wait(1s)
+  expect tab.count(css(".notch")) == 23 and tab.count(css(".notch.sap")) == 10
+  hop(tab, ["Circle left"])
+  expect tab.is_visible(snail) and tab.count(css(".gauge")) == 0
+}
+
+test "a press while she's in the air is ignored" {
+  tab = open_inga()
+  tab.click(berries)
+  wait(100ms)
+  hop(tab, [butterfly])
+  wait(2s)
+  expect tally(tab) == ["6:10", "20"]
+}
+
+test "the trunk turns the short way, until her hole is in the middle" {
+  tab = open_inga()
+  always(() => tab.is_visible(butterfly), () => hop(tab, [berries]))
+  expect tab.attribute(berries, "transform") == "translate(0.0 600.0) scale(1.00 1)"
 }

@@ -53,7 +53,7 @@ pub fn Round.holes_in_reach(self) -> List<Int> {
   List.filled_by(@holes.size, hole => hole).filter(hole => @allows(:to_hole(hole)))
 }
 
-fn Round.landing(self, hop: Hop) -> Spot {
+pub fn Round.landing(self, hop: Hop) -> Spot {
   match hop {
     :to_hole(hole) => @tree.sites[hole].spot
     :circle_left => @tree.marks[(@spot.side - reach).floor_mod(side_count)].spot

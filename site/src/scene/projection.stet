@@ -4,7 +4,7 @@ import ../rules/trunk { side_count }
 
 pub const trunk_radius = 258.0
 
-pub fn height_of(level: F64) -> F64 { 640.0 - level * 70.0 }
+pub fn height_of(level: F64) -> F64 { 600.0 - level * 67.0 }
 
 // How far round a side is from the one that faces the player. The trunk's edges are at -1 and 1.
 pub fn bearing(side: F64, facing: F64) -> F64 {

@@ -10,7 +10,7 @@
 }
 
 .hole { cursor: pointer; outline: none; pointer-events: auto; touch-action: manipulation; }
-.hole[aria-disabled="true"] { cursor: default; }
+.hole[aria-disabled="true"] { cursor: default; opacity: 1; }
 .target { fill: transparent; }
 .halo { fill: #fff3d022; stroke: #fff3d0; stroke-width: 3; opacity: 0; transition: opacity 120ms; }
 .hole:focus-visible .halo { opacity: 1; }

@@ -1,13 +1,25 @@
 // The picture that the game is played in.
 import ../rules/round { Round }
 import ./bark { Bark }
-import ./projection { on_bark }
+import ./gauge { Gauge }
+import ./landmarks { LandmarkArt }
+import ./leap { Leap, resting_at }
+import ./marmoset { Marmoset }
+import ./projection { height_of, on_bark }
 
-pub view Scene(round: Round, seed: Int, on.choose: Int) {
-  live facing = F64(round.spot.side)
+pub view Scene(round: Round, seed: Int, leap: Leap?, on.choose: Int) {
+  live pose = leap else resting_at(round.spot)
+  live facing = @pose.facing()
+  live sip = if leap is none { round.current_sip() } else { none }
 
   <svg class="scene" viewBox="-275 0 550 740" role="group" aria-label="The trunk">
     <Bark seed={seed} facing={@facing}/>
+    for side, mark in round.tree.marks key side {
+      placement = on_bark(F64(side), F64(mark.spot.level), @facing) else continue
+      <g role="img" aria-label="The {mark.landmark.name}" transform={placement}>
+        <LandmarkArt landmark={mark.landmark}/>
+      </g>
+    }
     for hole, site in round.tree.sites key hole {
       placement = on_bark(F64(site.spot.side), F64(site.spot.level), @facing) else continue
       <SapHole
@@ -16,6 +28,14 @@ pub view Scene(round: Round, seed: Int, on.choose: Int) {
         is_in_reach={round.allows(:to_hole(hole))}
         on.choose={on.choose(hole)}
       />
+    }
+    <g transform="{@pose.placement()} translate(10 34)">
+      <Marmoset stretch={@pose.stretch()} is_drinking={@sip is not none}/>
+    </g>
+    if @sip is some(sip) {
+      <g transform="translate(0 {height_of(F64(round.spot.level))})">
+        <Gauge key={sip.hop} sip={sip}/>
+      </g>
     }
   </svg>
 }
