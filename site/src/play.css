@@ -8,7 +8,9 @@
 
 .stage { grid-area: stage; position: relative; }
 
-.tally, .controls {
+aside { display: none; }
+
+aside, .tally, .controls {
   position: relative;
   border: 1px solid #ffffff1f;
   border-radius: 1.1rem;
@@ -52,8 +54,18 @@ strong { font-family: var(--font-heading); line-height: 1.15; }
 .remark strong { font-size: clamp(1rem, 4.2vw, 1.45rem); }
 .remark span { font-size: clamp(0.82rem, 3.4vw, 1rem); }
 
-/* A wide window has room for the tally beside the trunk. */
+/* A wide window has room for the rules and the tally beside the trunk. */
 @media (min-width: 66rem) {
+  aside {
+    display: block;
+    position: absolute;
+    top: 1.5rem;
+    left: 1.5rem;
+    width: min(19rem, 21vw);
+    padding: 1.1rem 1.2rem;
+  }
+
+  aside h2 { margin: 0 0 0.7rem; font-size: 1.35rem; }
   .tally { position: absolute; grid-area: stage; top: 1rem; right: 1rem; min-width: 15rem; padding: 0.9rem 1.2rem; }
   .tally strong { font-size: 2.2rem; }
 }

@@ -1,11 +1,18 @@
 // The screen on which the morning is played.
 import icons { Icon }
 import ./game
+import ./help { Basics }
 import ./narration { in_hops, latest_remark, time_of_day }
+import ./scene/forest { Forest }
 import ./scene/scene { Scene }
 
 pub view Play() {
+  live daylight = F64(game.round.hops.size) / F64(game.tree.hops)
+  live facing = game.leap?.facing() else F64(game.round.spot.side)
+
   <main class="play">
+    <Forest daylight={@daylight} facing={@facing}/>
+    <aside><h2>"Breakfast is in the bark"</h2><Basics/></aside>
     <div class="stage">
       <Scene round={game.round} seed={1} leap={game.leap} on.choose={game.make(:to_hole(value))}/>
     </div>
