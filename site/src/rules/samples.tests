@@ -29,3 +29,15 @@ pub fn small_tree(hops: Size) -> Tree {
 pub fn visiting(holes: [Int]) -> Round {
   replay(small_tree(holes.size), holes.map(hole => Hop.to_hole(hole)))
 }
+
+// A morning on any tree, in which each number picks one of the hops that are allowed.
+pub fn wandering(tree: Tree, choices: [u8]) -> Round {
+  var round = Round(tree)
+  for choice in choices {
+    var options = round.holes_in_reach().map(hole => Hop.to_hole(hole))
+    options.push(:circle_left)
+    _ = round.make(options[Int(choice) % options.size])
+  }
+
+  round
+}
