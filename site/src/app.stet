@@ -1,3 +1,5 @@
+import ./game
+import ./noon/noon { Noon }
 import ./play { Play }
 
 view Page() {
@@ -5,6 +7,6 @@ view Page() {
     <header>
       <h1>"The Marmoset's Morning Round"</h1>
     </header>
-    <Play/>
+    if game.is_reviewing { <Noon round={game.round}/> } else { <Play/> }
   </div>
 }

@@ -6,10 +6,13 @@ import ./scene/leap { Leap }
 const leap_milliseconds = 480.0
 
 var hops: List<Hop> = []
+pub var is_reviewing = false
 pub var leap: Leap? = none
 
 pub live tree = grow(:inga, 1)
 pub live round = replay(@tree, @hops)
+
+pub fn show_review() { @is_reviewing = @round.is_noon() }
 
 // The trunk turns under the pointer during a hop, so a second press would land on the wrong hole.
 pub action make(hop: Hop) {

@@ -33,3 +33,21 @@ pub fn hop(tab: BrowserTab, targets: [Str]) {
 pub fn tally(tab: BrowserTab) -> List<Text> { tab.texts(css(".tally strong")) }
 
 pub fn remark(tab: BrowserTab) -> List<Text> { tab.texts(css(".remark > *")) }
+
+// Plays a morning that was worked out by hand, and then circles until noon.
+//
+//     hop    1   2   3   4   5   6   7   8   9   10  11  12
+//     hole   A   H   A   G   H   A   B   H   G   H   G   H
+//     drops  22  20  2   23  20  3   16  20  23  14  10  14
+pub fn play_until_noon(tab: BrowserTab) {
+  hop(tab, [butterfly, berries, butterfly, bromeliad, berries, butterfly])
+  hop(tab, [snail, berries, bromeliad, berries, bromeliad, berries])
+  for _ in 12..36 { hop(tab, ["Circle left"]) }
+}
+
+pub fn open_noon() -> BrowserTab {
+  tab = open_inga()
+  play_until_noon(tab)
+  tab.click("See the noon map")
+  tab
+}

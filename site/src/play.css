@@ -38,8 +38,7 @@ strong { font-family: var(--font-heading); line-height: 1.15; }
 
 .controls {
   grid-area: controls;
-  display: grid;
-  grid-template-columns: auto 1fr auto;
+  display: flex;
   align-items: center;
   gap: 0.5rem;
   justify-self: center;
@@ -50,7 +49,7 @@ strong { font-family: var(--font-heading); line-height: 1.15; }
 
 .controls button { flex-direction: column; gap: 0; height: auto; padding: 0.4rem 0.7rem; line-height: 1.2; }
 .controls small { color: var(--muted-foreground); font-weight: 400; }
-.remark { align-content: center; min-height: 4.2rem; text-align: center; line-height: 1.3; }
+.remark { flex: 1; align-content: center; min-height: 4.2rem; text-align: center; line-height: 1.3; }
 .remark strong { font-size: clamp(1rem, 4.2vw, 1.45rem); }
 .remark span { font-size: clamp(0.82rem, 3.4vw, 1rem); }
 

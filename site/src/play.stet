@@ -37,24 +37,25 @@ view Tally() {
 
 view Controls() {
   live remark = latest_remark(game.round)
+  live is_noon = game.round.is_noon()
 
   <div class="controls">
-    <button
-      aria-label="Circle left"
-      disabled={game.round.is_noon()}
-      on.click={game.make(:circle_left)}
-    >
-      <Icon name={icons.undo_2}/>"Circle"<small>"1 hop"</small>
-    </button>
+    if not @is_noon {
+      <button aria-label="Circle left" on.click={game.make(:circle_left)}>
+        <Icon name={icons.undo_2}/>"Circle"<small>"1 hop"</small>
+      </button>
+    }
     <p class="remark" role="status">
       <strong>{@remark.headline}</strong><span>{@remark.detail}</span>
     </p>
-    <button
-      aria-label="Circle right"
-      disabled={game.round.is_noon()}
-      on.click={game.make(:circle_right)}
-    >
-      <Icon name={icons.redo_2}/>"Circle"<small>"1 hop"</small>
-    </button>
+    if @is_noon {
+      <button class="primary" autofocus on.click={game.show_review()}>
+        <Icon name={icons.map}/>"See the noon map"
+      </button>
+    } else {
+      <button aria-label="Circle right" on.click={game.make(:circle_right)}>
+        <Icon name={icons.redo_2}/>"Circle"<small>"1 hop"</small>
+      </button>
+    }
   </div>
 }

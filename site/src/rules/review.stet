@@ -60,6 +60,18 @@ pub fn Report.is_neglected(self) -> Bool { @visits.is_empty() or @spilled > @dru
 
 pub fn Review.count(self, verdict: Verdict) -> Int { @reports.sum(report => report.count(verdict)) }
 
+// Each wasted return, with its hole. The premature ones come first, and each kind is in time order.
+pub fn Review.wasted(self) -> List<(Int, Visit)> {
+  var found = List<(Int, Visit)>()
+  for hole, report in @reports {
+    for visit in report.visits {
+      if visit.verdict is :premature | :excused { found.push((hole, visit)) }
+    }
+  }
+
+  found.sorted_by(((_, visit)) => (visit.verdict == :excused, visit.sip.hop))
+}
+
 // The worst comes first.
 pub fn Review.neglected(self) -> List<Report> {
   @reports.filter(report => report.is_neglected()).sorted_by(report => -report.spilled)

@@ -7,7 +7,7 @@ const width = 1600
 // A layer slides by `period` in one lap of the trunk, and then repeats. The camera goes round the
 // trunk, so the further away a layer is, the further it slides.
 table Depth | period: Int | color: Literal | floor: Int | girth: Int | leaf: F64 {
-  far       | 3200        | "#3d806a"      | 660        | 12         | 0.55
+  far       | 3200        | "#3d806a"      | 700        | 12         | 0.55
   middle    | 2400        | "#24624c"      | 780        | 24         | 0.9
   near      | 1800        | "#123a2c"      | 890        | 0          | 1.5
 }
@@ -75,7 +75,7 @@ fn silhouettes(depth: Depth) -> List<Text> {
   var wood = "M-1 {depth.floor}H{depth.period}V900H-1z"
   for start in 0..depth.period by 100 {
     x = start + rng.below(80)
-    (root, crown) = (depth.floor + rng.below(50), -rng.below(40))
+    (root, crown) = (depth.floor + rng.below(20), -rng.below(40))
     leaves.add(spray(x, root, -90.0, depth.leaf, edit rng))
     leaves.add(spray(x, crown, 90.0, 1.4 - depth.leaf * 0.45, edit rng))
     if depth.girth > 0 and rng.below(depth.girth) < 8 { wood.add(tree(x, depth.girth, edit rng)) }

@@ -1,0 +1,41 @@
+.spread { display: grid; gap: 1.25rem 1.75rem; align-items: start; }
+
+.map { display: grid; border-radius: 1rem; background: var(--paper); overflow: hidden; }
+svg { display: block; width: 100%; }
+rect { fill: none; }
+.stripe { fill: #7c5a3e12; }
+.mouth { fill: var(--ink); }
+
+text { text-anchor: middle; fill: var(--ink); font-size: 15px; }
+.letter { fill: var(--paper); font-size: 20px; font-weight: 700; }
+.rate, .caption { stroke: var(--paper); stroke-width: 3; paint-order: stroke; }
+.caption { font-weight: 700; }
+.bad { fill: #b42a18; }
+
+.notes { display: grid; gap: 0.8rem; align-content: start; }
+.notes > :global(*) { margin: 0; }
+.notes :global(h3) { font-size: 1.3rem; }
+.notes :global(ul) { display: grid; gap: 0.55rem; padding: 0; list-style: none; }
+
+.finding { display: flex; gap: 0.6rem; }
+
+.finding b {
+  flex: none;
+  width: 1.5rem;
+  height: 1.5rem;
+  border-radius: 50%;
+  background: var(--paper);
+  color: var(--ink);
+  line-height: 1.5rem;
+  text-align: center;
+}
+
+@media (min-width: 38rem) {
+  .map { grid-template-columns: 1fr 1fr; }
+}
+
+/* The map sets the height, and long notes scroll beside it. */
+@media (min-width: 66rem) {
+  .spread { grid-template-columns: minmax(0, 1fr) 21rem; }
+  .notes { height: 0; min-height: 100%; overflow-y: auto; }
+}

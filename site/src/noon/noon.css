@@ -1,0 +1,22 @@
+.noon {
+  display: grid;
+  grid-template-columns: minmax(0, 1fr);
+  gap: 1.25rem;
+  width: min(78rem, 100%);
+  margin-inline: auto;
+  padding: 1.5rem clamp(0.75rem, 2vw, 1.5rem) 3rem;
+}
+
+.outcome { display: grid; gap: 1.25rem 3rem; align-items: center; }
+.outcome h2 { margin: 0; font-size: clamp(1.8rem, 4vw, 2.6rem); line-height: 1.1; outline: none; }
+
+.totals { display: grid; grid-template-columns: 1fr; gap: 0.55rem; margin: 0; }
+.totals div { display: grid; grid-template-columns: 1fr auto; gap: 0.15rem 1rem; color: var(--muted-foreground); }
+.totals dt, .totals dd { margin: 0; color: inherit; font-weight: inherit; }
+.totals .player { color: var(--sap); font-size: 1.1rem; font-weight: 700; }
+.bar { grid-column: 1 / -1; height: 0.5rem; border-radius: 1rem; background: #55786a; }
+.player .bar { background: var(--sap); }
+
+@media (min-width: 52rem) {
+  .outcome { grid-template-columns: 3fr 2fr; }
+}

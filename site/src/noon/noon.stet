@@ -1,0 +1,43 @@
+// The review that comes at noon.
+import ../rules/review { Review }
+import ../rules/rivals { Standing }
+import ../rules/round { Round }
+import ./returns { Returns }
+
+pub view Noon(round: Round) {
+  live review = Review(round)
+  live grandmother = rivals.grandmother(round.tree)
+  live standing = Standing {
+    player: round.drunk(),
+    baby: rivals.baby_total(round.tree),
+    grandmother: @grandmother.drunk(),
+  }
+
+  <main class="noon">
+    <div class="outcome">
+      <div class="stack">
+        <h2 tabindex="-1" autofocus>{@standing.rank().title}</h2>
+      </div>
+      <Totals standing={@standing}/>
+    </div>
+    <Returns tree={round.tree} review={@review}/>
+  </main>
+}
+
+view Totals(standing: Standing) {
+  live most = max(1, max(standing.player, max(standing.baby, standing.grandmother)))
+
+  <dl class="totals">
+    <Total who="The baby, who hops at random" drops={standing.baby} most={@most}/>
+    <Total who="You" drops={standing.player} most={@most} is_player={true}/>
+    <Total who="Grandmother, who knows every hole" drops={standing.grandmother} most={@most}/>
+  </dl>
+}
+
+view Total(who: Str, drops: Int, most: Int, is_player: Bool = false) {
+  <div class.player={is_player}>
+    <dt>{who}</dt>
+    <dd class="amount">{drops.with_noun("drop", "drops")}</dd>
+    <dd class="bar" aria-hidden="true" style.width="{drops * 100 / most}%"></dd>
+  </div>
+}
