@@ -51,3 +51,5 @@ pub fn open_noon() -> BrowserTab {
   tab.click("See the noon map")
   tab
 }
+
+pub fn open_lens(tab: BrowserTab, title: Str) { tab.click(css("[role=tab] span", text: title)) }

@@ -20,3 +20,34 @@
 @media (min-width: 52rem) {
   .outcome { grid-template-columns: 3fr 2fr; }
 }
+
+/* Each tab is a tile, which gives its finding before it's opened. */
+.noon :global([role="tablist"]) {
+  display: grid;
+  grid-template-columns: repeat(auto-fit, minmax(9rem, 1fr));
+  gap: 0.6rem;
+  width: auto;
+  margin: 0;
+  padding: 0;
+  border: 0;
+  background: none;
+  box-shadow: none;
+  overflow: visible;
+}
+
+.noon :global([role="tab"]) {
+  display: grid;
+  justify-content: start;
+  gap: 0;
+  height: auto;
+  margin: 0;
+  padding: 0.55rem 1rem;
+  border: 1px solid var(--border);
+  border-radius: 0.8rem;
+  background: var(--card);
+  text-align: start;
+}
+
+.noon :global([role="tab"][aria-selected="true"]) { border-color: var(--sap); box-shadow: none; color: var(--sap); }
+.noon :global([role="tabpanel"]) { margin: 0; padding: 0; }
+.figure { font: 700 1.6rem / 1.2 var(--font-heading); }

@@ -1,8 +1,18 @@
 // The review that comes at noon.
+import widgets/tabs
+import ../rules/memory { span }
 import ../rules/review { Review }
 import ../rules/rivals { Standing }
 import ../rules/round { Round }
+import ./forgetting { Forgetting, in_brief }
+import ./neglect { Neglect }
 import ./returns { Returns }
+
+table Lens | title: Str {
+  returns  | "Wasted returns"
+  neglect  | "Neglected holes"
+  memory   | "Memory"
+}
 
 pub view Noon(round: Round) {
   live review = Review(round)
@@ -20,8 +30,38 @@ pub view Noon(round: Round) {
       </div>
       <Totals standing={@standing}/>
     </div>
-    <Returns tree={round.tree} review={@review}/>
+    <Lenses round={round} review={@review}/>
   </main>
+}
+
+view Lenses(round: Round, review: Review) {
+  var chosen = Lens.returns
+
+  <tabs.Tabs
+    id="lenses"
+    aria-label="What the map shows"
+    items={Lens.all}
+    selected={@chosen}
+    on.select={@chosen = value}
+  >
+    view label(lens) {
+      <span>{lens.title}</span>
+      <strong class="figure">
+        match lens {
+          :returns => "{review.wasted().size}"
+          :neglect => "{review.neglected().size}"
+          :memory => "{in_brief(span(review.recalls))}"
+        }
+      </strong>
+    }
+  </tabs.Tabs>
+  <tabs.Panel id="lenses">
+    match @chosen {
+      :returns => <Returns tree={round.tree} review={review}/>
+      :neglect => <Neglect tree={round.tree} review={review}/>
+      :memory => <Forgetting tree={round.tree} review={review}/>
+    }
+  </tabs.Panel>
 }
 
 view Totals(standing: Standing) {

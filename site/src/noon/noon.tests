@@ -1,5 +1,7 @@
 import test_tabs { css }
-import ../helpers { butterfly, open_inga, open_noon, play_until_noon, remark, tally }
+import ../helpers {
+  butterfly, hop, open_inga, open_lens, open_noon, play_until_noon, remark, tally,
+}
 import ../rules/tree { grow }
 
 with test_tabs
@@ -36,4 +38,47 @@ test "wasted returns are listed and mapped, and only the informed ones are prema
   expect tab.count(css(".map .bead")) == 12 and tab.count(css("[data-hole='0'] .premature")) == 1
   expect tab.count(css("[data-hole='7'] .worthwhile")) == 4
   expect tab.attribute(css("[data-hole='6']"), "transform") == "translate(850 111)"
+}
+
+// G spills 14, 2 and then 25 * 5 - 23. H spills 14, 1, 1 and then 24 * 7 - 20.
+test "neglected holes are listed with the worst first, and every spill is mapped" {
+  tab = open_noon()
+  open_lens(tab, "Neglected holes")
+  expect tab.is_visible("494 drops ran down the bark")
+  expect tab.texts(css(".finding b")) == ["H", "G", "E", "D", "C", "F"]
+  findings = tab.texts(css(".finding span"))
+  expect findings[0] == "The hole below the berries spilled 164 drops. You drank 88 in 5 visits."
+  expect findings[2] == "The hole below the cobweb spilled 95 drops. You never came."
+  expect tab.texts(css(".caption"))
+    == [5, 6, 23, 65, 95, 18, 118, 164].map(drops => "{drops} spilled")
+  expect tab.count(css(".caption.bad")) == 6
+  expect tab.attribute(css("[data-hole='7'] .puddle"), "r") == "30.7"
+}
+
+// A slips at an age of 3, and its next visit is last passed by at 12. B's rate is never learned,
+// and G's last visit is passed by at 2.
+test "memory is mapped for each hole, and charted for the morning" {
+  tab = open_noon()
+  open_lens(tab, "Memory")
+  expect tab.is_visible("A visit stayed with you for about 2 hops")
+  expect tab.is_visible("3 visits were put to the test, and 1 slipped.")
+  expect tab.texts(css(".caption")) == ["2 hops", "2+ hops"]
+  expect tab.count(css(".ray")) == 4 and tab.count(css("[data-hole='0'] .ray.faded")) == 2
+  expect tab.count(css(".share[height='100']")) == 2
+  expect tab.count(css(".share.faded[height='50']")) == 10
+}
+
+test "the tabs sum up the morning" {
+  expect open_noon().texts(css("[role=tab] strong"))[..3] == ["3", "6", "2 hops"]
+}
+
+test "a morning without a single drink still has a review" {
+  tab = open_inga()
+  for _ in 0..36 { hop(tab, ["Circle right"]) }
+  tab.click("See the noon map")
+  expect tab.is_visible("You never came back too soon.")
+  open_lens(tab, "Neglected holes")
+  expect tab.count(css(".finding")) == 8
+  open_lens(tab, "Memory")
+  expect tab.is_visible("Your memory was never put to the test")
 }

@@ -1,0 +1,92 @@
+// The map of how long visits stayed in memory, and the player's own forgetting curve.
+import ../narration { in_hops }
+import ../rules/memory { Span, certain, curve, span }
+import ../rules/review { Review }
+import ../rules/tree { Tree }
+import ./map { Caption, Spread, TrunkMap }
+
+pub fn in_brief(lasted: Span) -> Text {
+  match lasted {
+    :untested => "untested"
+    :at_least(hops) => "{hops}+ hops"
+    :about(hops) => in_hops(hops)
+  }
+}
+
+fn headline(lasted: Span) -> Text {
+  match lasted {
+    :untested => "Your memory was never put to the test"
+    :at_least(hops) => "A visit stayed with you for at least {in_hops(hops)}"
+    :about(hops) => "A visit stayed with you for about {in_hops(hops)}"
+  }
+}
+
+pub view Forgetting(tree: Tree, review: Review) {
+  <Spread>
+    view map() {
+      <TrunkMap tree={tree} label="A map of how many hops a visit to each hole stayed in memory">
+        view mark(hole) { <Rays lasted={review.reports[hole].memory}/> }
+      </TrunkMap>
+    }
+    <h3>{headline(span(review.recalls))}</h3>
+    <p class="muted">
+      "Once you know a hole's rate, passing it by while it's under half full counts as remembering "
+      "your last visit. Going back is a slip. This is an estimate, since luck looks like memory too."
+    </p>
+    if not review.recalls.is_empty() {
+      slips = review.recalls.count(recall => recall.has_slipped)
+      <Curve shares={curve(review.recalls)}/>
+      <p>
+        "{review.recalls.size.with_noun("visit was", "visits were")} put to the test, and {slips} slipped."
+      </p>
+    }
+  </Spread>
+}
+
+// A ray for each hop.
+view Rays(lasted: Span) {
+  live has_faded = lasted is :about(_)
+
+  if lasted is :about(hops) | :at_least(hops) {
+    for ray in 0..hops {
+      <path class="ray" class.faded={@has_faded} d="M0-23v-11" transform="rotate({ray * 17})"/>
+    }
+    <Caption text={in_brief(lasted)} is_bad={@has_faded}/>
+  }
+}
+
+// The bars start at one hop, and each unit of their height is one percent.
+view Curve(shares: List<Int>) {
+  live step = 270.0 / F64(shares.size - 1)
+
+  <figure>
+    <figcaption>"Visits still remembered"</figcaption>
+    <svg
+      viewBox="-42 -10 316 146"
+      role="img"
+      aria-label="The share of visits that were remembered, by the hops since"
+    >
+      for age in 1..shares.size {
+        percent = shares[age] * 100 / certain
+        left = F64(age - 1) * @step
+        <rect
+          class="share"
+          class.faded={shares[age] * 2 <= certain}
+          x={left + 1.0}
+          y={100 - percent}
+          width={@step - 2.0}
+          height={percent}
+          rx="2"
+        />
+        if shares.size <= 14 or age % 2 == 0 {
+          <text x={left + @step / 2.0} y="115" text-anchor="middle">{age}</text>
+        }
+      }
+      for percent in [0, 50, 100] {
+        <path class="rule" d="M0 {100 - percent}h270"/>
+        <text x="-6" y={104 - percent} text-anchor="end">"{percent}%"</text>
+      }
+      <text x="135" y="132" text-anchor="middle">"hops since the visit"</text>
+    </svg>
+  </figure>
+}
