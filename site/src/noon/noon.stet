@@ -6,12 +6,14 @@ import ../rules/rivals { Standing }
 import ../rules/round { Round }
 import ./forgetting { Forgetting, in_brief }
 import ./neglect { Neglect }
+import ./rerun { Rerun }
 import ./returns { Returns }
 
 table Lens | title: Str {
   returns  | "Wasted returns"
   neglect  | "Neglected holes"
   memory   | "Memory"
+  rerun    | "Replay"
 }
 
 pub view Noon(round: Round) {
@@ -30,11 +32,11 @@ pub view Noon(round: Round) {
       </div>
       <Totals standing={@standing}/>
     </div>
-    <Lenses round={round} review={@review}/>
+    <Lenses round={round} review={@review} grandmother={@grandmother}/>
   </main>
 }
 
-view Lenses(round: Round, review: Review) {
+view Lenses(round: Round, review: Review, grandmother: Round) {
   var chosen = Lens.returns
 
   <tabs.Tabs
@@ -51,6 +53,7 @@ view Lenses(round: Round, review: Review) {
           :returns => "{review.wasted().size}"
           :neglect => "{review.neglected().size}"
           :memory => "{in_brief(span(review.recalls))}"
+          :rerun => "See the sap"
         }
       </strong>
     }
@@ -60,6 +63,7 @@ view Lenses(round: Round, review: Review) {
       :returns => <Returns tree={round.tree} review={review}/>
       :neglect => <Neglect tree={round.tree} review={review}/>
       :memory => <Forgetting tree={round.tree} review={review}/>
+      :rerun => <Rerun yours={round} grandmothers={grandmother}/>
     }
   </tabs.Panel>
 }

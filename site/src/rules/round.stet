@@ -35,6 +35,18 @@ pub fn replay(tree: Tree, hops: [Hop]) -> Round {
 pub fn Round.is_noon(self) -> Bool { @hops.size == @tree.hops }
 pub fn Round.drunk(self) -> Int { @holes.sum(hole => hole.drunk()) }
 
+// Where she was at dawn, and after each hop.
+pub fn Round.route(self) -> List<Spot> {
+  var round = Round(@tree)
+  var spots: List<Spot> = [round.spot]
+  for hop in @hops {
+    _ = round.make(hop)
+    spots.push(round.spot)
+  }
+
+  spots
+}
+
 pub fn Round.current_hole(self) -> Int? {
   if @hops.last() is some(:to_hole(hole)) { hole } else { none }
 }

@@ -16,7 +16,7 @@ test "a hole behind the trunk can be reached only by going round" {
   expect round.make(:to_hole(hidden))
   expect round.drunk() == 4
   expect round.make(:circle_right)
-  expect round.spot.side == 8
+  expect round.route().map(spot => spot.side) == [0, 8, 6, 8]
 }
 
 test "she can't hop on the spot, to a hole that isn't there, or after noon" {

@@ -57,7 +57,7 @@ view Body(stretch: F64) {
   />
 }
 
-view Head(is_drinking: Bool) {
+pub view Head(is_drinking: Bool) {
   <polygon points={ruff(33.0, 39.0, 20)} fill="#a8834a" transform="scale(1.05 0.94)"/>
   <polygon points={ruff(28.0, 34.0, 17)} fill="#e2bc76" transform="scale(1.05 0.94)"/>
   <path d="M0-10C10-22 26-12 21 3C19 16 8 22 0 22S-19 16-21 3C-26-12-10-22 0-10" fill="#f8e7c4"/>
