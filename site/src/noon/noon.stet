@@ -5,6 +5,7 @@ import ../rules/review { Review }
 import ../rules/rivals { Standing }
 import ../rules/round { Round }
 import ./forgetting { Forgetting, in_brief }
+import ./ledger { Ledger }
 import ./neglect { Neglect }
 import ./rerun { Rerun }
 import ./returns { Returns }
@@ -33,6 +34,7 @@ pub view Noon(round: Round) {
       <Totals standing={@standing}/>
     </div>
     <Lenses round={round} review={@review} grandmother={@grandmother}/>
+    <Ledger review={@review} noon={round.tree.hops}/>
   </main>
 }
 
