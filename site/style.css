@@ -8,7 +8,7 @@
   --font-size: 15px;
 }
 
-.dark {
+:root:has(.dark), .dark {
   --background: #0f1f1a;
   --card: #172c25;
   --popover: #172c25;
@@ -24,3 +24,5 @@
   --paper: #f3e7c9;
   --ink: #3a2716;
 }
+
+h2, h3 { font-family: var(--font-heading); letter-spacing: 0; }

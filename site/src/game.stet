@@ -1,16 +1,70 @@
 // The morning that's being played.
+import locale
+import router
+import storage
+import widgets/dialog
+import widgets/toasts
+import ./rules/morning { Morning, TreeName, read_code, seed_of_day }
 import ./rules/round { Hop, replay }
-import ./rules/tree { grow }
+import ./rules/tree { Seed, grow, last_seed }
 import ./scene/leap { Leap }
 
 const leap_milliseconds = 480.0
 
-var hops: List<Hop> = []
+// Each tab plays its own morning, and a reload takes up whichever was played last.
+var first_morning = Morning { tree: TreeName { species: :inga, seed: todays_seed() } }
+live saved = storage.slot("morning", @first_morning)
+
+pub var name = @saved.value.tree
+var hops = @saved.value.hops
 pub var is_reviewing = false
 pub var leap: Leap? = none
 
-pub live tree = grow(:inga, 1)
+pub live tree = grow(@name.species, @name.seed)
 pub live round = replay(@tree, @hops)
+pub live is_under_way = not @round.hops.is_empty() and not @round.is_noon()
+
+pub fn random_seed() -> Seed { 1 + Random.below(last_seed) }
+
+pub fn todays_seed() -> Seed {
+  today = locale.local_date(Clock.now()) else return 1
+  seed_of_day(today)
+}
+
+pub fn start(take chosen: TreeName) {
+  make.stop()
+  @leap = none
+  @is_reviewing = false
+  @name = chosen
+  @hops = []
+  save()
+}
+
+fn save() { @saved.set(Morning { tree: @name, hops: @hops }) }
+
+task follow_link {
+  code = router.query("tree") else return
+
+  // The link is used up, or a reload would come back to it from a later tree.
+  router.replace("/")
+  linked = read_code(code) else {
+    toasts.show("That link doesn't name a tree.", kind: :warning)
+    return
+  }
+
+  if @is_under_way and (linked == @name or not await agrees_to_leave(linked)) { return }
+  start(linked)
+}
+
+fn agrees_to_leave(linked: TreeName) -> Bool {
+  detail = "This ends your morning on {@name.title()}."
+  await dialog.confirm(
+    "Climb {linked.title()}?",
+    detail: detail,
+    accept: "Climb it",
+    decline: "Stay here",
+  )
+}
 
 pub fn show_review() { @is_reviewing = @round.is_noon() }
 
@@ -20,7 +74,8 @@ pub action make(hop: Hop) {
 
   if not @round.allows(hop) { return }
   await fly(Leap { from: @round.spot, to: @round.landing(hop), progress: 0.0 })
-  @hops.push(hop)
+  @hops = @round.hops + [hop]
+  save()
 }
 
 fn fly(path: Leap) {

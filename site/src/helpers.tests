@@ -17,7 +17,7 @@ pub const bromeliad = "Hole above the bromeliad"
 pub const berries = "Hole below the berries"
 
 pub fn open_inga() -> BrowserTab {
-  tab = open_tab("/")
+  tab = open_tab("/?tree=inga-1")
   tab.set_frame_rate(8)
   tab
 }

@@ -14,7 +14,12 @@ pub view Play() {
     <Forest daylight={@daylight} facing={@facing}/>
     <aside><h2>"Breakfast is in the bark"</h2><Basics/></aside>
     <div class="stage">
-      <Scene round={game.round} seed={1} leap={game.leap} on.choose={game.make(:to_hole(value))}/>
+      <Scene
+        round={game.round}
+        seed={game.name.seed}
+        leap={game.leap}
+        on.choose={game.make(:to_hole(value))}
+      />
     </div>
     <Tally/>
     <Controls/>

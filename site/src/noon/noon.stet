@@ -7,6 +7,7 @@ import ../rules/round { Round }
 import ./forgetting { Forgetting, in_brief }
 import ./ledger { Ledger }
 import ./neglect { Neglect }
+import ./onward { Onward }
 import ./rerun { Rerun }
 import ./returns { Returns }
 
@@ -30,6 +31,7 @@ pub view Noon(round: Round) {
     <div class="outcome">
       <div class="stack">
         <h2 tabindex="-1" autofocus>{@standing.rank().title}</h2>
+        <Onward/>
       </div>
       <Totals standing={@standing}/>
     </div>

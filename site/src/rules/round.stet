@@ -1,4 +1,5 @@
 // A morning on one tree, hop by hop.
+import json { Json }
 import ./hole { Hole, Sip }
 import ./tree { Tree }
 import ./trunk { Spot, is_in_sight, reach, side_count }
@@ -6,6 +7,7 @@ import ./trunk { Spot, is_in_sight, reach, side_count }
 // She can hop to a hole and drink, or circle to the furthest landmark in sight without drinking.
 // Circling is always allowed, so nobody is ever forced into a premature return.
 pub type Hop = to_hole(hole: Int) | circle_left | circle_right
+pub Hop is Json
 
 pub type Round {
   pub readonly tree: Tree,

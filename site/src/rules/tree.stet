@@ -1,4 +1,5 @@
 // Grows a tree from a seed: its landmarks, its holes, and how each hole flows.
+import json { Json }
 import random { Rng }
 import ./hole { Flow }
 import ./trunk { Landmark, Level, Side, Spot, is_in_sight, side_count, top_level }
@@ -8,6 +9,8 @@ pub table Species | title: Str | mood: Str  | hops: Int | least_capacity: Int {
   cedro           | "Cedro"    | "Tricky"   | 45        | 26
   kapok           | "Kapok"    | "Dizzying" | 60        | 36
 }
+
+pub Species is Json
 
 const capacity_spread = 8
 

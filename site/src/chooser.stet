@@ -1,0 +1,48 @@
+// The dialog that starts a morning on another tree.
+import widgets/dialog
+import ./game
+import ./rules/morning { TreeName }
+import ./rules/tree { Seed, Species, last_seed }
+
+pub view Chooser(on.close) {
+  var species = game.name.species
+  var seed: Seed? = game.random_seed()
+
+  fn climb() {
+    number = @seed else return
+    game.start(TreeName { species: @species, seed: number })
+    on.close()
+  }
+
+  <dialog.Dialog aria-label="Choose a tree" on.close={on.close()}>
+    <h2>"Choose a tree"</h2>
+    <form on.submit={climb()}>
+      <div class="kinds" role="group" aria-label="Species">
+        for kind in Species.all {
+          <button
+            type="button"
+            class="plain kind"
+            aria-pressed={kind == @species}
+            on.click={@species = kind}
+          >
+            <strong>{kind.title}</strong>
+            <span>{kind.mood}</span>
+            <small>"{kind.rates().size} holes, {kind.hops} hops"</small>
+          </button>
+        }
+      </div>
+      <div class="numbering">
+        <label>"Tree number" <input inputmode="numeric" value={edit @seed}/></label>
+        <button type="button" on.click={@seed = game.todays_seed()}>"Today's tree"</button>
+      </div>
+      <p class="muted">"Each number from 1 to {last_seed} grows the same tree for everyone."</p>
+      if game.is_under_way {
+        <p class="warning">"This ends the morning that you're playing."</p>
+      }
+      <footer>
+        <button type="button" on.click={on.close()}>"Cancel"</button>
+        <button class="primary" disabled={@seed is none}>"Climb it"</button>
+      </footer>
+    </form>
+  </dialog.Dialog>
+}

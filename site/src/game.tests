@@ -1,0 +1,102 @@
+import json
+import test_tabs { BrowserTab, css, open_tab, wait }
+import ./helpers { berries, hop, open_inga, open_noon, snail, tally }
+
+with test_tabs
+
+fn choose(tab: BrowserTab, species: Str, number: Str) {
+  tab.click("Inga 1: choose a tree")
+  tab.click(css(".kind strong", text: species))
+  tab.type("Tree number", number)
+}
+
+test "a morning survives a reload" {
+  tab = open_inga()
+  hop(tab, [berries, snail])
+  tab.reload()
+  expect tally(tab) == ["6:20", "31"]
+}
+
+test "the game goes on when nothing can be saved" {
+  tab = open_inga()
+  tab.set_storage_full(true)
+  hop(tab, [berries, snail])
+  expect tally(tab) == ["6:20", "31"]
+}
+
+test "a saved morning with an impossible hop carries on from just before it" {
+  tab = open_inga()
+  damaged: List<Hop> = [:to_hole(7), :to_hole(99), :circle_left]
+  tab.store(:local, "morning", json.encode(Morning {
+    tree: TreeName { species: :inga, seed: 1 },
+    hops: damaged,
+  }))
+
+  tab.reload()
+  hop(tab, [snail])
+  expect tally(tab) == ["6:20", "31"]
+}
+
+test "choosing a tree in the middle of a hop starts it from dawn, and outlasts the first link" {
+  tab = open_inga()
+  tab.click("Circle left")
+  choose(tab, "Kapok", "42")
+  tab.click("Climb it")
+  wait(2s)
+  expect tab.is_visible("60 hops to noon") and tab.count(css(".hole")) == 8
+  tab.reload()
+  expect tab.is_visible("Kapok 42: choose a tree")
+}
+
+test "a bad number can't be climbed, and canceling keeps the morning" {
+  tab = open_inga()
+  hop(tab, [berries])
+  choose(tab, "Cedro", each("", "0", "100000", "oak"))
+  expect tab.is_disabled("Climb it")
+    and tab.is_visible("This ends the morning that you're playing.")
+  tab.click("Cancel")
+  expect tally(tab) == ["6:10", "20"]
+}
+
+test "a first visit is on today's tree" {
+  tab = open_tab("/")
+  title = tab.texts(css("header button"))[0]
+  tab.click("{title}: choose a tree")
+  tab.click("Today's tree")
+  expect title == "Inga {tab.value("Tree number")}"
+}
+
+test "a link to another tree asks before it ends a morning" {
+  tab = open_inga()
+  hop(tab, [berries])
+  tab.visit("/?tree=cedro-7")
+  tab.click("Stay here")
+  expect tally(tab) == ["6:10", "20"]
+  tab.visit("/?tree=cedro-7")
+  tab.click("Climb it")
+  expect tab.is_visible("45 hops to noon")
+}
+
+test "a link to the same tree, or to none, leaves the morning alone" {
+  tab = open_inga()
+  hop(tab, [berries])
+  tab.visit("/?tree=inga-1")
+  expect tally(tab) == ["6:10", "20"] and not tab.is_visible("Stay here")
+  tab.visit("/?tree=oak-1")
+  expect tally(tab) == ["6:10", "20"] and tab.is_visible("That link doesn't name a tree.")
+}
+
+test "after noon, she can climb the same tree or another" {
+  tab = open_noon()
+  is_same = each(true, false)
+  tab.click(if is_same { "This tree again" } else { "Another Inga" })
+  expect tally(tab) == ["6:00", "0"]
+  expect tab.is_visible("Inga 1: choose a tree") == is_same
+}
+
+test "a challenge has the total and a link to the tree" {
+  tab = open_noon()
+  tab.click("Challenge a friend")
+  copied = tab.copied() else ""
+  expect copied.starts_with("I drank 187 drops on Inga 1.") and copied.ends_with("/?tree=inga-1")
+}
