@@ -1,26 +1,52 @@
 // The page's frame, round either the morning or its review.
 import icons { Icon }
 import widgets/dialog
+import widgets/shortcuts
 import widgets/toasts
 import ./chooser { Chooser }
 import ./game
+import ./help { Help }
+import ./keys
 import ./noon/noon { Noon }
 import ./play { Play }
 
-type Overlay = chooser
+type Overlay = chooser | help
 
 var overlay: Overlay? = none
+var listener = shortcuts.Listener()
+var is_using_keys = false
+
+live commands = if game.round.is_noon() {
+  keys.everywhere
+} else {
+  keys.drinking(game.round) + keys.circling + keys.everywhere
+}
+
+fn press(event: KeyEvent) {
+  @is_using_keys = true
+  order = @listener.press(event, @commands) else return
+  match order {
+    // A key that's held down would spend the whole morning.
+    :hop(hop) => if not event.repeat { game.make(hop) }
+    :choose_tree => @overlay = :chooser
+    :help => @overlay = :help
+  }
+}
 
 view Page() {
-  <div class="app dark">
+  <div class="app dark" on.keydown={press(event)} on.pointerdown={@is_using_keys = false}>
     <header>
       <h1>"The Marmoset's Morning Round"</h1>
       <button aria-label="{game.name.title()}: choose a tree" on.click={@overlay = :chooser}>
         <Icon name={icons.trees}/>{game.name.title()}
       </button>
+      <button class="ghost icon" aria-label="Help" on.click={@overlay = :help}>
+        <Icon name={icons.circle_question_mark}/>
+      </button>
     </header>
-    if game.is_reviewing { <Noon round={game.round}/> } else { <Play/> }
+    if game.is_reviewing { <Noon round={game.round}/> } else { <Play shows_keys={@is_using_keys}/> }
     if @overlay == :chooser { <Chooser on.close={@overlay = none}/> }
+    if @overlay == :help { <Help on.close={@overlay = none}/> }
     <dialog.ConfirmDialog/>
     <toasts.ToastList/>
   </div>

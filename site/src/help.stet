@@ -1,4 +1,7 @@
 // How to play.
+import widgets/dialog
+import widgets/shortcuts
+import ./keys
 
 pub view Basics() {
   <ol>
@@ -15,4 +18,23 @@ pub view Basics() {
       " Go back to the quick ones often, and give the slow ones time."
     </li>
   </ol>
+}
+
+pub view Help(on.close) {
+  <dialog.Dialog aria-label="How to play" on.close={on.close()}>
+    <h2 tabindex="-1" autofocus>"How to play"</h2>
+    <div class="stack">
+      <p>"A pygmy marmoset gnaws holes in the bark, and comes back when the sap has gathered."</p>
+      <Basics/>
+      <p>
+        "A return shows you a hole's rate, unless you find it full. "
+        "If nothing in sight is worth a visit, you can spend a hop circling the trunk."
+      </p>
+      <div class="wide-only">
+        <p>"The number keys pick a hole, counting from the left."</p>
+        <shortcuts.Sheet commands={keys.circling + keys.everywhere}/>
+      </div>
+      <button class="primary" on.click={on.close()}>"Got it"</button>
+    </div>
+  </dialog.Dialog>
 }

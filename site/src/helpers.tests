@@ -9,7 +9,10 @@
 //     F     6     below the fern        1     26        8
 //     G     8     above the bromeliad   5     23        17
 //     H     9     below the berries     7     20        20
-import test_tabs { BrowserTab, css, open_tab, wait }
+import json
+import test_tabs { BrowserTab, css, open_blank_tab, open_tab, wait }
+import ./rules/morning { Morning, TreeName }
+import ./rules/round { Hop }
 
 pub const butterfly = "Hole below the butterfly"
 pub const snail = "Hole below the snail"
@@ -45,9 +48,17 @@ pub fn play_until_noon(tab: BrowserTab) {
   for _ in 12..36 { hop(tab, ["Circle left"]) }
 }
 
+// Opens the review of that same morning. It's loaded from storage, which is far quicker than play.
 pub fn open_noon() -> BrowserTab {
-  tab = open_inga()
-  play_until_noon(tab)
+  drinks = [0, 7, 0, 6, 7, 0, 1, 7, 6, 7, 6, 7].map(hole => Hop.to_hole(hole))
+  hops = drinks + List.filled(24, Hop.circle_left)
+  tab = open_blank_tab()
+  tab.store(:local, "morning", json.encode(Morning {
+    tree: TreeName { species: :inga, seed: 1 },
+    hops,
+  }))
+
+  tab.visit("/")
   tab.click("See the noon map")
   tab
 }

@@ -6,7 +6,7 @@ import ./narration { in_hops, latest_remark, time_of_day }
 import ./scene/forest { Forest }
 import ./scene/scene { Scene }
 
-pub view Play() {
+pub view Play(shows_keys: Bool) {
   live daylight = F64(game.round.hops.size) / F64(game.tree.hops)
   live facing = game.leap?.facing() else F64(game.round.spot.side)
 
@@ -18,6 +18,7 @@ pub view Play() {
         round={game.round}
         seed={game.name.seed}
         leap={game.leap}
+        shows_keys={shows_keys}
         on.choose={game.make(:to_hole(value))}
       />
     </div>

@@ -7,12 +7,15 @@ import ../rules/tree { grow }
 with test_tabs
 
 test "at noon the last drink stays in view, and there are no more hops" {
+  set_time_limit(120s)
   tab = open_inga()
   expect not tab.is_visible("See the noon map") and tab.is_visible("Circle left")
   play_until_noon(tab)
   expect tally(tab) == ["12:00", "187"] and remark(tab)[0] == "Round to the snail"
   expect tab.is_disabled(butterfly) and not tab.is_visible("Circle left")
   expect tab.is_focused("See the noon map")
+  tab.press("enter")
+  expect tab.is_visible("1 premature, 2 excused")
 }
 
 test "the player's total is set between the rivals'" {
@@ -73,6 +76,7 @@ test "the tabs sum up the morning" {
 }
 
 test "a morning without a single drink still has a review" {
+  set_time_limit(120s)
   tab = open_inga()
   for _ in 0..36 { hop(tab, ["Circle right"]) }
   tab.click("See the noon map")

@@ -2,7 +2,7 @@
 import json { Json }
 import ./hole { Hole, Sip }
 import ./tree { Tree }
-import ./trunk { Spot, is_in_sight, reach, side_count }
+import ./trunk { Spot, is_in_sight, reach, side_count, turn_between }
 
 // She can hop to a hole and drink, or circle to the furthest landmark in sight without drinking.
 // Circling is always allowed, so nobody is ever forced into a premature return.
@@ -65,6 +65,14 @@ pub fn Round.allows(self, hop: Hop) -> Bool {
 
 pub fn Round.holes_in_reach(self) -> List<Int> {
   List.filled_by(@holes.size, hole => hole).filter(hole => @allows(:to_hole(hole)))
+}
+
+// From left to right, including the one that she's at.
+pub fn Round.holes_in_sight(self) -> List<Int> {
+  List
+    .filled_by(@holes.size, hole => hole)
+    .filter(hole => is_in_sight(@spot.side, @tree.sites[hole].spot.side))
+    .sorted_by(hole => turn_between(@spot.side, @tree.sites[hole].spot.side))
 }
 
 pub fn Round.landing(self, hop: Hop) -> Spot {

@@ -18,3 +18,6 @@
 @media (hover: hover) {
   .hole:not([aria-disabled="true"]):hover .halo { opacity: 1; }
 }
+
+.key rect { fill: var(--paper); stroke: var(--ink); }
+.key text { fill: var(--ink); font-size: 17px; font-weight: 700; text-anchor: middle; }

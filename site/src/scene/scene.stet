@@ -7,9 +7,10 @@ import ./leap { Leap, resting_at }
 import ./marmoset { Marmoset }
 import ./projection { height_of, on_bark }
 
-pub view Scene(round: Round, seed: Int, leap: Leap?, on.choose: Int) {
+pub view Scene(round: Round, seed: Int, leap: Leap?, shows_keys: Bool, on.choose: Int) {
   live pose = leap else resting_at(round.spot)
   live facing = @pose.facing()
+  live numbered: List<Int> = if shows_keys and leap is none { round.holes_in_sight() } else { [] }
   live sip = if leap is none { round.current_sip() } else { none }
 
   <svg class="scene" viewBox="-275 0 550 740" role="group" aria-label="The trunk">
@@ -25,6 +26,7 @@ pub view Scene(round: Round, seed: Int, leap: Leap?, on.choose: Int) {
       <SapHole
         place={round.tree.place_of(hole)}
         placement={placement}
+        number={@numbered.find(hole).map(i => i + 1)}
         is_in_reach={round.allows(:to_hole(hole))}
         on.choose={on.choose(hole)}
       />
@@ -41,7 +43,7 @@ pub view Scene(round: Round, seed: Int, leap: Leap?, on.choose: Int) {
 }
 
 // This is told nothing about sap, so no hole can look different from another.
-view SapHole(place: Str, placement: Str, is_in_reach: Bool, on.choose) {
+view SapHole(place: Str, placement: Str, number: Int?, is_in_reach: Bool, on.choose) {
   <g
     class="hole"
     transform={placement}
@@ -60,5 +62,10 @@ view SapHole(place: Str, placement: Str, is_in_reach: Bool, on.choose) {
     <circle r="21" fill="none" stroke="#b98a50" stroke-width="6" stroke-dasharray="2 4.6"/>
     <circle r="16.5" fill="#6a3c16"/>
     <ellipse cy="-2" rx="15" ry="14" fill="#1d0f06"/>
+    if is_in_reach and number is some(digit) {
+      <g class="key">
+        <rect x="-12" y="-54" width="24" height="24" rx="5"/><text y="-36">{digit}</text>
+      </g>
+    }
   </g>
 }

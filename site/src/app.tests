@@ -1,0 +1,51 @@
+import test_tabs { BrowserTab, css, wait }
+import ./helpers { berries, hop, open_inga, open_noon, remark, tally }
+
+with test_tabs
+
+fn press_each(tab: BrowserTab, names: [Str]) {
+  for name in names {
+    tab.press(name)
+    wait(1s)
+  }
+}
+
+test "the number keys count the holes from the left, and the arrows circle" {
+  tab = open_inga()
+  press_each(tab, ["1"])
+  expect remark(tab)[0] == "22 of 23 drops"
+  press_each(tab, ["1"])
+  expect remark(tab)[0] == "10 of 26 drops"
+  press_each(tab, ["9", "left", "left", "right"])
+  expect remark(tab)[0] == "Round to the orchid" and tally(tab) == ["6:50", "32"]
+}
+
+test "holes are numbered only for someone who's using the keyboard" {
+  tab = open_inga()
+  expect tab.count(css(".key")) == 0
+  press_each(tab, ["left"])
+  expect tab.texts(css("[aria-label='{berries}'] .key")) == ["3"]
+  hop(tab, [berries])
+  expect tab.count(css(".key")) == 0
+}
+
+test "keys don't move her while a dialog is open" {
+  tab = open_inga()
+  press_each(tab, [each("?", "t"), "left", "1"])
+  expect tab.count(css("dialog")) == 1
+  press_each(tab, ["escape", "2"])
+  expect tally(tab) == ["6:10", "20"]
+}
+
+test "the keys work on the next tree after a review" {
+  tab = open_noon()
+  tab.click("This tree again")
+  press_each(tab, ["2"])
+  expect tally(tab) == ["6:10", "20"]
+}
+
+test "nothing breaks under random use" {
+  set_time_limit(120s)
+  tab = if each(true, false) { open_inga() } else { open_noon() }
+  tab.run_random_steps(40)
+}
