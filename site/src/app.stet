@@ -9,6 +9,7 @@ import ./help { Help }
 import ./keys
 import ./noon/noon { Noon }
 import ./play { Play }
+import ./sound
 
 type Overlay = chooser | help
 
@@ -39,6 +40,14 @@ view Page() {
       <h1>"The Marmoset's Morning Round"</h1>
       <button aria-label="{game.name.title()}: choose a tree" on.click={@overlay = :chooser}>
         <Icon name={icons.trees}/>{game.name.title()}
+      </button>
+      <button
+        class="ghost icon"
+        aria-label="Sound"
+        aria-pressed={sound.is_on}
+        on.click={sound.toggle()}
+      >
+        <Icon name={if sound.is_on { icons.volume_2 } else { icons.volume_x }}/>
       </button>
       <button class="ghost icon" aria-label="Help" on.click={@overlay = :help}>
         <Icon name={icons.circle_question_mark}/>

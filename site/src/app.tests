@@ -49,3 +49,11 @@ test "nothing breaks under random use" {
   tab = if each(true, false) { open_inga() } else { open_noon() }
   tab.run_random_steps(40)
 }
+
+test "the sound stays off once it's been turned off" {
+  tab = open_inga()
+  expect tab.attribute("Sound", "aria-pressed") == "true"
+  tab.click("Sound")
+  tab.reload()
+  expect tab.attribute("Sound", "aria-pressed") == "false"
+}

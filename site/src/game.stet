@@ -8,6 +8,7 @@ import ./rules/morning { Morning, TreeName, read_code, seed_of_day }
 import ./rules/round { Hop, replay }
 import ./rules/tree { Seed, grow, last_seed }
 import ./scene/leap { Leap }
+import ./sound
 
 const leap_milliseconds = 480.0
 
@@ -76,6 +77,7 @@ pub action make(hop: Hop) {
   await fly(Leap { from: @round.spot, to: @round.landing(hop), progress: 0.0 })
   @hops = @round.hops + [hop]
   save()
+  if @round.current_sip() is some(sip) { sound.drink(sip) }
 }
 
 fn fly(path: Leap) {
