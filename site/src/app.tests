@@ -1,4 +1,4 @@
-import test_tabs { BrowserTab, css, wait }
+import test_tabs { BrowserTab, css, open_tab, wait }
 import ./helpers { berries, hop, open_inga, open_noon, remark, tally }
 
 with test_tabs
@@ -21,6 +21,7 @@ test "the number keys count the holes from the left, and the arrows circle" {
 }
 
 test "holes are numbered only for someone who's using the keyboard" {
+  set_time_limit(120s)
   tab = open_inga()
   expect tab.count(css(".key")) == 0
   press_each(tab, ["left"])
@@ -50,10 +51,20 @@ test "nothing breaks under random use" {
   tab.run_random_steps(40)
 }
 
-test "the sound stays off once it's been turned off" {
-  tab = open_inga()
+test "she can drink with the sound on, and it stays off once it's been turned off" {
+  set_time_limit(120s)
+  tab = open_tab("/?tree=inga-1")
+  hop(tab, [berries])
+  expect tally(tab) == ["6:10", "20"]
   expect tab.attribute("Sound", "aria-pressed") == "true"
   tab.click("Sound")
   tab.reload()
   expect tab.attribute("Sound", "aria-pressed") == "false"
+}
+
+test "the morning and its review both fit a small phone" {
+  set_time_limit(120s)
+  tab = if each(true, false) { open_inga() } else { open_noon() }
+  tab.resize(340, 640)
+  expect not tab.overflows_horizontally(css("html"))
 }

@@ -23,11 +23,13 @@ pub view Chooser(on.close) {
             type="button"
             class="plain kind"
             aria-pressed={kind == @species}
+            autofocus={kind == @species}
             on.click={@species = kind}
           >
             <strong>{kind.title}</strong>
             <span>{kind.mood}</span>
-            <small>"{kind.rates().size} holes, {kind.hops} hops"</small>
+            <small>"{kind.rates().size} holes"</small>
+            <small>"{kind.hops} hops"</small>
           </button>
         }
       </div>

@@ -22,6 +22,9 @@ pub const berries = "Hole below the berries"
 pub fn open_inga() -> BrowserTab {
   tab = open_tab("/?tree=inga-1")
   tab.set_frame_rate(8)
+
+  // Sound needs a real browser, which is much slower than the simulated one.
+  tab.store(:local, "sound", "false")
   tab
 }
 

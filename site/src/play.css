@@ -55,6 +55,8 @@ strong { font-family: var(--font-heading); line-height: 1.15; }
 
 /* A wide window has room for the rules and the tally beside the trunk. */
 @media (min-width: 66rem) {
+  .stage { margin-inline: clamp(18rem, 24vw, 21rem); }
+
   aside {
     display: block;
     position: absolute;
@@ -67,4 +69,10 @@ strong { font-family: var(--font-heading); line-height: 1.15; }
   aside h2 { margin: 0 0 0.7rem; font-size: 1.35rem; }
   .tally { position: absolute; grid-area: stage; top: 1rem; right: 1rem; min-width: 15rem; padding: 0.9rem 1.2rem; }
   .tally strong { font-size: 2.2rem; }
+}
+
+/* A phone on its side needs all of its height for the trunk. */
+@media (min-width: 36rem) and (max-width: 66rem) and (max-height: 32rem) {
+  .play { grid-template: "stage tally" auto "stage controls" 1fr / minmax(0, 1fr) 22rem; }
+  .controls { align-self: end; }
 }

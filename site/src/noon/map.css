@@ -1,6 +1,16 @@
 .spread { display: grid; gap: 1.25rem 1.75rem; align-items: start; }
 
 .map { display: grid; border-radius: 1rem; background: var(--paper); overflow: hidden; }
+
+.title {
+  grid-column: 1 / -1;
+  padding: 0.3rem;
+  background: #7c5a3e26;
+  color: var(--ink);
+  font: italic 1.05rem var(--font-heading);
+  text-align: center;
+}
+
 svg { display: block; width: 100%; }
 rect { fill: none; }
 .stripe { fill: #7c5a3e12; }
@@ -34,8 +44,8 @@ text { text-anchor: middle; fill: var(--ink); font-size: 15px; }
   .map { grid-template-columns: 1fr 1fr; }
 }
 
-/* The map sets the height, and long notes scroll beside it. */
+/* The map stays in view beside long notes. */
 @media (min-width: 66rem) {
   .spread { grid-template-columns: minmax(0, 1fr) 21rem; }
-  .notes { height: 0; min-height: 100%; overflow-y: auto; }
+  .map { position: sticky; top: 1rem; }
 }

@@ -16,6 +16,7 @@ pub fn placed_at(spot: Spot) -> Text { "translate({x_of(spot.side)} {y_of(spot.l
 // `mark` draws what there is to say about a hole, round the origin. `children` go under the holes.
 pub view TrunkMap(tree: Tree, label: Str, mark: view(Int), children: view() = view() {}) {
   <div class="map" role="img" aria-label={label}>
+    <div class="title">"The trunk, unrolled"</div>
     for half in 0..2 {
       <svg viewBox="{half * sides_in_half * side_width} 0 {sides_in_half * side_width} {height}">
         for side, it in tree.marks if side / sides_in_half == half key side {

@@ -31,6 +31,23 @@ pub view Rerun(yours: Round, grandmothers: Round) {
     @is_playing = false
   }
 
+  <div class="transport">
+    <button on.click={@is_playing = not @is_playing}>
+      if @is_playing {
+        <Icon name={icons.pause}/>"Pause"
+      } else {
+        <Icon name={icons.play}/>"Play"
+      }
+    </button>
+    <input
+      type="range"
+      aria-label="Hop"
+      min="0"
+      max={@noon}
+      value={edit @hop}
+      on.input={@is_playing = false}
+    />
+  </div>
   <Spread>
     view map() {
       <TrunkMap tree={yours.tree} label="A map of the sap in each hole">
@@ -41,23 +58,6 @@ pub view Rerun(yours: Round, grandmothers: Round) {
     <div class="segmented" role="group" aria-label="Whose morning">
       <button aria-pressed={@is_yours} on.click={@is_yours = true}>"Your morning"</button>
       <button aria-pressed={not @is_yours} on.click={@is_yours = false}>"Grandmother's"</button>
-    </div>
-    <div class="transport">
-      <button on.click={@is_playing = not @is_playing}>
-        if @is_playing {
-          <Icon name={icons.pause}/>"Pause"
-        } else {
-          <Icon name={icons.play}/>"Play"
-        }
-      </button>
-      <input
-        type="range"
-        aria-label="Hop"
-        min="0"
-        max={@noon}
-        value={edit @hop}
-        on.input={@is_playing = false}
-      />
     </div>
     <h3>"{time_of_day(@hop, @noon)}, with {@now.drunk().with_commas()} drunk"</h3>
     <p class="commentary">{commentary(@now)}</p>

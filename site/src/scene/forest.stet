@@ -9,7 +9,7 @@ const width = 1600
 table Depth | period: Int | color: Literal | floor: Int | girth: Int | leaf: F64 {
   far       | 3200        | "#3d806a"      | 700        | 12         | 0.55
   middle    | 2400        | "#24624c"      | 780        | 24         | 0.9
-  near      | 1800        | "#123a2c"      | 890        | 0          | 1.5
+  near      | 1800        | "#123a2c"      | 860        | 0          | 1.5
 }
 
 // `daylight` runs from 0 at dawn to 1 at noon.

@@ -21,6 +21,10 @@ pub view Scene(round: Round, seed: Int, leap: Leap?, shows_keys: Bool, on.choose
         <LandmarkArt landmark={mark.landmark}/>
       </g>
     }
+    // She goes under the holes, so that she can never hide one.
+    <g transform="{@pose.placement()} translate(10 34)">
+      <Marmoset stretch={@pose.stretch()} is_drinking={@sip is not none}/>
+    </g>
     for hole, site in round.tree.sites key hole {
       placement = on_bark(F64(site.spot.side), F64(site.spot.level), @facing) else continue
       <SapHole
@@ -31,9 +35,6 @@ pub view Scene(round: Round, seed: Int, leap: Leap?, shows_keys: Bool, on.choose
         on.choose={on.choose(hole)}
       />
     }
-    <g transform="{@pose.placement()} translate(10 34)">
-      <Marmoset stretch={@pose.stretch()} is_drinking={@sip is not none}/>
-    </g>
     if @sip is some(sip) {
       <g transform="translate(0 {height_of(F64(round.spot.level))})">
         <Gauge key={sip.hop} sip={sip}/>
