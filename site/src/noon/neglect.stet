@@ -38,7 +38,7 @@ fn account(report: Report) -> Text {
 
 // The ring that shows round the hole has an area in proportion to the spill.
 view Puddle(report: Report) {
-  live radius = (17.0 * 17.0 + F64(report.spilled) * 4.0).sqrt()
+  live radius = (17.0 * 17.0 + F64(report.spilled) * 2.0).sqrt()
 
   <circle class="puddle" r={@radius.to_fixed(1)} fill="#f5b53f"/>
   if report.is_neglected() {

@@ -55,7 +55,7 @@ test "neglected holes are listed with the worst first, and every spill is mapped
   expect tab.texts(css(".caption"))
     == [5, 6, 23, 65, 95, 18, 118, 164].map(drops => "{drops} spilled")
   expect tab.count(css(".caption.bad")) == 6
-  expect tab.attribute(css("[data-hole='7'] .puddle"), "r") == "30.7"
+  expect tab.attribute(css("[data-hole='7'] .puddle"), "r") == "24.8"
 }
 
 // A slips at an age of 3, and its next visit is last passed by at 12. B's rate is never learned,
