@@ -55,12 +55,12 @@ pub fn play_until_noon(tab: BrowserTab) {
 pub fn open_noon() -> BrowserTab {
   drinks = [0, 7, 0, 6, 7, 0, 1, 7, 6, 7, 6, 7].map(hole => Hop.to_hole(hole))
   hops = drinks + List.filled(24, Hop.circle_left)
-  tab = open_blank_tab()
-  tab.store(:local, "morning", json.encode(Morning {
-    tree: TreeName { species: :inga, seed: 1 },
-    hops,
-  }))
+  open_review(Morning { tree: TreeName { species: :inga, seed: 1 }, hops })
+}
 
+pub fn open_review(finished: Morning) -> BrowserTab {
+  tab = open_blank_tab()
+  tab.store(:local, "morning", json.encode(finished))
   tab.visit("/")
   tab.click("See the noon map")
   tab

@@ -78,3 +78,18 @@ test "the trunk turns the short way, until her hole is in the middle" {
   always(() => tab.is_visible(butterfly), () => hop(tab, [berries]))
   expect tab.attribute(berries, "transform") == "translate(0.0 600.0) scale(1.00 1)"
 }
+
+test "full, emptied and unvisited holes are all drawn alike" {
+  tab = open_inga()
+  hop(tab, [berries, butterfly, "Circle left", "Circle right"])
+  expect tab.count(css(".hole")) == 4 and tab.count(css("[class='hole'] > *")) == 4 * 7
+  for part in 1..=7 {
+    for name in ["class", "fill", "stroke", "r", "rx", "ry", "style"] {
+      drawn = [berries, butterfly, bromeliad, snail].map(hole => {
+        tab.attribute(css("[aria-label='{hole}'] > :nth-child({part})"), name)
+      })
+
+      expect drawn.all(it => it == drawn[0])
+    }
+  }
+}

@@ -1,7 +1,8 @@
 import test_tabs { css }
 import ../helpers {
-  butterfly, hop, open_inga, open_lens, open_noon, play_until_noon, remark, tally,
+  butterfly, hop, open_inga, open_lens, open_noon, open_review, play_until_noon, remark, tally,
 }
+import ../rules/morning { Morning, TreeName }
 import ../rules/tree { grow }
 
 with test_tabs
@@ -85,4 +86,12 @@ test "a morning without a single drink still has a review" {
   expect tab.count(css(".finding")) == 8
   open_lens(tab, "Memory")
   expect tab.is_visible("Your memory was never put to the test")
+}
+
+test "the largest tree is reviewed, and matching Grandmother earns the top rank" {
+  set_time_limit(120s)
+  played = rivals.grandmother(grow(:kapok, 5))
+  tab = open_review(Morning { tree: TreeName { species: :kapok, seed: 5 }, hops: played.hops })
+  expect tab.is_visible("Grandmother has met her match")
+  expect tab.count(css(".site")) == 16 and tab.count(css(".map .bead")) == 60
 }
