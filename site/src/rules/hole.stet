@@ -54,6 +54,7 @@ pub fn Hole.drink(edit self) {
   require @hops_untouched >= 1
   claim @drops == 0 and @drunk() == old @drunk() + old @drops
   claim @flow == old @flow and @hops == old @hops
+  claim @sips.size == old @sips.size + 1 and @sips[..@sips.size - 1] == old @sips
 
   gap = if @sips.is_empty() { none } else { some(@hops_untouched) }
   @sips.push(Sip { hop: @hops, gap, drops: @drops, capacity: @flow.capacity })

@@ -86,7 +86,7 @@ pub fn Round.landing(self, hop: Hop) -> Spot {
 // Sap seeps while she's in the air, and she drinks as she lands. Returns false if she can't go
 // there.
 pub fn Round.make(edit self, hop: Hop) -> Bool {
-  claim result == old @allows(hop)
+  claim result == old @allows(hop) and @tree == old @tree
   claim if result { @hops == old @hops + [hop] } else { identical(self, old self) }
 
   // She never drinks through the trunk.
@@ -103,6 +103,18 @@ pub fn Round.make(edit self, hop: Hop) -> Bool {
         } else {
           min(before.flow.capacity, before.drops + before.flow.rate)
         }
+    }
+  }
+
+  // She's credited with all that the hole held, and is shown nothing of any other hole.
+  claim if result {
+    every i, before in old @holes {
+      if hop == :to_hole(i) {
+        @holes[i].drunk()
+          == before.drunk() + min(before.flow.capacity, before.drops + before.flow.rate)
+      } else {
+        @holes[i].sips == before.sips
+      }
     }
   }
 
