@@ -3,6 +3,8 @@ import widgets/dialog
 import widgets/shortcuts
 import ./keys
 
+const listed_keys = keys.circling + keys.everywhere
+
 pub view Basics() {
   <ol>
     <li>
@@ -32,7 +34,7 @@ pub view Help(on.close) {
       </p>
       <div class="wide-only">
         <p>"The number keys pick a hole, counting from the left."</p>
-        <shortcuts.Sheet commands={keys.circling + keys.everywhere}/>
+        <shortcuts.Sheet commands={listed_keys}/>
       </div>
       <button class="primary" on.click={on.close()}>"Got it"</button>
     </div>
