@@ -20,4 +20,7 @@ test "a hole's chart rises, drops at a drink, and marks the spill" {
   expect tab.count(css("{chart} [d='M7 0V0L30.00 23H36V0z']")) == 1
   expect tab.attribute(css("{chart} .spill"), "x") == "30"
   expect tab.attribute(css("{chart} .spill"), "width") == "6"
+  expect (tab.attribute(css("{chart} > g:last-child"), "transform") else "").starts_with(
+    "translate(105 -20.8"
+  )
 }

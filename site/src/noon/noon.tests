@@ -3,6 +3,7 @@ import ../helpers {
   butterfly, hop, open_inga, open_lens, open_noon, open_review, play_until_noon, remark, tally,
 }
 import ../rules/morning { Morning, TreeName }
+import ../rules/round { Hop }
 import ../rules/tree { grow }
 
 with test_tabs
@@ -25,6 +26,7 @@ test "the player's total is set between the rivals'" {
   totals = [rivals.baby_total(tree), 187, rivals.grandmother(tree).drunk()]
   expect tab.texts(css(".amount")) == totals.map(total => "{total} drops")
   expect tab.is_visible("A hungry morning")
+  expect (tab.attribute(css(".player .bar"), "style") else "").contains(" 30%")
 }
 
 test "wasted returns are listed and mapped, and only the informed ones are premature" {
@@ -70,6 +72,15 @@ test "memory is mapped for each hole, and charted for the morning" {
   expect tab.count(css(".ray")) == 4 and tab.count(css("[data-hole='0'] .ray.faded")) == 2
   expect tab.count(css(".share[height='100']")) == 2
   expect tab.count(css(".share.faded[height='50']")) == 10
+}
+
+test "a visit that never slipped lasted at least until its hole was half full" {
+  drinks: List<Hop> = [:to_hole(0), :to_hole(7), :to_hole(0)]
+  hops = drinks + List.filled(33, Hop.circle_left)
+  tab = open_review(Morning { tree: TreeName { species: :inga, seed: 1 }, hops })
+  open_lens(tab, "Memory")
+  expect tab.is_visible("A visit stayed with you for at least 12 hops")
+  expect tab.is_visible("1 visit was put to the test, and 0 slipped.")
 }
 
 test "the tabs sum up the morning" {

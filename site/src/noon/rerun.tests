@@ -19,6 +19,8 @@ test "the slider shows every hole's sap after that hop, and what was out of sigh
   expect tab.attribute(css("[data-hole='7'] .sap"), "stroke-dasharray") == "14 20"
   expect tab.is_visible("6:40, with 67 drunk")
   expect tab.is_visible("She drinks 23 of 23 at G, above the bromeliad.")
+  latest = stride(Spot { side: 0, level: 1 }, Spot { side: 8, level: 7 })
+  expect tab.count(css(".trail[opacity='0.8'][d='{latest}']")) == 2
   for side in 0..10 {
     expect (tab.count(css(".unseen[x='{side * 100}']")) > 0) == (1 <= side <= 5)
   }

@@ -18,6 +18,11 @@ test "a hole that was never visited is neglected, even if it never spilled" {
   expect Review(visiting([quick, steady])).neglected().map(report => report.letter) == ["C", "D"]
 }
 
+test "a hole that spilled just as much as it gave isn't neglected" {
+  report = Review(visiting([slow, steady, slow, quick])).reports[quick]
+  expect report.drunk == 12 and report.spilled == 12 and not report.is_neglected()
+}
+
 // A plain model of one hole, which keeps a list of the rates that the player could still believe.
 fn modeled_verdicts(round: Round, hole: Int) -> List<(Int, Verdict)> {
   flow = round.tree.sites[hole].flow
