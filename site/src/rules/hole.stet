@@ -25,11 +25,22 @@ pub type Hole {
 }
   claim 0 <= @drops <= @flow.capacity
   claim @spilled >= 0 and 0 <= @hops_untouched <= @hops
-  // Once it has been emptied, what it holds depends only on how long ago that was.
+  // What it holds depends only on how long ago it was emptied, or until then on the time of day.
+  claim if @sips.is_empty() {
+    @drops == min(@flow.capacity, @flow.at_dawn + @flow.rate * @hops)
+  }
   claim @sips.is_empty() or @drops == min(@flow.capacity, @flow.rate * @hops_untouched)
   claim if @sips.last() is some(latest) { latest.hop + @hops_untouched == @hops }
+  // Every sip but the first has a gap, and that's the number of hops since the sip before it.
+  claim if @sips.first() is some(first) { first.gap is none }
+  claim every i in 1..@sips.size {
+    @sips[i].gap is some(gap) and gap == @sips[i].hop - @sips[i - 1].hop
+  }
   // The player is never shown anything that's untrue of the hole.
   claim every sip in @sips { fits(sip, @flow.rate) and sip.capacity == @flow.capacity }
+  claim if @sips.first() is some(first) {
+    first.drops == min(@flow.capacity, @flow.at_dawn + @flow.rate * first.hop)
+  }
   // Every drop that the tree made was drunk, was spilled or is still there.
   claim @flow.at_dawn + @flow.rate * @hops == @sips.sum(sip => sip.drops) + @spilled + @drops
 

@@ -19,6 +19,15 @@ pub type Round {
   claim @holes.size == @tree.sites.size
   // A hole's rate and capacity never change, and it seeps once for each hop, in sight or not.
   claim every i, hole in @holes { hole.flow == @tree.sites[i].flow and hole.hops == @hops.size }
+  // A hole has a sip for each hop that landed there, and no others.
+  claim every i, hole in @holes { hole.sips.map(sip => sip.hop) == arrivals(@hops, i) }
+
+// The numbers of the hops that went to this hole, in order. The morning's first hop is number 1.
+pub spec fn arrivals(hops: [Hop], hole: Int) -> [Int] {
+  latest = hops.last() else return []
+  earlier = arrivals(hops[..hops.size - 1], hole)
+  if latest == :to_hole(hole) { earlier + [hops.size] } else { earlier }
+}
 
 pub fn Round.new(tree: Tree) -> Round {
   Round { tree, holes: tree.sites.map(site => Hole(site.flow)), spot: tree.marks[0].spot }

@@ -21,7 +21,8 @@ pub fn judge(hole: Hole, index: Int) -> Verdict {
   require 0 <= index < hole.sips.size
   spec seen = hole.sips[..index]
   spec judged = hole.sips[index]
-  spec is_wasted = judged.gap is not none and judged.drops * 2 < hole.flow.capacity
+  spec is_wasted = index > 0 and judged.drops * 2 < hole.flow.capacity
+  claim (result == :first_taste) == (index == 0)
   claim (result is :premature | :excused) == is_wasted
   claim (result == :premature) == (is_wasted and lesson(seen) is not none)
 
