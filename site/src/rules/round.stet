@@ -21,6 +21,10 @@ pub type Round {
   claim every i, hole in @holes { hole.flow == @tree.sites[i].flow and hole.hops == @hops.size }
   // A hole has a sip for each hop that landed there, and no others.
   claim every i, hole in @holes { hole.sips.map(sip => sip.hop) == arrivals(@hops, i) }
+  // After a drink she's at that hole, and sees the trunk from there.
+  claim if @hops.last() is some(:to_hole(hole)) {
+    0 <= hole < @tree.sites.size and @spot == @tree.sites[hole].spot
+  }
 
 // The numbers of the hops that went to this hole, in order. The morning's first hop is number 1.
 pub spec fn arrivals(hops: [Hop], hole: Int) -> [Int] {
@@ -35,8 +39,14 @@ pub fn Round.new(tree: Tree) -> Round {
 
 // Plays these hops from dawn, and stops at the first that isn't allowed.
 pub fn replay(tree: Tree, hops: [Hop]) -> Round {
+  claim result.tree == tree
+  claim result.hops.size <= hops.size and result.hops == hops[..result.hops.size]
+  claim if hops.get(result.hops.size) is some(next) { not result.allows(next) }
+
   var round = Round(tree)
-  for hop in hops {
+  for made, hop in hops {
+    invariant round.tree == tree and round.hops == hops[..made]
+
     if not round.make(hop) { break }
   }
 
@@ -66,6 +76,20 @@ pub fn Round.current_hole(self) -> Int? {
 pub fn Round.current_sip(self) -> Sip? { @holes[try @current_hole()].sips.last() }
 
 pub fn Round.allows(self, hop: Hop) -> Bool {
+  spec is_morning = @hops.size < @tree.hops
+
+  // She can always circle until noon, so a return is always her own choice.
+  claim if hop is :circle_left | :circle_right { result == is_morning }
+
+  // She can go to any other hole in sight, whatever it holds.
+  claim if hop is :to_hole(target) {
+    result
+      == (is_morning
+        and 0 <= target < @tree.sites.size
+        and is_in_sight(@spot.side, @tree.sites[target].spot.side)
+        and @hops.last() != hop)
+  }
+
   if @is_noon() { return false }
   :to_hole(hole) = hop else return true
   site = @tree.sites.get(hole) else return false
@@ -73,6 +97,8 @@ pub fn Round.allows(self, hop: Hop) -> Bool {
 }
 
 pub fn Round.holes_in_reach(self) -> List<Int> {
+  claim every hole: Int { result.has(hole) == @allows(:to_hole(hole)) }
+
   List.filled_by(@holes.size, hole => hole).filter(hole => @allows(:to_hole(hole)))
 }
 
@@ -102,6 +128,10 @@ pub fn Round.make(edit self, hop: Hop) -> Bool {
   claim if result and hop is :to_hole(target) {
     is_in_sight(old @spot.side, @tree.sites[target].spot.side)
   }
+
+  // Circling takes her to the landmark that's two sides round.
+  claim if result and hop == :circle_left { @spot == @tree.marks[(old @spot.side + 8) % 10].spot }
+  claim if result and hop == :circle_right { @spot == @tree.marks[(old @spot.side + 2) % 10].spot }
 
   // The hole that she lands at is emptied, and every other gains its rate, up to its capacity.
   claim if result {
@@ -133,4 +163,20 @@ pub fn Round.make(edit self, hop: Hop) -> Bool {
   if hop is :to_hole(chosen) { @holes[chosen].drink() }
   @hops.push(hop)
   true
+}
+
+// Nobody is ever stuck, or made to waste a return: from any point in any morning, she can reach
+// noon without another drink.
+pub fn can_wait_for_noon(round: Round) -> Bool {
+  claim result
+
+  var later = copy round
+  for made in round.hops.size..round.tree.hops {
+    invariant later.tree == round.tree and later.hops.size == made
+    invariant every i, hole in round.holes { later.holes[i].sips == hole.sips }
+
+    _ = later.make(:circle_left)
+  }
+
+  later.is_noon() and later.holes.map(hole => hole.sips) == round.holes.map(hole => hole.sips)
 }

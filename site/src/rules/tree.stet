@@ -49,6 +49,10 @@ pub fn grow(species: Species, seed: Seed) -> Tree {
 
   claim result.sites.size == species.rates().size
 
+  // Every side has its landmark, so circling always has somewhere to land.
+  claim result.marks.size == side_count
+  claim every side, mark in result.marks { mark.spot.side == side }
+
   var rng = random.stream(seed, Int(species))
   marks = place_marks(edit rng)
   flows = deal_flows(species, edit rng)
@@ -59,6 +63,11 @@ pub fn grow(species: Species, seed: Seed) -> Tree {
   levels = List.filled_by(side_count, side => free_levels(marks[side], edit rng))
   var sites = List<Site>()
   for pair in 0..flows.size / 2 {
+    invariant sites.size == 2 * pair
+    invariant every from: Side {
+      sites.count(site => is_in_sight(from, site.spot.side)) == pair
+    }
+
     near: Side = near_sides[pair % near_sides.size]
     far: Side = near + side_count / 2
     lap = pair / near_sides.size
@@ -74,6 +83,8 @@ pub fn grow(species: Species, seed: Seed) -> Tree {
 }
 
 fn place_marks(edit rng: Rng) -> List<Mark> {
+  claim result.size == side_count and every side, mark in result { mark.spot.side == side }
+
   var landmarks = Landmark.all.map(landmark => landmark)
   rng.shuffle(edit landmarks)
   List.filled_by(side_count, side => {

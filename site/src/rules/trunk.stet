@@ -17,7 +17,12 @@ pub fn turn_between(from: Side, to: Side) -> Int {
   if rightward > side_count / 2 { rightward - side_count } else { rightward }
 }
 
-pub fn is_in_sight(from: Side, side: Side) -> Bool { -reach <= turn_between(from, side) <= reach }
+pub fn is_in_sight(from: Side, side: Side) -> Bool {
+  // She sees two sides each way, and side 9 is next to side 0.
+  claim result == ((side - from).abs() <= 2 or (side - from).abs() >= 8)
+
+  -reach <= turn_between(from, side) <= reach
+}
 
 // Each side has one of these, so that places can be told apart although holes can't.
 pub type Landmark =
