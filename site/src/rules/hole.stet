@@ -31,6 +31,10 @@ pub type Hole {
   }
   claim @sips.is_empty() or @drops == min(@flow.capacity, @flow.rate * @hops_untouched)
   claim if @sips.last() is some(latest) { latest.hop + @hops_untouched == @hops }
+  claim every later, sip in @sips {
+    sip.hop + @hops_untouched <= @hops
+      and every earlier in 0..later { @sips[earlier].hop < sip.hop }
+  }
   // Every sip but the first has a gap, and that's the number of hops since the sip before it.
   claim if @sips.first() is some(first) { first.gap is none }
   claim every i in 1..@sips.size {

@@ -1,23 +1,64 @@
 // What the morning came to, hole by hole. Everything on the noon map is read from this.
-import ./hole { Flow, Hole, Sip }
+import ./hole { Flow, Hole, Sip, fits }
 import ./memory { Recall, Span, span }
-import ./round { Round }
+import ./round { Round, arrivals }
 import ./trunk { Spot }
 import ./verdict { Verdict, judge, lesson }
 
 pub data Visit { sip: Sip, verdict: Verdict }
 
-pub data Report {
-  key letter: Text,
-  place: Text,
-  spot: Spot,
-  flow: Flow,
-  visits: List<Visit>,
-  drunk: Int,
-  spilled: Int,
-  learned_at: Int?,
-  memory: Span,
+pub type Report {
+  pub readonly key letter: Text,
+  pub readonly place: Text,
+  pub readonly spot: Spot,
+  pub readonly flow: Flow,
+  pub readonly visits: List<Visit>,
+  pub readonly drunk: Int,
+  pub readonly spilled: Int,
+  pub readonly learned_at: Int?,
+  pub readonly memory: Span,
 }
+  // Each drink is what the hole had gathered since dawn, or since the drink before it.
+  claim if @visits.first() is some(first) {
+    first.sip.drops == min(@flow.capacity, @flow.at_dawn + @flow.rate * first.sip.hop)
+  }
+  claim every i in 1..@visits.size {
+    sip = @visits[i].sip
+    sip.gap is some(gap)
+      and gap == sip.hop - @visits[i - 1].sip.hop
+      and sip.drops == min(@flow.capacity, @flow.rate * gap)
+  }
+  claim @drunk == @visits.sum(visit => visit.sip.drops)
+  // The rate was learned at the first return that found the hole short of full.
+  claim every i in 1..@visits.size {
+    if @visits[i].sip.drops < @flow.capacity {
+      @learned_at is some(hop) and hop <= @visits[i].sip.hop
+    }
+  }
+  claim if @learned_at is some(hop) {
+    any i in 1..@visits.size {
+      @visits[i].sip.hop == hop and @visits[i].sip.drops < @flow.capacity
+    }
+  }
+  // A return under half full is wasted, and it's premature if the rate was learned before it.
+  claim every i, visit in @visits {
+    is_wasted = i > 0 and visit.sip.drops * 2 < @flow.capacity
+    was_known = @learned_at is some(hop) and hop < visit.sip.hop
+    match visit.verdict {
+      :first_taste => i == 0
+      :worthwhile => i > 0 and not is_wasted
+      :excused => is_wasted and not was_known
+      :premature => is_wasted and was_known
+    }
+  }
+  // Nobody is blamed while any rate but the true one would explain their earlier drinks.
+  claim every i, visit in @visits {
+    if visit.verdict == :premature {
+      every rate: Int {
+        rate == @flow.rate or any seen in 0..i { not fits(@visits[seen].sip, rate) }
+      }
+    }
+  }
 
 pub data Review { reports: List<Report>, recalls: List<Recall> }
 
@@ -32,23 +73,42 @@ pub fn visits_to(hole: Hole) -> List<Visit> {
   List.filled_by(hole.sips.size, i => Visit { sip: hole.sips[i], verdict: judge(hole, i) })
 }
 
-pub fn Review.new(round: Round) -> Review {
-  recalls = memory.recalls(round)
-  var reports = List<Report>()
-  for index, hole in round.holes {
-    reports.push(Report {
-      letter: letter_of(index),
-      place: round.tree.place_of(index),
-      spot: round.tree.sites[index].spot,
-      flow: hole.flow,
-      visits: visits_to(hole),
-      drunk: hole.drunk(),
-      spilled: hole.spilled,
-      learned_at: lesson(hole.sips)?.hop,
-      memory: span(recalls.filter(recall => recall.hole == index)),
-    })
-  }
+// Whether the report is about this hole, with a visit for each hop that landed there.
+spec fn describes(report: Report, round: Round, hole: Int) -> Bool {
+  site = round.tree.sites[hole]
+  made = site.flow.at_dawn + site.flow.rate * round.hops.size
+  report.spot == site.spot
+    and report.flow == site.flow
+    and report.visits.map(visit => visit.sip) == round.holes[hole].sips
+    and report.visits.map(visit => visit.sip.hop) == arrivals(round.hops, hole)
+    and report.spilled == made - report.drunk - round.holes[hole].drops
+}
 
+fn report_on(round: Round, index: Int, recalls: [Recall]) -> Report {
+  claim describes(result, round, index)
+  claim result.drunk == round.holes[index].drunk()
+
+  hole = round.holes[index]
+  Report {
+    letter: letter_of(index),
+    place: round.tree.place_of(index),
+    spot: round.tree.sites[index].spot,
+    flow: hole.flow,
+    visits: visits_to(hole),
+    drunk: hole.drunk(),
+    spilled: hole.spilled,
+    learned_at: lesson(hole.sips)?.hop,
+    memory: span(recalls.filter(recall => recall.hole == index)),
+  }
+}
+
+pub fn Review.new(round: Round) -> Review {
+  claim result.reports.size == round.tree.sites.size
+  claim every hole, report in result.reports { describes(report, round, hole) }
+  claim result.reports.sum(report => report.drunk) == round.drunk()
+
+  recalls = memory.recalls(round)
+  reports = List.filled_by(round.holes.size, hole => report_on(round, hole, recalls))
   Review { reports, recalls }
 }
 
