@@ -31,8 +31,9 @@ pub type Hole {
   }
   claim @sips.is_empty() or @drops == min(@flow.capacity, @flow.rate * @hops_untouched)
   claim if @sips.last() is some(latest) { latest.hop + @hops_untouched == @hops }
+  // Sips are in the order that they were taken.
   claim every later, sip in @sips {
-    sip.hop + @hops_untouched <= @hops
+    1 <= sip.hop <= @hops - @hops_untouched
       and every earlier in 0..later { @sips[earlier].hop < sip.hop }
   }
   // Every sip but the first has a gap, and that's the number of hops since the sip before it.
@@ -50,7 +51,11 @@ pub type Hole {
 
 pub fn Hole.new(flow: Flow) -> Hole { Hole { flow, drops: flow.at_dawn } }
 
-pub fn Hole.drunk(self) -> Int { @sips.sum(sip => sip.drops) }
+pub fn Hole.drunk(self) -> Int {
+  claim result >= 0
+
+  @sips.sum(sip => sip.drops)
+}
 
 // Lets one hop's worth of sap seep in. What doesn't fit runs down the bark.
 pub fn Hole.seep(edit self) {

@@ -28,7 +28,7 @@ pub type Report {
       and gap == sip.hop - @visits[i - 1].sip.hop
       and sip.drops == min(@flow.capacity, @flow.rate * gap)
   }
-  claim @drunk == @visits.sum(visit => visit.sip.drops)
+  claim @drunk == @visits.sum(visit => visit.sip.drops) and @drunk >= 0 and @spilled >= 0
   // The rate was learned at the first return that found the hole short of full.
   claim every i in 1..@visits.size {
     if @visits[i].sip.drops < @flow.capacity {
@@ -116,15 +116,58 @@ pub fn Report.count(self, verdict: Verdict) -> Int {
   @visits.count(visit => visit.verdict == verdict)
 }
 
-pub fn Report.is_neglected(self) -> Bool { @visits.is_empty() or @spilled > @drunk }
+pub fn Report.is_neglected(self) -> Bool {
+  // She's never blamed for a hole that she came to, and that didn't lose a drop.
+  claim if @visits.size > 0 and @spilled == 0 { not result }
+
+  @visits.is_empty() or @spilled > @drunk
+}
 
 pub fn Review.count(self, verdict: Verdict) -> Int { @reports.sum(report => report.count(verdict)) }
 
+spec fn listed(found: [(Int, Visit)], verdict: Verdict) -> Int {
+  found.count(((_, visit)) => visit.verdict == verdict)
+}
+
 // Each wasted return, with its hole. The premature ones come first, and each kind is in time order.
 pub fn Review.wasted(self) -> List<(Int, Visit)> {
+  claim every (hole, visit) in result {
+    0 <= hole < @reports.size
+      and @reports[hole].visits.has(visit)
+      and visit.verdict is :premature | :excused
+  }
+
+  claim every hole, report in @reports {
+    every visit in report.visits {
+      if visit.verdict is :premature | :excused { result.has((hole, visit)) }
+    }
+  }
+
+  // The list agrees with the counts in its heading.
+  claim listed(result, :premature) == @count(:premature)
+  claim listed(result, :excused) == @count(:excused)
+
+  claim every i in 1..result.size {
+    (above, below) = (result[i - 1].1, result[i].1)
+    if above.verdict == below.verdict {
+      above.sip.hop <= below.sip.hop
+    } else {
+      above.verdict == :premature
+    }
+  }
+
   var found = List<(Int, Visit)>()
   for hole, report in @reports {
-    for visit in report.visits {
+    invariant listed(found, :premature) == @reports[..hole].sum(done => done.count(:premature))
+    invariant listed(found, :excused) == @reports[..hole].sum(done => done.count(:excused))
+
+    spec before = found
+    for i, visit in report.visits {
+      invariant listed(found, :premature)
+        == listed(before, :premature) + report.visits[..i].count(done => done.verdict == :premature)
+      invariant listed(found, :excused)
+        == listed(before, :excused) + report.visits[..i].count(done => done.verdict == :excused)
+
       if visit.verdict is :premature | :excused { found.push((hole, visit)) }
     }
   }
@@ -134,6 +177,12 @@ pub fn Review.wasted(self) -> List<(Int, Visit)> {
 
 // The worst comes first.
 pub fn Review.neglected(self) -> List<Report> {
+  claim is_permutation(
+    result,
+    @reports.filter(report => report.visits.size == 0 or report.drunk < report.spilled),
+  )
+  claim every i in 1..result.size { result[i - 1].spilled >= result[i].spilled }
+
   @reports.filter(report => report.is_neglected()).sorted_by(report => -report.spilled)
 }
 
