@@ -2,6 +2,7 @@
 //
 // A visit is put to the test whenever its hole is in reach, its rate is known, and going back would
 // be wasted. Hopping elsewhere counts as remembering the visit, and going back as a slip.
+import big { Integer }
 import ./hole { Hole }
 import ./round { Round }
 import ./verdict { is_low, lesson }
@@ -35,10 +36,29 @@ fn is_a_trap(hole: Hole) -> Bool {
 
 pub const certain = 10_000
 
+spec data Fraction { part: Int, whole: Int }
+
+// The share of visits that lasted to this age. This is the Kaplan-Meier estimate, in which a visit
+// that never slipped counts only for the ages that it reached. Otherwise quick holes would make
+// every memory look short.
+spec fn survival(tests: [Recall], age: Int) -> Fraction {
+  if age <= 0 { return Fraction { part: 1, whole: 1 } }
+  younger = survival(tests, age - 1)
+  reached = tests.count(test => test.age >= age)
+  slipped = tests.count(test => test.has_slipped and test.age == age)
+  Fraction { part: younger.part * (reached - slipped), whole: younger.whole * reached }
+}
+
+spec fn rounds_up_to(exact: Fraction, share: Int) -> Bool {
+  (share - 1) * exact.whole < certain * exact.part <= share * exact.whole
+}
+
 // For each age from 0 to the oldest that was tested, the share of visits that lasted so long, out
-// of `certain`. This is the Kaplan-Meier estimate, in which a visit that never slipped counts only
-// for the ages that it reached. Otherwise quick holes would make every memory look short.
+// of `certain`.
 pub fn curve(tests: [Recall]) -> List<Int> {
+  claim every age, share in result { rounds_up_to(survival(tests, age), share) }
+  claim every test in tests { test.age < result.size }
+  claim result.size == 1 or any test in tests { test.age == result.size - 1 }
   claim every share in result { 0 <= share <= certain }
   claim every age in 1..result.size { result[age] <= result[age - 1] }
 
@@ -49,14 +69,42 @@ pub fn curve(tests: [Recall]) -> List<Int> {
 
   oldest = tests.map(test => test.age).max() else 0
   var shares: List<Int> = [certain]
+
+  // The fraction is kept exact, since rounding at each age can take a share across one half.
+  var part = Integer.from_int(1), whole = Integer.from_int(1)
   for age in 1..=oldest {
+    invariant shares.size == age
+    invariant every done, share in shares { rounds_up_to(survival(tests, done), share) }
+    invariant every done in 1..shares.size { shares[done] <= shares[done - 1] }
+    invariant part.value() == survival(tests, age - 1).part
+    invariant whole.value() == survival(tests, age - 1).whole
+    invariant 0 <= part.value() <= whole.value() and whole.value() > 0
+    invariant if tests.all(test => not test.has_slipped) { part.value() == whole.value() }
+
     slipped = tests.count(test => test.has_slipped and test.age == age)
     lasted = tests.count(test => test.age > age or (test.age == age and not test.has_slipped))
-    so_far = shares[shares.size - 1]
-    shares.push(if slipped == 0 { so_far } else { so_far * lasted / (lasted + slipped) })
+    prove lasted + slipped == tests.count(test => test.age >= age)
+    prove lasted + slipped > 0
+    prove certain * part.value() <= shares[age - 1] * whole.value()
+    part = part.mul_int(lasted)
+    whole = whole.mul_int(lasted + slipped)
+    prove certain * part.value() <= shares[age - 1] * whole.value()
+    shares.push(share_of(part, whole))
+    prove shares[age] <= shares[age - 1]
   }
 
   shares
+}
+
+// This rounds up, so that it's over half of `certain` just when the fraction is over one half.
+fn share_of(part: Integer, whole: Integer) -> Int {
+  proved require 0 <= part.value() <= whole.value() and whole.value() > 0
+  claim rounds_up_to(Fraction { part: part.value(), whole: whole.value() }, result)
+  claim 0 <= result <= certain
+  claim if part.value() == whole.value() { result == certain }
+
+  share = part.mul_int(certain).div_rounded(whole, :ceiling) else panic("no visit reached this age")
+  share.to_int() else panic("a share is never more than certain")
 }
 
 pub type Span = untested | at_least(hops: Int) | about(hops: Int)

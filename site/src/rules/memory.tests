@@ -43,3 +43,11 @@ test "one early slip doesn't outweigh a good morning" {
 }
 
 test "exactly half isn't most" { expect span([slip(2), held(9)]) == :about(1) }
+
+// This came from a morning on Kapok 1279. The share that lasted from 9 to 13 hops is
+// 28/29 * 16/20 * 12/13 * 9/11 * 6/7, which is 50.002%.
+test "a share that's only just over half is still most" {
+  holds = [2, 2, 2, 2, 3, 3, 3, 3, 4, 4, 4, 5, 8, 8, 13, 16, 18, 18, 19]
+  slips = [2, 4, 4, 4, 4, 5, 6, 6, 9, 14]
+  expect span(holds.map(held) + slips.map(slip)) == :about(13)
+}
