@@ -109,10 +109,60 @@ fn share_of(part: Integer, whole: Integer) -> Int {
 
 pub type Span = untested | at_least(hops: Int) | about(hops: Int)
 
-// The greatest age to which more than half of the visits lasted.
+spec fn most_lasted(tests: [Recall], age: Int) -> Bool {
+  survival(tests, age).part * 2 > survival(tests, age).whole
+}
+
+// The greatest age to which more than half of the visits lasted, as far as any was tested.
+pub spec fn is_span_of(tests: [Recall], figure: Span) -> Bool {
+  opaque
+
+  :about(hops) | :at_least(hops) = figure else return tests.size == 0
+  was_reached = tests.size > 0 and (hops == 0 or any test in tests { test.age >= hops })
+  has_older = any test in tests { test.age > hops }
+  is_greatest = if figure is :about(_) {
+    has_older and not most_lasted(tests, hops + 1)
+  } else {
+    not has_older
+  }
+
+  hops >= 0 and was_reached and is_greatest and every age in 0..=hops { most_lasted(tests, age) }
+}
+
 pub fn span(tests: [Recall]) -> Span {
+  claim is_span_of(tests, result)
+
+  // Nobody is told that their memory ran out, except at an age when they did slip.
+  claim if result is :about(hops) {
+    any test in tests { test.has_slipped and test.age == hops + 1 }
+  }
+
   if tests.is_empty() { return :untested }
   shares = curve(tests)
+  prove every age, share in shares { (share * 2 > certain) == most_lasted(tests, age) } by {
+    rounding_keeps_half(survival(tests, age), share)
+  }
+
+  prove every age in 1..shares.size {
+    if most_lasted(tests, age - 1) and not most_lasted(tests, age) {
+      any test in tests { test.has_slipped and test.age == age }
+    }
+  } by {
+    fades_only_at_a_slip(tests, age)
+  }
+
+  prove most_lasted(tests, 0)
   faded_at = shares.find_where(share => share * 2 <= certain) else return :at_least(shares.size - 1)
   :about(faded_at - 1)
+}
+
+proof fn rounding_keeps_half(exact: Fraction, share: Int) {
+  require rounds_up_to(exact, share)
+  claim (share * 2 > certain) == (exact.part * 2 > exact.whole)
+}
+
+proof fn fades_only_at_a_slip(tests: [Recall], age: Int) {
+  require age >= 1 and any test in tests { test.age >= age }
+  require most_lasted(tests, age - 1) and not most_lasted(tests, age)
+  claim any test in tests { test.has_slipped and test.age == age }
 }

@@ -1,6 +1,6 @@
 // What the morning came to, hole by hole. Everything on the noon map is read from this.
 import ./hole { Flow, Hole, Sip, fits }
-import ./memory { Recall, Span, span }
+import ./memory { Recall, Span, is_span_of, span }
 import ./round { Round, arrivals }
 import ./trunk { Spot }
 import ./verdict { Verdict, judge, lesson }
@@ -87,6 +87,7 @@ spec fn describes(report: Report, round: Round, hole: Int) -> Bool {
 fn report_on(round: Round, index: Int, recalls: [Recall]) -> Report {
   claim describes(result, round, index)
   claim result.drunk == round.holes[index].drunk()
+  claim is_span_of(recalls.filter(recall => recall.hole == index), result.memory)
 
   hole = round.holes[index]
   Report {
@@ -106,6 +107,9 @@ pub fn Review.new(round: Round) -> Review {
   claim result.reports.size == round.tree.sites.size
   claim every hole, report in result.reports { describes(report, round, hole) }
   claim result.reports.sum(report => report.drunk) == round.drunk()
+  claim every hole, report in result.reports {
+    is_span_of(result.recalls.filter(recall => recall.hole == hole), report.memory)
+  }
 
   recalls = memory.recalls(round)
   reports = List.filled_by(round.holes.size, hole => report_on(round, hole, recalls))
