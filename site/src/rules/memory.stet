@@ -4,8 +4,8 @@
 // be wasted. Hopping elsewhere counts as remembering the visit, and going back as a slip.
 import big { Integer }
 import ./hole { Hole }
-import ./round { Round }
-import ./verdict { is_low, lesson }
+import ./round { Hop, Round, arrivals }
+import ./verdict { is_low, judge, lesson }
 
 // The last test of one visit, which came `age` hops after it.
 pub data Recall { hole: Int, age: Int, has_slipped: Bool }
@@ -13,14 +13,8 @@ pub data Recall { hole: Int, age: Int, has_slipped: Bool }
 pub fn recalls(played: Round) -> List<Recall> {
   var round = Round(played.tree), by_visit = Map<(Int, Int), Recall>()
   for hop in played.hops {
-    for index in round.holes_in_reach() {
-      hole = round.holes[index]
-      if not is_a_trap(hole) { continue }
-      by_visit[(index, hole.sips.size)] = Recall {
-        hole: index,
-        age: hole.hops_untouched + 1,
-        has_slipped: hop == :to_hole(index),
-      }
+    for recall in tested_by(round, hop) {
+      by_visit[(recall.hole, round.holes[recall.hole].sips.size)] = recall
     }
 
     _ = round.make(hop)
@@ -29,9 +23,39 @@ pub fn recalls(played: Round) -> List<Recall> {
   by_visit.values()
 }
 
+// The visits that are put to the test by making this hop next.
+fn tested_by(round: Round, hop: Hop) -> List<Recall> {
+  claim result.map(recall => recall.hole)
+    == round.holes_in_reach().filter(hole => is_a_trap(round.holes[hole]))
+  claim every recall in result { recall.has_slipped == (hop == :to_hole(recall.hole)) }
+
+  // An age counts the hops from her last visit to this one.
+  claim every recall in result {
+    visits = arrivals(round.hops, recall.hole)
+    visits.size > 0 and visits[visits.size - 1] + recall.age == round.hops.size + 1
+  }
+
+  traps = round.holes_in_reach().filter(hole => is_a_trap(round.holes[hole]))
+  traps.map(hole => Recall {
+    hole,
+    age: round.holes[hole].hops_untouched + 1,
+    has_slipped: hop == :to_hole(hole),
+  })
+}
+
 // Whether a hop to this hole would be premature.
 fn is_a_trap(hole: Hole) -> Bool {
   lesson(hole.sips) is not none and is_low(hole.drops + hole.flow.rate, hole.flow.capacity)
+}
+
+// So a slip is just what the map of wasted returns calls premature.
+pub fn traps_are_premature(hole: Hole) -> Bool {
+  claim result
+
+  var visited = copy hole
+  visited.seep()
+  visited.drink()
+  is_a_trap(hole) == (judge(visited, hole.sips.size) == :premature)
 }
 
 pub const certain = 10_000

@@ -1,5 +1,7 @@
-import ./round { Hop, replay }
-import ./samples { quick, slow, small_tree, steady, visiting }
+import random
+import ./round { replay }
+import ./samples { quick, slow, small_tree, steady, visiting, wandering }
+import ./tree { Seed, Species, Tree, grow }
 
 fn held(age: Int) -> Recall { Recall { hole: slow, age, has_slipped: false } }
 fn slip(age: Int) -> Recall { Recall { hole: slow, age, has_slipped: true } }
@@ -50,4 +52,61 @@ test "a share that's only just over half is still most" {
   holds = [2, 2, 2, 2, 3, 3, 3, 3, 4, 4, 4, 5, 8, 8, 13, 16, 18, 18, 19]
   slips = [2, 4, 4, 4, 4, 5, 6, 6, 9, 14]
   expect span(holds.map(held) + slips.map(slip)) == :about(13)
+}
+
+// A plain model, which goes by the tree and the list of hops alone. It takes each visit in turn,
+// and looks ahead for the last hop that tested it. Here hops are counted from 0.
+fn modeled_recalls(tree: Tree, hops: [Hop], hole: Int) -> List<Recall> {
+  site = tree.sites[hole]
+  var found = List<Recall>(), previous: Int? = none, is_known = false
+  for visited, hop in hops {
+    if hop != :to_hole(hole) { continue }
+    if previous is some(before) and (visited - before) * site.flow.rate < site.flow.capacity {
+      is_known = true
+    }
+
+    previous = visited
+
+    var last_test: Recall? = none
+    for later in visited + 1..hops.size {
+      (age, went_back) = (later - visited, hops[later] == hop)
+      can_see = (side_after(tree, hops[..later]) - site.spot.side).floor_mod(10) is 0..=2 | 8..=9
+      if is_known and can_see and age >= 2 and age * site.flow.rate * 2 < site.flow.capacity {
+        last_test = Recall { hole, age, has_slipped: went_back }
+      }
+
+      if went_back { break }
+    }
+
+    if last_test is some(recall) { found.push(recall) }
+  }
+
+  found
+}
+
+fn side_after(tree: Tree, hops: [Hop]) -> Int {
+  latest = hops.last() else return 0
+  match latest {
+    :to_hole(hole) => tree.sites[hole].spot.side
+    :circle_left => side_after(tree, hops[..hops.size - 1]) - 2
+    :circle_right => side_after(tree, hops[..hops.size - 1]) + 2
+  }
+}
+
+fn expect_modeled_recalls(round: Round) {
+  holes = List.filled_by(round.holes.size, hole => hole)
+  expect recalls(round).sorted_by(recall => recall.hole)
+    == holes.flat_map(hole => modeled_recalls(round.tree, round.hops, hole))
+}
+
+test "whole mornings test the same visits as the plain model, at the same ages" (
+  species: Species,
+  seed: Seed,
+) {
+  var rng = random.new(seed)
+  expect_modeled_recalls(wandering(grow(species, seed), rng.bytes(60)))
+}
+
+test "so do mornings on the small tree, where returns come quickly" (choices: List<u8>) {
+  expect_modeled_recalls(wandering(small_tree(40), choices))
 }

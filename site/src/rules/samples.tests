@@ -35,7 +35,7 @@ pub fn wandering(tree: Tree, choices: [u8]) -> Round {
   var round = Round(tree)
   for choice in choices {
     var options = round.holes_in_reach().map(hole => Hop.to_hole(hole))
-    options.push(:circle_left)
+    options.extend([:circle_left, :circle_right])
     _ = round.make(options[Int(choice) % options.size])
   }
 
