@@ -1,6 +1,6 @@
 import json
-import test_tabs { BrowserTab, css, open_tab, wait }
-import ./helpers { berries, hop, open_inga, open_noon, snail, tally }
+import test_tabs { BrowserTab, css, open_blank_tab, open_tab, wait }
+import ./helpers { berries, hop, open_inga, open_noon, open_tree, remark, snail, tally }
 
 with test_tabs
 
@@ -15,6 +15,32 @@ test "a morning survives a reload" {
   hop(tab, [berries, snail])
   tab.reload()
   expect tally(tab) == ["6:20", "31"]
+}
+
+// These two spell out what players already have, and grow their trees by the page's own JavaScript.
+test "an old link still opens its tree" {
+  (code, first_drink) = each(
+    ("inga-99999", "16 of 28 drops"),
+    ("cedro-7", "13 of 28 drops"),
+    ("kapok-42", "30 of 37 drops"),
+  )
+  tab = open_tree(code)
+  tab.press("1")
+  wait(1s)
+  expect remark(tab)[0] == first_drink
+}
+
+test "an old saved morning still comes to the same total" {
+  (tree_name, time, drunk) = each(
+    (`{"species":"inga","seed":99999}`, "6:50", 20 + 18 + 25),
+    (`{"species":"cedro","seed":7}`, "6:40", 12 + 24 + 28),
+    (`{"species":"kapok","seed":42}`, "6:30", 22 + 30 + 23),
+  )
+  made = `[{"to_hole":1},"circle_right",{"to_hole":4},"circle_left",{"to_hole":2}]`
+  tab = open_blank_tab()
+  tab.store(:local, "morning", `{"tree":` + tree_name + `,"hops":` + made + `}`)
+  tab.visit("/")
+  expect tally(tab) == [time, "{drunk}"]
 }
 
 test "the game goes on when nothing can be saved" {

@@ -1,4 +1,4 @@
-// Steps that the page tests share. They all play Inga 1, whose holes are these, from left to right.
+// Steps that the page tests share. Most play Inga 1, whose holes are these, from left to right.
 //
 //     hole  side  place                 rate  capacity  at dawn
 //     A     0     below the butterfly   1     25        21
@@ -19,8 +19,10 @@ pub const snail = "Hole below the snail"
 pub const bromeliad = "Hole above the bromeliad"
 pub const berries = "Hole below the berries"
 
-pub fn open_inga() -> BrowserTab {
-  tab = open_tab("/?tree=inga-1")
+pub fn open_inga() -> BrowserTab { open_tree("inga-1") }
+
+pub fn open_tree(code: Str) -> BrowserTab {
+  tab = open_tab("/?tree={code}")
   tab.set_frame_rate(8)
 
   // Sound needs a real browser, which is much slower than the simulated one.
