@@ -1,5 +1,8 @@
+import random
 import test_tabs { css, role, wait }
-import ./helpers { berries, bromeliad, butterfly, hop, open_inga, remark, snail, tally }
+import ./helpers { berries, bromeliad, butterfly, hop, open_inga, open_tree, remark, snail, tally }
+import ./rules/samples { wandering }
+import ./rules/tree { Species, grow }
 
 with test_tabs
 
@@ -90,6 +93,44 @@ test "full, emptied and unvisited holes are all drawn alike" {
       })
 
       expect drawn.all(it => it == drawn[0])
+    }
+  }
+}
+
+// Where a hole is drawn and how it's squeezed, by how many sides it is to her right.
+table drawn_at(rightward: Int) -> (Str, Str)? {
+  8    => ("-222.0", "0.66")
+  9    => ("-122.6", "0.93")
+  0    => ("0.0", "1.00")
+  1    => ("122.6", "0.93")
+  2    => ("222.0", "0.66")
+  else => none
+}
+
+// test/holes-alike.mjs checks that holes differ in nothing else.
+test "all morning, just the holes in sight are drawn, and they differ only by their places" {
+  set_time_limit(120s)
+  species = Species.all[each(0..3)]
+  var rng = random.new(1)
+  round = wandering(grow(species, 42), rng.bytes(60))
+  tab = open_tree("{species.name}-42")
+  tab.set_frame_rate(4)
+  for made, move in round.hops {
+    hop(tab, [
+      match move {
+        :to_hole(hole) => "Hole {round.tree.place_of(hole)}"
+        :circle_left => "Circle left"
+        :circle_right => "Circle right"
+      },
+    ])
+    expect tab.count(css(".hole")) * 2 == round.holes.size
+    facing = round.route()[made + 1].side
+    for hole, site in round.tree.sites {
+      (x, squeeze) = drawn_at((site.spot.side - facing).floor_mod(10)) else continue
+      drawn = css("[aria-label='Hole {round.tree.place_of(hole)}']")
+      y = 600 - 67 * site.spot.level
+      expect tab.attribute(drawn, "transform") == "translate({x} {y}.0) scale({squeeze} 1)"
+      expect tab.is_disabled(drawn) == (move == :to_hole(hole) or made + 1 == species.hops)
     }
   }
 }
