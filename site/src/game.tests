@@ -17,6 +17,26 @@ test "a morning survives a reload" {
   expect tally(tab) == ["6:20", "31"]
 }
 
+test "two tabs play separately, and the one that moved last is kept" {
+  first = open_inga()
+  second = open_tab("/")
+  first.click(berries)
+  second.click(snail)
+  wait(1s)
+  expect tally(first) == ["6:10", "20"] and tally(second) == ["6:10", "10"]
+
+  (mover, other, drunk) = if each(true, false) {
+    (first, second, "20")
+  } else {
+    (second, first, "10")
+  }
+
+  hop(mover, ["Circle left"])
+  expect tally(other)[0] == "6:10"
+  other.reload()
+  expect tally(other) == ["6:20", drunk]
+}
+
 // These two spell out what players already have, and grow their trees by the page's own JavaScript.
 test "an old link still opens its tree" {
   (code, first_drink) = each(
