@@ -73,7 +73,15 @@ pub fn Round.current_hole(self) -> Int? {
 }
 
 // The drink that she has just had, if she's at a hole.
-pub fn Round.current_sip(self) -> Sip? { @holes[try @current_hole()].sips.last() }
+pub fn Round.current_sip(self) -> Sip? {
+  claim if @hops.last() is some(:to_hole(hole)) {
+    result is some(sip) and sip.hop == @hops.size and @holes[hole].sips.has(sip)
+  } else {
+    result is none
+  }
+
+  @holes[try @current_hole()].sips.last()
+}
 
 pub fn Round.allows(self, hop: Hop) -> Bool {
   spec is_morning = @hops.size < @tree.hops

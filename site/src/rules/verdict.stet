@@ -49,4 +49,9 @@ pub proof fn shown_rates_are_true(hole: Hole) {
   claim every sip in hole.sips {
     if rate_shown(sip) is some(rate) { rate == hole.flow.rate }
   }
+
+  // It's told at just those drinks that the review takes to have taught it.
+  claim every i, sip in hole.sips {
+    (rate_shown(sip) is not none) == (i > 0 and sip.drops < hole.flow.capacity)
+  }
 }
