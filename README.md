@@ -27,28 +27,47 @@ Decided here, where it's silent:
 - A return is **wasted** if the hole is less than half full. It's **premature** if the rate was known before it, and **excused** otherwise.
 - A hole is **neglected** if it spilled more than she drank from it, or if she never came.
 - **Memory** is estimated from choices. While a hole with a known rate is in reach and under half full, hopping elsewhere counts as remembering the last visit, and going back as a slip. The figure is the greatest age to which more than half of the visits lasted, by a Kaplan-Meier curve. Luck looks like memory, so it tends to flatter.
+- A species and a number always name the same tree, in every later version too, since that's all that a link or a saved morning says of it.
 - The total is set between a baby's, who hops at random, and Grandmother's, who sees all the sap and plans three hops ahead. Hers needn't be the best possible.
 
 ## What's proved
 
-These hold for the code in site/src/rules, in any call that returns. No proof covers what's drawn.
+These hold for the code in site/src/rules, in any call that returns. No proof covers what's drawn, or that the page hands the rules the right hop.
+
+**The morning**
 
 - At each hop, the hole that she lands at is emptied and she's credited with all that it held. Every other gains exactly its rate, up to its capacity. Rates and capacities never change.
 - Every drop was drunk, was spilled or is still in its hole.
-- From every side of every generated tree, exactly half of the holes count as in sight. She never drinks from one of the others, or hops after noon. That the other hops are allowed is only tested.
-- Just those returns that find a hole under half full are judged wasted.
-- If one is judged premature, no rate but the true one fits the earlier drinks at that hole. If it's excused, a faster rate fits them too. A first drink is taken to fit any rate.
-- A rate that's worked out from a drink is the hole's true rate.
-- The memory curve stays between 0 and 100%, never rises, and stays at 100% if there were no slips. Finding the slips, and the curve's values, are only tested.
+- She sees two sides each way. From every side of every generated tree, that's exactly half of the holes.
+- Until noon she can circle, or hop to any other hole in sight. Every other hop is refused. From any point, she can reach noon without another drink.
+- A list of hops is replayed up to the first that's refused. Saving and loading that list are only tested.
+- A hole has one drink for each hop that landed there. Every drink but the first is a return, and its wait is the number of hops since the drink before.
+- A rate is worked out at just those returns that find the hole short of full, and it's the true rate.
+
+**The review**
+
+- Each hole's report has just those drinks, and what was drunk and spilled there. The drinks add up to her total. Its letter, its place's name and its chart are only tested.
+- The time at which a rate was learned is that of the first return that found the hole short of full.
+- Just those returns that find a hole under half full are wasted, and just those that come after that time are premature.
+- If one is premature, no rate but the true one fits the earlier drinks at that hole. If it's excused, a faster rate fits them too. A first drink is taken to fit any rate.
+- The list of wasted returns has all of them and nothing else, and agrees with the counts of each kind. The premature ones come first, and each kind is in time order.
+- The list of neglected holes has just those that the rule above names, with the largest spill first. A hole that she came to, and that spilled nothing, is never on it.
+
+**Memory**
+
+- One hop tests just those holes in reach where a return would be premature. The age is the number of hops since her last visit there, and it's a slip just if she goes back. Going through the morning, and keeping each visit's last test, is only tested.
+- Given those tests, each value of the curve is the exact Kaplan-Meier share, rounded up to a hundredth of a percent. It stays between 0 and 100%, never rises, and stays at 100% if there were no slips.
+- The figure is the greatest tested age at which the exact share is over half, and a hole's figure goes by just that hole's tests. Memory is only said to have run out at an age when she slipped.
 
 ## What's only tested
 
-- The review's drinks and verdicts are compared with a plain model, on generated mornings.
-- Page tests compare the maps, lists, charts, table and replay with a morning that was worked out by hand. That covers neglect and memory.
-- All holes are drawn alike, and only those in sight are drawn.
-- The rivals, ranks, links, saving, keys, presses in mid-hop, and the fit on a phone.
+- The review's drinks and verdicts, and the ages of the visits that slipped or were remembered, are compared with plain models on generated mornings.
+- Page tests compare the maps, lists, charts, table and replay with a morning that was worked out by hand.
+- Holes look identical. test/holes-alike.mjs plays a morning on each species in Chromium, and compares every attribute and computed style of every hole, at rest and in mid-hop. It leaves out hovering, focus and the keyboard's numbers. A page test checks where each hole is drawn, and that only those in sight are.
+- Each number keeps its tree. All 99,999 trees of each species are compared with a recorded fingerprint, and the page opens a link and a saved morning for one of each.
+- The rivals, ranks, saving, two tabs, keys, presses in mid-hop, and the fit on a phone.
 
-The artwork was checked by eye. The sound runs in a test, but nobody has listened to it.
+Indexes, overflow and the ranges of numbers are checked at run time, wherever the compiler hasn't proved them. The artwork was checked by eye. The sound runs in a test, but nobody has listened to it.
 
 ## The code
 
