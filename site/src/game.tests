@@ -1,6 +1,8 @@
 import json
 import test_tabs { BrowserTab, css, open_blank_tab, open_tab, wait }
-import ./helpers { berries, hop, open_inga, open_noon, open_tree, remark, snail, tally }
+import ./helpers {
+  berries, hop, open_inga, open_noon, open_tree, play_until_noon, remark, snail, tally,
+}
 
 with test_tabs
 
@@ -130,6 +132,17 @@ test "a link to the same tree, or to none, leaves the morning alone" {
   expect tally(tab) == ["6:10", "20"] and not tab.is_visible("Stay here")
   tab.visit("/?tree=oak-1")
   expect tally(tab) == ["6:10", "20"] and tab.is_visible("That link doesn't name a tree.")
+}
+
+test "a link asks before it ends a morning whose noon map hasn't been seen" {
+  set_time_limit(120s)
+  tab = open_inga()
+  play_until_noon(tab)
+  tab.visit("/?tree=cedro-7")
+  expect tab.is_visible("Stay here")
+  tab.click("Stay here")
+  tab.click("See the noon map")
+  expect tab.is_visible("1 premature, 2 excused")
 }
 
 test "after noon, she can climb the same tree or another" {
