@@ -1,8 +1,10 @@
 import json
+import random
 import test_tabs { BrowserTab, css, open_blank_tab, open_tab, wait }
 import ./helpers {
   berries, hop, open_inga, open_noon, open_tree, play_until_noon, remark, snail, tally,
 }
+import ./rules/samples { wandering }
 
 with test_tabs
 
@@ -143,6 +145,50 @@ test "a link asks before it ends a morning whose noon map hasn't been seen" {
   tab.click("Stay here")
   tab.click("See the noon map")
   expect tab.is_visible("1 premature, 2 excused")
+}
+
+// Saves a morning that stops at or next to dawn or noon, and returns how many hops it has.
+fn store_some_morning(tab: BrowserTab, played: TreeName) -> Int {
+  noon = played.species.hops
+  var rng = random.new(played.seed)
+  made = wandering(grow(played.species, played.seed), rng.bytes(each(0, 1, noon - 1, noon))).hops
+  tab.store(:local, "morning", json.encode(Morning { tree: played, hops: made }))
+  made.size
+}
+
+test "no link takes away a hop unless the player agrees" (played: TreeName, other: TreeName) {
+  set_time_limit(120s)
+  tab = open_blank_tab()
+  made = store_some_morning(tab, played)
+  linked = each(played, other)
+  tab.visit("/?tree={linked.code()}")
+  was_asked = tab.is_visible("Stay here")
+  expect was_asked == (made > 0 and (linked != played or made == played.species.hops))
+
+  has_agreed = was_asked and each(false, true)
+  if was_asked {
+    tab.click(if has_agreed { "Climb it" } else { "Stay here" })
+  }
+
+  (climbed, kept) = if made == 0 or has_agreed { (linked, 0) } else { (played, made) }
+  tab.reload()
+  expect tab.is_visible("{climbed.title()}: choose a tree")
+  expect tab.is_visible("{(climbed.species.hops - kept).with_noun("hop", "hops")} to noon")
+}
+
+test "the chooser warns from the first hop until the noon map is open" (played: TreeName) {
+  set_time_limit(120s)
+  tab = open_blank_tab()
+  made = store_some_morning(tab, played)
+  tab.visit("/")
+  tab.press("t")
+  expect tab.is_visible(css(".warning")) == (made > 0)
+}
+
+test "the chooser doesn't warn someone who's looking at the noon map" {
+  tab = open_noon()
+  tab.press("t")
+  expect tab.is_visible("Climb it") and not tab.is_visible(css(".warning"))
 }
 
 test "after noon, she can climb the same tree or another" {
