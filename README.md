@@ -28,6 +28,7 @@ Decided here, where it's silent:
 - A hole is **neglected** if it spilled more than she drank from it, or if she never came.
 - **Memory** is estimated from choices. While a hole with a known rate is in reach and under half full, hopping elsewhere counts as remembering the last visit, and going back as a slip. The figure is the greatest age to which more than half of the visits lasted, by a Kaplan-Meier curve. Luck looks like memory, so it tends to flatter.
 - A species and a number always name the same tree, in every later version too, since that's all that a link or a saved morning says of it.
+- A link asks before it replaces a morning that has any hops, even a finished one. The chooser warns of that too, unless the noon map is open.
 - The total is set between a baby's, who hops at random, and Grandmother's, who sees all the sap and plans three hops ahead. Hers needn't be the best possible.
 
 ## What's proved

@@ -23,7 +23,9 @@ pub var leap: Leap? = none
 
 pub live tree = grow(@name.species, @name.seed)
 pub live round = replay(@tree, @hops)
-pub live is_under_way = not @round.hops.is_empty() and not @round.is_noon()
+
+// The noon map is what a morning is played for, so it isn't over until that's open.
+pub live is_under_way = not @round.hops.is_empty() and not @is_reviewing
 
 pub fn random_seed() -> Seed { 1 + Random.below(last_seed) }
 
@@ -53,7 +55,11 @@ task follow_link {
     return
   }
 
-  if @is_under_way and (linked == @name or not await agrees_to_leave(linked)) { return }
+  if @is_under_way {
+    is_playing_it = linked == @name and not @round.is_noon()
+    if is_playing_it or not await agrees_to_leave(linked) { return }
+  }
+
   start(linked)
 }
 

@@ -5,6 +5,7 @@ import ./helpers {
   berries, hop, open_inga, open_noon, open_tree, play_until_noon, remark, snail, tally,
 }
 import ./rules/samples { wandering }
+import ./rules/tree { Species }
 
 with test_tabs
 
@@ -147,20 +148,23 @@ test "a link asks before it ends a morning whose noon map hasn't been seen" {
   expect tab.is_visible("1 premature, 2 excused")
 }
 
-// Saves a morning that stops at or next to dawn or noon, and returns how many hops it has.
-fn store_some_morning(tab: BrowserTab, played: TreeName) -> Int {
+// Saves a morning that stops at or next to dawn or noon. Returns its tree, and its number of hops.
+fn store_some_morning(tab: BrowserTab) -> (TreeName, Int) {
+  played = TreeName { species: each(Species.inga, :cedro, :kapok), seed: 7 }
   noon = played.species.hops
   var rng = random.new(played.seed)
   made = wandering(grow(played.species, played.seed), rng.bytes(each(0, 1, noon - 1, noon))).hops
   tab.store(:local, "morning", json.encode(Morning { tree: played, hops: made }))
-  made.size
+  (played, made.size)
 }
 
-test "no link takes away a hop unless the player agrees" (played: TreeName, other: TreeName) {
+test "no link takes away a hop unless the player agrees" {
   set_time_limit(120s)
   tab = open_blank_tab()
-  made = store_some_morning(tab, played)
-  linked = each(played, other)
+  (played, made) = store_some_morning(tab)
+  next_species = Species.all[(Int(played.species) + 1) % 3]
+  linked =
+    each(played, TreeName { ..played, seed: 8 }, TreeName { ..played, species: next_species })
   tab.visit("/?tree={linked.code()}")
   was_asked = tab.is_visible("Stay here")
   expect was_asked == (made > 0 and (linked != played or made == played.species.hops))
@@ -176,10 +180,10 @@ test "no link takes away a hop unless the player agrees" (played: TreeName, othe
   expect tab.is_visible("{(climbed.species.hops - kept).with_noun("hop", "hops")} to noon")
 }
 
-test "the chooser warns from the first hop until the noon map is open" (played: TreeName) {
+test "the chooser warns from the first hop until the noon map is open" {
   set_time_limit(120s)
   tab = open_blank_tab()
-  made = store_some_morning(tab, played)
+  (played, made) = store_some_morning(tab)
   tab.visit("/")
   tab.press("t")
   expect tab.is_visible(css(".warning")) == (made > 0)
