@@ -42,6 +42,15 @@ test "two tabs play separately, and the one that moved last is kept" {
   expect tally(other) == ["6:20", drunk]
 }
 
+test "a morning survives a reload after a hop in another tab" {
+  first = open_inga()
+  second = open_tree("cedro-7")
+  hop(first, [berries, snail])
+  hop(second, ["Circle left"])
+  first.reload()
+  expect tally(first) == ["6:20", "31"]
+}
+
 // These two spell out what players already have, and grow their trees by the page's own JavaScript.
 test "an old link still opens its tree" {
   (code, first_drink) = each(
