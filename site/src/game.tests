@@ -4,6 +4,7 @@ import test_tabs { BrowserTab, css, open_blank_tab, open_tab, wait }
 import ./helpers {
   berries, hop, open_inga, open_noon, open_tree, play_until_noon, remark, snail, tally,
 }
+import ./narration { time_of_day }
 import ./rules/samples { wandering }
 import ./rules/tree { Species }
 
@@ -49,6 +50,53 @@ test "a morning survives a reload after a hop in another tab" {
   hop(second, ["Circle left"])
   first.reload()
   expect tally(first) == ["6:20", "31"]
+}
+
+fn expect_showing(tab: BrowserTab, expected: Morning) {
+  played = replay(grow(expected.tree.species, expected.tree.seed), expected.hops)
+  expect tab.is_visible("{expected.tree.title()}: choose a tree")
+  expect tally(tab) == [time_of_day(expected.hops.size, played.tree.hops), "{played.drunk()}"]
+}
+
+// The model is the morning that each tab shows, and the one that was played last.
+test "whatever three tabs do, a reload takes back no hop, and a new tab has the latest morning" {
+  set_time_limit(120s)
+  var rng = random.new(each(0..6))
+  var tabs = List.filled_by(3, _ => open_inga())
+  var last_played = Morning { tree: TreeName { species: :inga, seed: 1 } }
+  var mornings = List.filled(3, last_played)
+  for _ in 0..35 {
+    i = rng.below(3)
+    shown = copy mornings[i]
+    match rng.below(10) {
+      0..=3 => {
+        played = replay(grow(shown.tree.species, shown.tree.seed), shown.hops)
+        hole = played.holes_in_reach()[rng.below(2)]
+        hop(tabs[i], ["Hole {played.tree.place_of(hole)}"])
+        last_played = Morning { ..shown, hops: shown.hops + [:to_hole(hole)] }
+        mornings[i] = last_played
+      }
+      4..=7 => {
+        tabs[i].reload()
+        has_gone_on = last_played.tree == shown.tree and last_played.hops.starts_with(shown.hops)
+        if has_gone_on or shown.hops.is_empty() { mornings[i] = last_played }
+      }
+      8 => {
+        last_played = Morning { tree: TreeName { species: :inga, seed: 1 + rng.below(2) } }
+        tabs[i].press("t")
+        tabs[i].type("Tree number", "{last_played.tree.seed}")
+        tabs[i].click("Climb it")
+        mornings[i] = last_played
+      }
+      else => {
+        tabs[i].close()
+        tabs[i] = open_tab("/")
+        mornings[i] = last_played
+      }
+    }
+
+    for at, tab in tabs { expect_showing(tab, mornings[at]) }
+  }
 }
 
 // These two spell out what players already have, and grow their trees by the page's own JavaScript.
