@@ -2,7 +2,7 @@
 
 A memory game. A pygmy marmoset hops round a trunk, drinking from sap holes that all look alike and refill at different rates. You see how full a hole was only once you've emptied it, and half of them are always out of sight. At noon, a map of the unrolled trunk shows your wasted returns, the holes that you neglected, and how many hops a visit stayed in your memory. You can also replay the morning with the sap on show, or watch Grandmother do it better.
 
-Press a hole to hop there and drink. On a keyboard, the numbers pick a hole from the left, the arrows circle the trunk, T chooses a tree, and ? gives help. There are three sizes of tree, and each has a number, so a friend can climb the same one. A morning outlasts a reload. Two tabs play separately, and the one that moved last is kept.
+Press a hole to hop there and drink. On a keyboard, the numbers pick a hole from the left, the arrows circle the trunk, T chooses a tree, and ? gives help. There are three sizes of tree, and each has a number, so a friend can climb the same one. Tabs play separately, and each one's morning outlasts a reload. A new tab takes up the morning that was played last, and so does a reloaded one if that loses none of its hops.
 
 The page is written in Stet, whose pages are experimental. It has been tried only in Chromium.
 

@@ -4,7 +4,7 @@ import router
 import storage
 import widgets/dialog
 import widgets/toasts
-import ./rules/morning { Morning, TreeName, read_code, seed_of_day }
+import ./rules/morning { Morning, TreeName, read_code, resumed, seed_of_day }
 import ./rules/round { Hop, replay }
 import ./rules/tree { Seed, grow, last_seed }
 import ./scene/leap { Leap }
@@ -12,17 +12,18 @@ import ./sound
 
 const leap_milliseconds = 480.0
 
-// Each tab plays its own morning, and a reload takes up whichever was played last.
+// Each tab keeps its own morning for a reload, and the latest of them all is kept for a new tab.
 var first_morning = Morning { tree: TreeName { species: :inga, seed: todays_seed() } }
-live saved = storage.slot("morning", @first_morning)
+live own = storage.slot("tab-morning", @first_morning, area: :session)
+live latest = storage.slot("morning", @first_morning)
 
-pub var name = @saved.value.tree
-var hops = @saved.value.hops
+var playing = resumed(@own.value, @latest.value)
 pub var is_reviewing = false
 pub var leap: Leap? = none
 
+pub live name = @playing.tree
 pub live tree = grow(@name.species, @name.seed)
-pub live round = replay(@tree, @hops)
+pub live round = replay(@tree, @playing.hops)
 
 // The noon map is what a morning is played for, so it isn't over until that's open.
 pub live is_under_way = not @round.hops.is_empty() and not @is_reviewing
@@ -38,12 +39,19 @@ pub fn start(take chosen: TreeName) {
   make.stop()
   @leap = none
   @is_reviewing = false
-  @name = chosen
-  @hops = []
-  save()
+  play_and_save(Morning { tree: chosen })
 }
 
-fn save() { @saved.set(Morning { tree: @name, hops: @hops }) }
+fn play_and_save(take changed: Morning) {
+  @playing = changed
+  @own.set(@playing)
+  @latest.set(@playing)
+}
+
+// Another tab may replace the latest morning before this one has made a hop.
+task keep_resumed_morning {
+  if not @playing.hops.is_empty() { @own.set(@playing) }
+}
 
 task follow_link {
   code = router.query("tree") else return
@@ -81,8 +89,7 @@ pub action make(hop: Hop) {
 
   if not @round.allows(hop) { return }
   await fly(Leap { from: @round.spot, to: @round.landing(hop), progress: 0.0 })
-  @hops = @round.hops + [hop]
-  save()
+  play_and_save(Morning { tree: @name, hops: @round.hops + [hop] })
   if @round.current_sip() is some(sip) { sound.drink(sip) }
 }
 

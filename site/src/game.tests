@@ -23,7 +23,7 @@ test "a morning survives a reload" {
   expect tally(tab) == ["6:20", "31"]
 }
 
-test "two tabs play separately, and the one that moved last is kept" {
+test "two tabs play separately, and a new tab takes up the one that moved last" {
   first = open_inga()
   second = open_tab("/")
   first.click(berries)
@@ -39,8 +39,7 @@ test "two tabs play separately, and the one that moved last is kept" {
 
   hop(mover, ["Circle left"])
   expect tally(other)[0] == "6:10"
-  other.reload()
-  expect tally(other) == ["6:20", drunk]
+  expect tally(open_tab("/")) == ["6:20", drunk]
 }
 
 test "a morning survives a reload after a hop in another tab" {
@@ -72,7 +71,8 @@ test "whatever three tabs do, a reload takes back no hop, and a new tab has the 
       0..=3 => {
         played = replay(grow(shown.tree.species, shown.tree.seed), shown.hops)
         hole = played.holes_in_reach()[rng.below(2)]
-        hop(tabs[i], ["Hole {played.tree.place_of(hole)}"])
+        tabs[i].press_in("Hole {played.tree.place_of(hole)}", "enter")
+        wait(1s)
         last_played = Morning { ..shown, hops: shown.hops + [:to_hole(hole)] }
         mornings[i] = last_played
       }
@@ -85,12 +85,13 @@ test "whatever three tabs do, a reload takes back no hop, and a new tab has the 
         last_played = Morning { tree: TreeName { species: :inga, seed: 1 + rng.below(2) } }
         tabs[i].press("t")
         tabs[i].type("Tree number", "{last_played.tree.seed}")
-        tabs[i].click("Climb it")
+        tabs[i].press("enter")
         mornings[i] = last_played
       }
       else => {
         tabs[i].close()
         tabs[i] = open_tab("/")
+        tabs[i].set_frame_rate(8)
         mornings[i] = last_played
       }
     }

@@ -11,6 +11,16 @@ pub TreeName is Json
 pub data Morning { tree: TreeName, hops: List<Hop> = [] }
 pub Morning is Json
 
+// The morning that a tab takes up as it loads, given its own and the one that any tab played last.
+pub fn resumed(own: Morning, latest: Morning) -> Morning {
+  // Whatever other tabs have done, none of this tab's hops is lost.
+  claim every i, hop in own.hops { result.tree == own.tree and result.hops.get(i) == hop }
+  claim result == latest or (result == own and own.hops.size > 0)
+
+  has_gone_on = latest.tree == own.tree and latest.hops.starts_with(own.hops)
+  if has_gone_on or own.hops.is_empty() { latest } else { own }
+}
+
 pub fn TreeName.title(self) -> Text { "{@species.title} {@seed}" }
 pub fn TreeName.code(self) -> Text { "{@species.name}-{@seed}" }
 
