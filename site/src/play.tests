@@ -134,3 +134,13 @@ test "all morning, just the holes in sight are drawn, and they differ only by th
     }
   }
 }
+
+test "the rate is spelled out within the screen of a small phone on its side" {
+  set_time_limit(120s)
+  tab = open_inga()
+  tab.resize(568, 320)
+  hop(tab, [butterfly, berries, butterfly])
+  expect remark(tab)[1] == "That took 2 hops, so it gains 1 drop a hop."
+  box = tab.bounding_box(css(".remark span"))
+  expect box.y + box.height <= 320.0
+}
