@@ -144,3 +144,25 @@ test "the rate is spelled out within the screen of a small phone on its side" {
   box = tab.bounding_box(css(".remark span"))
   expect box.y + box.height <= 320.0
 }
+
+// Kapok 42 begins with holes in sight at the top level and at the bottom one.
+test "on any phone, either way up, the holes and controls are on the screen and apart" {
+  set_time_limit(120s)
+  tab = open_tree("kapok-42")
+  for short in [320, 360, 430] {
+    for long in [480, 533, 568, 640, 740, 932] {
+      for (width, height) in [(short, long), (long, short)] {
+        tab.resize(width, height)
+        holes = tab.bounding_boxes(css(".hole [r='24']"))
+        panels = tab.bounding_boxes(css(".tally, .remark > *, .controls button"))
+        expect holes.size == 8 and panels.size == 5
+        for box in holes + panels {
+          expect box.x >= 0.0 and box.x + box.width <= F64(width)
+          expect box.y >= 0.0 and box.y + box.height <= F64(height)
+        }
+
+        expect not holes.any(hole => panels.any(panel => panel.overlaps(hole)))
+      }
+    }
+  }
+}
