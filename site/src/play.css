@@ -72,7 +72,7 @@ strong { font-family: var(--font-heading); line-height: 1.15; }
 }
 
 /* A phone on its side needs all of its height for the trunk. */
-@media (min-width: 36rem) and (max-width: 66rem) and (max-height: 32rem) {
-  .play { grid-template: "stage tally" auto "stage controls" 1fr / minmax(0, 1fr) 22rem; }
+@media (min-width: 30rem) and (max-width: 66rem) and (max-height: 32rem) {
+  .play { grid-template: "stage tally" auto "stage controls" 1fr / minmax(0, 1fr) min(22rem, 58%); }
   .controls { align-self: end; }
 }
