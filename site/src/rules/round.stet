@@ -25,6 +25,16 @@ pub type Round {
   claim if @hops.last() is some(:to_hole(hole)) {
     0 <= hole < @tree.sites.size and @spot == @tree.sites[hole].spot
   }
+  claim spot_after(@tree, @hops) == @spot
+
+// She begins at the first landmark. This is none only for a place that the tree doesn't have.
+pub spec fn spot_after(tree: Tree, hops: [Hop]) -> Spot? {
+  latest = hops.last() else return tree.marks.get(0)?.spot
+  if latest is :to_hole(hole) { return tree.sites.get(hole)?.spot }
+  from = try spot_after(tree, hops[..hops.size - 1])
+  rightward = if latest == :circle_right { 2 } else { 8 }
+  tree.marks.get((from.side + rightward) % 10)?.spot
+}
 
 // The numbers of the hops that went to this hole, in order. The morning's first hop is number 1.
 pub spec fn arrivals(hops: [Hop], hole: Int) -> [Int] {
@@ -58,10 +68,15 @@ pub fn Round.drunk(self) -> Int { @holes.sum(hole => hole.drunk()) }
 
 // Where she was at dawn, and after each hop.
 pub fn Round.route(self) -> List<Spot> {
+  claim result.size == @hops.size + 1
+  claim every made, spot in result { spot_after(@tree, @hops[..made]) == spot }
+
   var round = Round(@tree)
   var spots: List<Spot> = [round.spot]
-  for hop in @hops {
-    _ = round.make(hop)
+  for made, hop in @hops {
+    invariant round.tree == @tree and round.hops == @hops[..made]
+
+    if not round.make(hop) { panic("a hop that was made once can be made again") }
     spots.push(round.spot)
   }
 
@@ -112,6 +127,11 @@ pub fn Round.holes_in_reach(self) -> List<Int> {
 
 // From left to right, including the one that she's at.
 pub fn Round.holes_in_sight(self) -> List<Int> {
+  claim every hole: Int {
+    result.has(hole)
+      == (0 <= hole < @holes.size and is_in_sight(@spot.side, @tree.sites[hole].spot.side))
+  }
+
   List
     .filled_by(@holes.size, hole => hole)
     .filter(hole => is_in_sight(@spot.side, @tree.sites[hole].spot.side))
