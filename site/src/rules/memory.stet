@@ -4,29 +4,114 @@
 // be wasted. Hopping elsewhere counts as remembering the visit, and going back as a slip.
 import big { Integer }
 import ./hole { Hole }
-import ./round { Hop, Round, arrivals }
-import ./verdict { is_low, judge, lesson }
+import ./round { Hop, Round, arrivals, spot_after }
+import ./tree { Tree }
+import ./trunk { is_in_sight }
+import ./verdict { is_low, judge, lesson, rate_shown }
 
 // The last test of one visit, which came `age` hops after it.
 pub data Recall { hole: Int, age: Int, has_slipped: Bool }
 
-pub fn recalls(played: Round) -> List<Recall> {
-  var round = Round(played.tree), by_visit = Map<(Int, Int), Recall>()
-  for hop in played.hops {
-    for recall in tested_by(round, hop) {
-      by_visit[(recall.hole, round.holes[recall.hole].sips.size)] = recall
-    }
+// Whether the hop after these puts her last visit to this hole to the test.
+spec fn is_tested(tree: Tree, made: [Hop], hole: Int) -> Bool {
+  opaque
 
-    _ = round.make(hop)
+  site = tree.sites.get(hole) else return false
+  spot = spot_after(tree, made) else return false
+  visits = arrivals(made, hole)
+  latest = visits.last() else return false
+  age = made.size + 1 - latest
+  is_rate_known = any i in 1..visits.size {
+    site.flow.rate * (visits[i] - visits[i - 1]) < site.flow.capacity
   }
 
-  by_visit.values()
+  is_in_reach = age >= 2 and is_in_sight(spot.side, site.spot.side)
+  is_in_reach and is_rate_known and site.flow.rate * age * 2 < site.flow.capacity
+}
+
+// Whether the morning had this test of the visit that hop number `visit` made.
+spec fn had_test(tree: Tree, hops: [Hop], visit: Int, test: Recall) -> Bool {
+  made = visit + test.age - 1
+  hop = hops.get(made) else return false
+  arrivals(hops[..made], test.hole).last() == visit
+    and is_tested(tree, hops[..made], test.hole)
+    and test.has_slipped == (hop == :to_hole(test.hole))
+}
+
+pub fn recalls(played: Round) -> List<Recall> {
+  claim result == last_tests(played).values()
+
+  last_tests(played).values()
+}
+
+// Each visit is known by the number of the hop that made it.
+fn last_tests(played: Round) -> Map<Int, Recall> {
+  // No test is made up.
+  claim every visit, kept in result { had_test(played.tree, played.hops, visit, kept) }
+
+  // No tested visit is left out, or given less than the age that it reached.
+  claim every visit: Int {
+    every test: Recall {
+      if had_test(played.tree, played.hops, visit, test) {
+        result.get(visit) is some(kept) and kept.age >= test.age
+      }
+    }
+  }
+
+  var round = Round(played.tree), by_visit = Map<Int, Recall>()
+  for made, hop in played.hops {
+    invariant round.tree == played.tree and round.hops == played.hops[..made]
+    invariant every visit, kept in by_visit { had_test(played.tree, played.hops, visit, kept) }
+    invariant every visit, kept in by_visit { visit + kept.age <= made }
+    invariant every visit: Int {
+      every test: Recall {
+        if visit + test.age <= made and had_test(played.tree, played.hops, visit, test) {
+          by_visit.get(visit) is some(kept) and kept.age >= test.age
+        }
+      }
+    }
+
+    tests = tested_by(round, hop)
+    spec before = by_visit
+    for i, recall in tests {
+      invariant every visit, kept in by_visit {
+        had_test(played.tree, played.hops, visit, kept) and visit + kept.age <= made + 1
+      }
+
+      invariant every visit, earlier in before {
+        by_visit.get(visit) is some(kept) and kept.age >= earlier.age
+      }
+
+      invariant every done in tests[..i] {
+        by_visit.get(made + 1 - done.age) is some(kept) and kept.age == done.age
+      }
+
+      by_visit[made + 1 - recall.age] = recall
+    }
+
+    prove every visit: Int {
+      every test: Recall {
+        if visit + test.age == made + 1 and had_test(played.tree, played.hops, visit, test) {
+          any found in tests { found.age == test.age }
+        }
+      }
+    }
+
+    if not round.make(hop) { panic("a hop that was made once can be made again") }
+  }
+
+  by_visit
 }
 
 // The visits that are put to the test by making this hop next.
 fn tested_by(round: Round, hop: Hop) -> List<Recall> {
+  proved require not round.is_noon()
   claim result.map(recall => recall.hole)
     == round.holes_in_reach().filter(hole => is_a_trap(round.holes[hole]))
+  claim every hole: Int {
+    result.any(recall => recall.hole == hole) == is_tested(round.tree, round.hops, hole)
+  }
+
   claim every recall in result { recall.has_slipped == (hop == :to_hole(recall.hole)) }
 
   // An age counts the hops from her last visit to this one.
@@ -35,12 +120,43 @@ fn tested_by(round: Round, hop: Hop) -> List<Recall> {
     visits.size > 0 and visits[visits.size - 1] + recall.age == round.hops.size + 1
   }
 
+  prove every i, hole in round.holes {
+    is_tested(round.tree, round.hops, i) == (round.allows(:to_hole(i)) and is_a_trap(hole))
+  } by {
+    traps_in_reach_are_tested(round, i)
+  }
+
   traps = round.holes_in_reach().filter(hole => is_a_trap(round.holes[hole]))
   traps.map(hole => Recall {
     hole,
     age: round.holes[hole].hops_untouched + 1,
     has_slipped: hop == :to_hole(hole),
   })
+}
+
+proof fn traps_in_reach_are_tested(round: Round, index: Int) {
+  require not round.is_noon() and 0 <= index < round.holes.size
+  claim is_tested(round.tree, round.hops, index)
+    == (round.allows(:to_hole(index)) and is_a_trap(round.holes[index]))
+
+  hole = round.holes[index]
+  visits = arrivals(round.hops, index)
+  prove visits.size == hole.sips.size
+  prove every i, sip in hole.sips { sip.hop == visits[i] }
+  if visits.size == 0 { return }
+  prove visits[visits.size - 1] + hole.hops_untouched == round.hops.size
+  prove (hole.hops_untouched == 0) == (round.hops.last() == :to_hole(index))
+  prove every i in 1..visits.size {
+    (rate_shown(hole.sips[i]) is not none)
+      == (hole.flow.rate * (visits[i] - visits[i - 1]) < hole.flow.capacity)
+  }
+
+  prove (lesson(hole.sips) is not none) == any i in 1..visits.size {
+    hole.flow.rate * (visits[i] - visits[i - 1]) < hole.flow.capacity
+  }
+
+  prove ((hole.drops + hole.flow.rate) * 2 < hole.flow.capacity)
+    == (hole.flow.rate * (hole.hops_untouched + 1) * 2 < hole.flow.capacity)
 }
 
 // Whether a hop to this hole would be premature.

@@ -107,6 +107,7 @@ pub fn Review.new(round: Round) -> Review {
   claim result.reports.size == round.tree.sites.size
   claim every hole, report in result.reports { describes(report, round, hole) }
   claim result.reports.sum(report => report.drunk) == round.drunk()
+  claim result.recalls == memory.recalls(round)
   claim every hole, report in result.reports {
     is_span_of(result.recalls.filter(recall => recall.hole == hole), report.memory)
   }
