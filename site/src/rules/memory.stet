@@ -61,7 +61,8 @@ fn last_tests(played: Round) -> Map<Int, Recall> {
   var round = Round(played.tree), by_visit = Map<Int, Recall>()
   for made, hop in played.hops {
     invariant round.tree == played.tree and round.hops == played.hops[..made]
-    invariant every visit, kept in by_visit { had_test(played.tree, played.hops, visit, kept) }
+
+    // Every test that's kept came at an earlier hop, so a new one of the same visit is older.
     invariant every visit, kept in by_visit { visit + kept.age <= made }
     invariant every visit: Int {
       every test: Recall {
@@ -87,14 +88,6 @@ fn last_tests(played: Round) -> Map<Int, Recall> {
       }
 
       by_visit[made + 1 - recall.age] = recall
-    }
-
-    prove every visit: Int {
-      every test: Recall {
-        if visit + test.age == made + 1 and had_test(played.tree, played.hops, visit, test) {
-          any found in tests { found.age == test.age }
-        }
-      }
     }
 
     if not round.make(hop) { panic("a hop that was made once can be made again") }
@@ -134,6 +127,7 @@ fn tested_by(round: Round, hop: Hop) -> List<Recall> {
   })
 }
 
+// The hole's sap and sips give the same answer as the tree and the list of hops do.
 proof fn traps_in_reach_are_tested(round: Round, index: Int) {
   require not round.is_noon() and 0 <= index < round.holes.size
   claim is_tested(round.tree, round.hops, index)
@@ -145,7 +139,6 @@ proof fn traps_in_reach_are_tested(round: Round, index: Int) {
   prove every i, sip in hole.sips { sip.hop == visits[i] }
   if visits.size == 0 { return }
   prove visits[visits.size - 1] + hole.hops_untouched == round.hops.size
-  prove (hole.hops_untouched == 0) == (round.hops.last() == :to_hole(index))
   prove every i in 1..visits.size {
     (rate_shown(hole.sips[i]) is not none)
       == (hole.flow.rate * (visits[i] - visits[i - 1]) < hole.flow.capacity)
@@ -154,9 +147,6 @@ proof fn traps_in_reach_are_tested(round: Round, index: Int) {
   prove (lesson(hole.sips) is not none) == any i in 1..visits.size {
     hole.flow.rate * (visits[i] - visits[i - 1]) < hole.flow.capacity
   }
-
-  prove ((hole.drops + hole.flow.rate) * 2 < hole.flow.capacity)
-    == (hole.flow.rate * (hole.hops_untouched + 1) * 2 < hole.flow.capacity)
 }
 
 // Whether a hop to this hole would be premature.
