@@ -23,32 +23,82 @@ async function playAndCompare() {
   // Every attribute and style of an element, and of all that's inside it.
   function lookOf(element, path) {
     const style = getComputedStyle(element);
+
+    // This one is measured from the shape of a number's digit.
+    const names = [...style].filter((name) => element.tagName !== "text" || name !== "perspective-origin");
     return [
       [`${path} tag`, element.tagName],
-      [`${path} text`, element.textContent],
+      [`${path} text`, element.textContent.replace(/^[1-9]$/, "a key's number")],
       ...[...element.attributes].map(({ name, value }) => [`${path} [${name}]`, value]),
-      ...[...style].map((name) => [`${path} ${name}`, style.getPropertyValue(name)]),
+      ...names.map((name) => [`${path} ${name}`, style.getPropertyValue(name)]),
       ...[...element.children].flatMap((child, i) => lookOf(child, `${path}.${i}`)),
     ];
   }
 
   // These say where a hole is, and whether she's at it. play.tests checks their values.
   const ofPlace = ["hole transform", "hole [transform]", "hole [aria-label]", "hole [aria-disabled]"];
-  let firstLook;
-  function compareHoles() {
-    for (const hole of all(".hole")) {
-      const look = new Map(lookOf(hole, "hole"));
-      firstLook ??= look;
-      for (const name of new Set([...look.keys(), ...firstLook.keys()])) {
-        if (ofPlace.includes(name)) continue;
-        if (hole.ariaDisabled === "true" && name.endsWith(" cursor")) continue;
-        const [its, usual] = [look.get(name), firstLook.get(name)];
-        check(its === usual, `"${hole.ariaLabel}" has ${name}: ${its}, and not ${usual}`);
-      }
+  const usualLooks = new Map();
+  function compareHole(hole, state) {
+    const look = new Map(lookOf(hole, "hole"));
+    if (!usualLooks.has(state)) usualLooks.set(state, look);
+    const usualLook = usualLooks.get(state);
+    for (const name of new Set([...look.keys(), ...usualLook.keys()])) {
+      if (ofPlace.includes(name)) continue;
+      if (hole.ariaDisabled === "true" && name.endsWith(" cursor")) continue;
+      const [its, usual] = [look.get(name), usualLook.get(name)];
+      check(its === usual, `"${hole.ariaLabel}", ${state}, has ${name}: ${its}, and not ${usual}`);
     }
+  }
 
+  function compareHoles() {
+    for (const hole of all(".hole")) compareHole(hole, "left alone");
     const extras = all(":not(.scene) > .hole, .hole ~ :not(.hole, :has(> .gauge))");
     check(extras.length === 0, "something is drawn round a hole, or over it");
+  }
+
+  async function settle() {
+    await drawFrame();
+    for (const hole of all(".hole")) {
+      for (const fade of hole.getAnimations({ subtree: true })) fade.finish();
+    }
+  }
+
+  async function hover(element) {
+    const { x, y, width, height } = element.getBoundingClientRect();
+    moveMouse(JSON.stringify({ x: x + width / 2, y: y + height / 2 }));
+    while (!element.matches(":hover")) await drawFrame();
+    await settle();
+  }
+
+  // Neither the pointer nor the keyboard can find out anything about a hole without a hop.
+  async function probeHoles() {
+    const inReach = all(".hole:not([aria-disabled=true])");
+    const isLit = (hole) => getComputedStyle(hole.querySelector(".halo")).opacity === "1";
+    for (const hole of inReach) {
+      await hover(hole);
+      check(isLit(hole), `"${hole.ariaLabel}" doesn't show that it's hovered`);
+      compareHole(hole, "hovered");
+    }
+
+    const title = document.querySelector("h1");
+    await hover(title);
+    title.dispatchEvent(new KeyboardEvent("keydown", { key: "Tab", bubbles: true }));
+    const place = (hole) => hole.transform.baseVal[0].matrix;
+    const fromLeft = all(".hole").sort((a, b) => place(a).e - place(b).e || place(a).f - place(b).f);
+    for (const hole of inReach) {
+      hole.focus();
+      await settle();
+      check(isLit(hole), `"${hole.ariaLabel}" doesn't show that it has the focus`);
+      check(hole.textContent === `${fromLeft.indexOf(hole) + 1}`, `"${hole.ariaLabel}" is misnumbered`);
+      compareHole(hole, "focused");
+      hole.blur();
+    }
+
+    await settle();
+    for (const hole of inReach) compareHole(hole, "numbered");
+    title.dispatchEvent(new PointerEvent("pointerdown", { bubbles: true }));
+    title.dispatchEvent(new PointerEvent("pointerup", { bubbles: true }));
+    await settle();
   }
 
   // From one landmark the whole trunk always looks the same, whatever has been drunk since.
@@ -82,6 +132,7 @@ async function playAndCompare() {
   compareHoles();
   const isNoon = () => all("[aria-label^=Circle]").length === 0;
   while (!isNoon()) {
+    if (hops % 11 === 0) await probeHoles();
     const isCircling = hops % 5 >= 3;
     const choices = all(isCircling ? "[aria-label^=Circle]" : ".hole:not([aria-disabled=true])");
     await hopTo(choices[Math.floor((hops * hops) / 7) % choices.length]);
