@@ -11,6 +11,15 @@ The page is written in Stet, whose pages are experimental. It has been tried onl
     stet test --thorough --scripts    # a few of the tests need Chromium
     stet release                      # writes site/dist, to be served at the top of a site
 
+## Questions for the owner
+
+SPEC.md doesn't settle these. The figures are from trees 1 to 300 of each species.
+
+1. **Should the memory figure allow for luck?** It doesn't. Someone who hops at random is typically told 3 hops on an Inga, 5 on a Cedro and 7 on a Kapok. Someone who remembers just 6 hops is told 8, 10 and 13. So it ranks players on one species, but isn't the true number of hops. The page could show the baby's figure beside it, or correct for chance.
+2. **Should a return be premature, and a slip of memory, when it was the best hop there was?** It is, since only the half-full line counts. Grandmother forgets nothing, yet on an Inga her morning averages 6 premature returns, and is typically given 7 hops of memory. A return could be let off when no hole in reach held more.
+3. **Should a second climb of a tree count its rates as known?** It doesn't. The noon map shows them all, but after "This tree again" the review still says "You couldn't have known its rate". The page would have to keep a list of the trees that were reviewed.
+4. **Should every closed tab's morning be kept?** Only the one that was played last is. Keeping more would need a list to choose from.
+
 ## The rules
 
 From SPEC.md:
@@ -41,7 +50,8 @@ These hold for the code in site/src/rules, in any call that returns. No proof co
 - Every drop was drunk, was spilled or is still in its hole.
 - She sees two sides each way. From every side of every generated tree, that's exactly half of the holes.
 - Until noon she can circle, or hop to any other hole in sight. Every other hop is refused. From any point, she can reach noon without another drink.
-- A list of hops is replayed up to the first that's refused. Saving and loading that list are only tested.
+- She begins at the first landmark. Her place, and the route that the replay is given, follow from her hops. The list from which holes are numbered has just those in sight. Its order is only tested.
+- A list of hops is replayed up to the first that's refused. Given a tab's own morning and the one that was played last, the one that it takes up has all of its own hops. Saving and loading them are only tested.
 - A hole has one drink for each hop that landed there. Every drink but the first is a return, and its wait is the number of hops since the drink before.
 - A rate is worked out at just those returns that find the hole short of full, and it's the true rate.
 
@@ -56,7 +66,8 @@ These hold for the code in site/src/rules, in any call that returns. No proof co
 
 **Memory**
 
-- One hop tests just those holes in reach where a return would be premature. The age is the number of hops since her last visit there, and it's a slip just if she goes back. Going through the morning, and keeping each visit's last test, is only tested.
+- One hop tests just those holes in reach where a return would be premature. The age is the number of hops since her last visit there, and it's a slip just if she goes back.
+- The review has the last test of each visit that had any, and no others.
 - Given those tests, each value of the curve is the exact Kaplan-Meier share, rounded up to a hundredth of a percent. It stays between 0 and 100%, never rises, and stays at 100% if there were no slips.
 - The figure is the greatest tested age at which the exact share is over half, and a hole's figure goes by just that hole's tests. Memory is only said to have run out at an age when she slipped.
 
@@ -64,9 +75,11 @@ These hold for the code in site/src/rules, in any call that returns. No proof co
 
 - The review's drinks and verdicts, and the ages of the visits that slipped or were remembered, are compared with plain models on generated mornings.
 - Page tests compare the maps, lists, charts, table and replay with a morning that was worked out by hand.
-- Holes look identical. test/holes-alike.mjs plays a morning on each species in Chromium, and compares every attribute and computed style of every hole, at rest and in mid-hop. It leaves out hovering, focus and the keyboard's numbers. A page test checks where each hole is drawn, and that only those in sight are.
+- Holes look identical. test/holes-alike.mjs plays a morning on each species in Chromium, and compares every attribute and computed style of every hole, at rest and in mid-hop. At every eleventh hop it also compares those in reach while they're hovered, focused and numbered. A page test checks where each hole is drawn, and that only those in sight are.
 - Each number keeps its tree. All 99,999 trees of each species are compared with a recorded fingerprint, and the page opens a link and a saved morning for one of each.
-- The rivals, ranks, saving, two tabs, keys, presses in mid-hop, and the fit on a phone.
+- Three tabs hop, reload and close in a random order, and are compared with a model. Links and the chooser are tried at both ends of a morning.
+- The holes and controls fit 36 sizes of phone, down to 320 by 480 either way up. A smaller window may have to be scrolled.
+- The rivals, ranks, saving, keys, and presses in mid-hop.
 
 Indexes, overflow and the ranges of numbers are checked at run time, wherever the compiler hasn't proved them. The artwork was checked by eye. The sound runs in a test, but nobody has listened to it.
 
