@@ -11,15 +11,6 @@ The page is written in Stet, whose pages are experimental. It has been tried onl
     stet test --thorough --scripts    # a few of the tests need Chromium
     stet release                      # writes site/dist, to be served at the top of a site
 
-## Questions for the owner
-
-SPEC.md doesn't settle these. The figures are from trees 1 to 300 of each species.
-
-1. **Should the memory figure allow for luck?** It doesn't. Someone who hops at random is typically told 3 hops on an Inga, 5 on a Cedro and 7 on a Kapok. Someone who remembers just 6 hops is told 8, 10 and 13. So it ranks players on one species, but isn't the true number of hops. The page could show the baby's figure beside it, or correct for chance.
-2. **Should a return be premature, and a slip of memory, when it was the best hop there was?** It is, since only the half-full line counts. Grandmother forgets nothing, yet on an Inga her morning averages 6 premature returns, and is typically given 7 hops of memory. A return could be let off when no hole in reach held more.
-3. **Should a second climb of a tree count its rates as known?** It doesn't. The noon map shows them all, but after "This tree again" the review still says "You couldn't have known its rate". The page would have to keep a list of the trees that were reviewed.
-4. **Should every closed tab's morning be kept?** Only the one that was played last is. Keeping more would need a list to choose from.
-
 ## The rules
 
 From SPEC.md:
@@ -29,13 +20,23 @@ From SPEC.md:
 - The trunk hides half of the holes.
 - A return is called premature only if the player had seen enough of that hole to know its rate.
 
-Decided here, where it's silent:
+From the owner:
+
+- A wasted return is **premature** just if its rate was known before it, and another hole in reach held more. That compares what she would have drunk at each hole that she could have hopped to instead, and a tie lets her off.
+- Any other wasted return is **excused**, and the reason that's given is true. It's "Nothing this morning had shown you its rate." if that applies, and otherwise "Nothing in reach held more."
+- A hop tests memory at just those holes where a return would be premature, so only a premature return is a slip. A hole that held the most in reach isn't tested at that hop, whether she goes there or not.
+- The memory figure isn't corrected for chance. The baby's is shown under it, from one curve of all the tests in the twenty mornings that give his total. "You did no better than luck." is added just if the player's is "about" a number that's no greater than his.
+- Each morning is judged by itself, even on a tree whose map was seen before. One that was saved earlier is reviewed by today's rules.
+- Of the mornings in closed tabs, only the one that was played last is kept.
+- The Memory map has a key. From 320 pixels wide, every hole's figures and chart can be read without scrolling sideways.
+
+Decided here, where both are silent:
 
 - She can hop to any other hole in sight, or spend a hop circling, so a bad return is never forced.
 - A hole's rate is **known** once a return has found it short of full. The page spells it out then.
-- A return is **wasted** if the hole is less than half full. It's **premature** if the rate was known before it, and **excused** otherwise.
+- A return is **wasted** if the hole is less than half full.
 - A hole is **neglected** if it spilled more than she drank from it, or if she never came.
-- **Memory** is estimated from choices. While a hole with a known rate is in reach and under half full, hopping elsewhere counts as remembering the last visit, and going back as a slip. The figure is the greatest age to which more than half of the visits lasted, by a Kaplan-Meier curve. Luck looks like memory, so it tends to flatter.
+- **Memory** is estimated from choices. At each test, hopping elsewhere or circling counts as remembering the last visit, and going back as a slip. The figure is the greatest age to which more than half of the visits lasted, by a Kaplan-Meier curve. Luck looks like memory, so it tends to flatter.
 - A species and a number always name the same tree, in every later version too, since that's all that a link or a saved morning says of it.
 - A link asks before it replaces a morning that has any hops, even a finished one. The chooser warns of that too, unless the noon map is open.
 - The total is set between a baby's, who hops at random, and Grandmother's, who sees all the sap and plans three hops ahead. Hers needn't be the best possible.
