@@ -60,6 +60,14 @@ pub fn open_noon() -> BrowserTab {
   open_review(Morning { tree: TreeName { species: :inga, seed: 1 }, hops })
 }
 
+// Opens the review of a morning on Inga 1, in which she drinks at the holes with these letters and
+// then circles right until noon.
+pub fn open_noon_after(letters: Str) -> BrowserTab {
+  drinks = letters.bytes.map(letter => Hop.to_hole(Int(letter - 'A')))
+  hops = drinks + List.filled(36 - drinks.size, Hop.circle_right)
+  open_review(Morning { tree: TreeName { species: :inga, seed: 1 }, hops })
+}
+
 pub fn open_review(finished: Morning) -> BrowserTab {
   tab = open_blank_tab()
   tab.store(:local, "morning", json.encode(finished))

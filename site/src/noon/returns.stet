@@ -34,7 +34,7 @@ fn account(report: Report, visit: Visit, noon: Int) -> Text {
   facts =
     "{time_of_day(sip.hop, noon)}: {sip.drops} of {in_drops(sip.capacity)} after {in_hops(gap)}."
   if visit.verdict == :excused {
-    return "Excused at {facts} You couldn't have known its rate."
+    return "Excused at {facts} Nothing this morning had shown you its rate."
   }
 
   learned_at = report.learned_at else panic("a premature return comes after a lesson")
