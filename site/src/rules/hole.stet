@@ -57,6 +57,9 @@ pub fn Hole.drunk(self) -> Int {
   @sips.sum(sip => sip.drops)
 }
 
+// What she would drink here at the next hop, since sap seeps while she's in the air.
+pub fn Hole.next_drink(self) -> Int { min(@flow.capacity, @drops + @flow.rate) }
+
 // Lets one hop's worth of sap seep in. What doesn't fit runs down the bark.
 pub fn Hole.seep(edit self) {
   claim @drops == min(@flow.capacity, old @drops + @flow.rate)
