@@ -31,7 +31,8 @@ pub view Forgetting(tree: Tree, review: Review) {
     <h3>{headline(span(review.recalls))}</h3>
     <p class="muted">
       "Once you know a hole's rate, passing it by while it's under half full counts as remembering "
-      "your last visit. Going back is a slip. This is an estimate, since luck looks like memory too."
+      "your last visit. Going back is a slip. Neither counts unless another hole in reach held more. "
+      "This is an estimate, since luck looks like memory too."
     </p>
     if not review.recalls.is_empty() {
       slips = review.recalls.count(recall => recall.has_slipped)

@@ -62,14 +62,14 @@ test "neglected holes are listed with the worst first, and every spill is mapped
 }
 
 // A slips at an age of 3, and its next visit is last passed by at 12. B's rate is never learned,
-// and G's last visit is passed by at 2.
+// and G's last visit is only passed by while it holds the most in reach.
 test "memory is mapped for each hole, and charted for the morning" {
   tab = open_noon()
   open_lens(tab, "Memory")
   expect tab.is_visible("A visit stayed with you for about 2 hops")
-  expect tab.is_visible("3 visits were put to the test, and 1 slipped.")
-  expect tab.texts(css(".caption")) == ["2 hops", "2+ hops"]
-  expect tab.count(css(".ray")) == 4 and tab.count(css("[data-hole='0'] .ray.faded")) == 2
+  expect tab.is_visible("2 visits were put to the test, and 1 slipped.")
+  expect tab.texts(css(".caption")) == ["2 hops"]
+  expect tab.count(css(".ray")) == 2 and tab.count(css("[data-hole='0'] .ray.faded")) == 2
   expect tab.count(css(".share[height='100']")) == 2
   expect tab.count(css(".share.faded[height='50']")) == 10
 }
@@ -81,6 +81,8 @@ test "a visit that never slipped lasted at least until its hole was half full" {
   open_lens(tab, "Memory")
   expect tab.is_visible("A visit stayed with you for at least 12 hops")
   expect tab.is_visible("1 visit was put to the test, and 0 slipped.")
+  expect tab.texts(css(".caption")) == ["12+ hops"]
+  expect tab.count(css("[data-hole='0'] .ray")) == 12 and tab.count(css(".ray.faded")) == 0
 }
 
 test "the tabs sum up the morning" {

@@ -1,6 +1,6 @@
 // The map of wasted returns.
 import ../narration { in_drops, in_hops, time_of_day }
-import ../rules/review { Report, Review, Visit }
+import ../rules/review { Excuse, Report, Review, Visit }
 import ../rules/tree { Tree }
 import ./bead { Bead, Legend }
 import ./map { Caption, Finding, Spread, TrunkMap }
@@ -15,7 +15,8 @@ pub view Returns(tree: Tree, review: Review) {
     <h3>"{review.count(:premature)} premature, {review.count(:excused)} excused"</h3>
     <p class="muted">
       "A return is wasted if the hole is less than half full. "
-      "It's only premature if an earlier drink had shown you that hole's rate."
+      "It's only premature if an earlier drink had shown you that hole's rate, "
+      "and another hole in reach held more."
     </p>
     <Legend/>
     <ul>
@@ -28,14 +29,17 @@ pub view Returns(tree: Tree, review: Review) {
   </Spread>
 }
 
+table in_words(excuse: Excuse) -> Str {
+  :rate_unknown   => "Nothing this morning had shown you its rate."
+  :nothing_better => "Nothing in reach held more."
+}
+
 fn account(report: Report, visit: Visit, noon: Int) -> Text {
   sip = visit.sip
   gap = sip.gap else panic("a first taste is never wasted")
   facts =
     "{time_of_day(sip.hop, noon)}: {sip.drops} of {in_drops(sip.capacity)} after {in_hops(gap)}."
-  if visit.verdict == :excused {
-    return "Excused at {facts} Nothing this morning had shown you its rate."
-  }
+  if visit.verdict == :excused { return "Excused at {facts} {in_words(report.excuse(visit))}" }
 
   learned_at = report.learned_at else panic("a premature return comes after a lesson")
   "Premature at {facts} You saw its rate at {time_of_day(learned_at, noon)}."

@@ -1,10 +1,70 @@
-import test_tabs { BrowserTab, css }
-import ../helpers { berries, bromeliad, butterfly, hop, open_noon_after, snail }
+import test_tabs { BrowserTab, css, open_blank_tab }
+import ../helpers { berries, bromeliad, butterfly, hop, open_lens, open_noon_after, snail }
 
 with test_tabs
 
 fn findings(tab: BrowserTab) -> List<Text> { tab.texts(css(".finding span")) }
 
+fn expect_memory(tab: BrowserTab, figure: Str, tests: Str) {
+  open_lens(tab, "Memory")
+  expect tab.texts(css("[role=tab] strong"))[2] == figure and tab.is_visible(tests)
+}
+
+// At the last drink A held 5, B 6 and G 10. The second time, the morning is loaded just as the
+// page saved it while such a return was still called premature.
+test "the best drink in reach is counted, listed and drawn as excused, and isn't a slip" {
+  tab = if each(true, false) { open_noon_after("BAGFGHG") } else { open_saved_earlier() }
+  expect tab.is_visible("0 premature, 2 excused")
+  expect tab.texts(css(".finding b")) == ["G", "G"]
+  expect findings(tab) == [
+    "Excused at 6:50: 10 of 23 drops after 2 hops. Nothing this morning had shown you its rate.",
+    "Excused at 7:10: 10 of 23 drops after 2 hops. Nothing in reach held more.",
+  ]
+  expect tab.texts(css("[role=tab] strong"))[0] == "2"
+  expect tab.texts(css(".caption")) == ["2 wasted"] and tab.count(css(".caption.bad")) == 0
+  expect tab.count(css("[data-hole='6'] .excused")) == 2
+  expect tab.count(css("[aria-label='Sap in hole G'] .excused")) == 2
+  expect tab.has_text(css(".notes"), "and another hole in reach held more.")
+  expect_memory(tab, "2+ hops", "1 visit was put to the test, and 0 slipped.")
+  expect tab.has_text(css(".notes"), "Neither counts unless another hole in reach held more.")
+}
+
+fn open_saved_earlier() -> BrowserTab {
+  drinks = `{"to_hole":1},{"to_hole":0},{"to_hole":6},{"to_hole":5},{"to_hole":6},{"to_hole":7},`
+  hops = drinks + `{"to_hole":6}` + `,"circle_right"`.repeat(29)
+  tab = open_blank_tab()
+  tab.store(:local, "morning", `{"tree":{"species":"inga","seed":1},"hops":[` + hops + `]}`)
+  tab.visit("/")
+  tab.click("See the noon map")
+  tab
+}
+
+// At the last drink B, D and E each held 6.
+test "a tie lets her off" {
+  tab = open_noon_after("BCEDECE")
+  expect tab.is_visible("0 premature, 3 excused")
+  expect findings(tab)[2]
+    == "Excused at 7:10: 6 of 22 drops after 2 hops. Nothing in reach held more."
+  expect_memory(tab, "7+ hops", "2 visits were put to the test, and 0 slipped.")
+}
+
+// At the last drink C held 5 and D 4.
+test "one more drop in reach makes a return premature, and a slip" {
+  tab = open_noon_after("BCDFDED")
+  expect findings(tab)[0]
+    == "Premature at 7:10: 4 of 23 drops after 2 hops. You saw its rate at 6:50."
+  expect_memory(tab, "1 hop", "2 visits were put to the test, and 1 slipped.")
+}
+
+test "going round and round makes every kind of wasted return" {
+  tab = open_noon_after("ABCDEFGH".repeat(4) + "ABCD")
+  expect tab.texts(css(".amount"))[..2] == ["427 drops", "524 drops"]
+  expect tab.is_visible("9 premature, 6 excused")
+  expect findings(tab).count(line => line.ends_with("Nothing in reach held more.")) == 2
+  expect_memory(tab, "7 hops", "17 visits were put to the test, and 9 slipped.")
+}
+
+// G held the most in reach too, but that reason isn't given.
 test "each morning is judged by itself, even on a tree whose map was seen before" {
   set_time_limit(120s)
   tab = open_noon_after("BAGHG")

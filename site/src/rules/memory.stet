@@ -1,9 +1,9 @@
 // Estimates how many hops a visit stayed in the player's memory, from the choices that they made.
 //
-// A visit is put to the test whenever its hole is in reach, its rate is known, and going back would
-// be wasted. Hopping elsewhere counts as remembering the visit, and going back as a slip.
+// A visit is put to the test whenever its hole is in reach, and going back would be premature.
+// Hopping elsewhere counts as remembering the visit, and going back as a slip.
 import big { Integer }
-import ./hole { Hole }
+import ./choice { had_better, has_better }
 import ./round { Hop, Round, arrivals, spot_after }
 import ./tree { Tree }
 import ./trunk { is_in_sight }
@@ -26,7 +26,8 @@ spec fn is_tested(tree: Tree, made: [Hop], hole: Int) -> Bool {
   }
 
   is_in_reach = age >= 2 and is_in_sight(spot.side, site.spot.side)
-  is_in_reach and is_rate_known and site.flow.rate * age * 2 < site.flow.capacity
+  is_wasted = site.flow.rate * age * 2 < site.flow.capacity
+  is_in_reach and is_rate_known and is_wasted and had_better(tree, made, hole)
 }
 
 // Whether the morning had this test of the visit that hop number `visit` made.
@@ -100,7 +101,7 @@ fn last_tests(played: Round) -> Map<Int, Recall> {
 fn tested_by(round: Round, hop: Hop) -> List<Recall> {
   proved require not round.is_noon()
   claim result.map(recall => recall.hole)
-    == round.holes_in_reach().filter(hole => is_a_trap(round.holes[hole]))
+    == round.holes_in_reach().filter(hole => is_a_trap(round, hole))
   claim every hole: Int {
     result.any(recall => recall.hole == hole) == is_tested(round.tree, round.hops, hole)
   }
@@ -113,13 +114,13 @@ fn tested_by(round: Round, hop: Hop) -> List<Recall> {
     visits.size > 0 and visits[visits.size - 1] + recall.age == round.hops.size + 1
   }
 
-  prove every i, hole in round.holes {
-    is_tested(round.tree, round.hops, i) == (round.allows(:to_hole(i)) and is_a_trap(hole))
+  prove every i in 0..round.holes.size {
+    is_tested(round.tree, round.hops, i) == (round.allows(:to_hole(i)) and is_a_trap(round, i))
   } by {
     traps_in_reach_are_tested(round, i)
   }
 
-  traps = round.holes_in_reach().filter(hole => is_a_trap(round.holes[hole]))
+  traps = round.holes_in_reach().filter(hole => is_a_trap(round, hole))
   traps.map(hole => Recall {
     hole,
     age: round.holes[hole].hops_untouched + 1,
@@ -131,7 +132,7 @@ fn tested_by(round: Round, hop: Hop) -> List<Recall> {
 proof fn traps_in_reach_are_tested(round: Round, index: Int) {
   require not round.is_noon() and 0 <= index < round.holes.size
   claim is_tested(round.tree, round.hops, index)
-    == (round.allows(:to_hole(index)) and is_a_trap(round.holes[index]))
+    == (round.allows(:to_hole(index)) and is_a_trap(round, index))
 
   hole = round.holes[index]
   visits = arrivals(round.hops, index)
@@ -150,18 +151,24 @@ proof fn traps_in_reach_are_tested(round: Round, index: Int) {
 }
 
 // Whether a hop to this hole would be premature.
-fn is_a_trap(hole: Hole) -> Bool {
-  lesson(hole.sips) is not none and is_low(hole.drops + hole.flow.rate, hole.flow.capacity)
+fn is_a_trap(round: Round, index: Int) -> Bool {
+  hole = round.holes[index]
+  lesson(hole.sips) is not none
+    and is_low(hole.next_drink(), hole.flow.capacity)
+    and has_better(round, index)
 }
 
 // So a slip is just what the map of wasted returns calls premature.
-pub fn traps_are_premature(hole: Hole) -> Bool {
+pub fn traps_are_premature(round: Round, index: Int) -> Bool {
+  require round.allows(:to_hole(index))
   claim result
 
+  hole = round.holes[index]
   var visited = copy hole
   visited.seep()
   visited.drink()
-  is_a_trap(hole) == (judge(visited, hole.sips.size) == :premature)
+  is_a_trap(round, index)
+    == (judge(visited, hole.sips.size, has_better(round, index)) == :premature)
 }
 
 pub const certain = 10_000

@@ -1,6 +1,6 @@
 import random
 import ./round { replay }
-import ./samples { quick, slow, small_tree, steady, visiting, wandering }
+import ./samples { drinks_on_offer, quick, slow, small_tree, steady, visiting, wandering }
 import ./tree { Seed, Species, Tree, grow }
 
 fn held(age: Int) -> Recall { Recall { hole: slow, age, has_slipped: false } }
@@ -16,9 +16,18 @@ test "going back too soon is a slip, and passing the hole by is remembering" {
   expect recalls(round) == [slip(3), held(4)]
 }
 
+// She circles to and fro, with the slow hole and a fuller one always in reach.
 test "a visit stops being tested once its hole is half full" {
-  round = visiting([slow, quick, slow, quick, steady, quick, steady, quick, steady, quick, slow])
-  expect recalls(round) == [held(6)]
+  var hops: List<Hop> = [:to_hole(slow), :to_hole(quick), :to_hole(slow)]
+  for _ in 0..4 { hops.extend([:circle_left, :circle_right]) }
+  expect recalls(replay(small_tree(11), hops)) == [held(6)]
+}
+
+// At the ninth hop the slow hole holds 6, and so does the only other one in reach.
+test "a hole that holds the most in reach isn't tested, whether she goes there or not" {
+  start = [slow, quick, slow, quick, steady, quick, steady, quick]
+  expect recalls(visiting(start + [steady, quick, slow])) == [held(5)]
+  expect recalls(visiting(start + [slow])) == [held(5)]
 }
 
 test "a hole that's out of sight tests nothing" {
@@ -71,8 +80,11 @@ fn modeled_recalls(tree: Tree, hops: [Hop], hole: Int) -> List<Recall> {
     for later in visited + 1..hops.size {
       (age, went_back) = (later - visited, hops[later] == hop)
       can_see = (side_after(tree, hops[..later]) - site.spot.side).floor_mod(10) is 0..=2 | 8..=9
-      if is_known and can_see and age >= 2 and age * site.flow.rate * 2 < site.flow.capacity {
-        last_test = Recall { hole, age, has_slipped: went_back }
+      drops = age * site.flow.rate
+      if is_known and can_see and age >= 2 and drops * 2 < site.flow.capacity {
+        if drinks_on_offer(tree, hops[..later]).any((_, other) => other > drops) {
+          last_test = Recall { hole, age, has_slipped: went_back }
+        }
       }
 
       if went_back { break }

@@ -1,11 +1,15 @@
 // What the morning came to, hole by hole. Everything on the noon map is read from this.
+import ./choice { had_better }
 import ./hole { Flow, Hole, Sip, fits }
 import ./memory { Recall, Span, is_span_of, span }
 import ./round { Round, arrivals }
 import ./trunk { Spot }
 import ./verdict { Verdict, judge, lesson }
 
-pub data Visit { sip: Sip, verdict: Verdict }
+// `missed_better` says whether another hole in reach held more than this drink.
+pub data Visit { sip: Sip, missed_better: Bool, verdict: Verdict }
+
+pub type Excuse = rate_unknown | nothing_better
 
 pub type Report {
   pub readonly key letter: Text,
@@ -40,15 +44,16 @@ pub type Report {
       @visits[i].sip.hop == hop and @visits[i].sip.drops < @flow.capacity
     }
   }
-  // A return under half full is wasted, and it's premature if the rate was learned before it.
+  // A return under half full is wasted, and it's premature if the rate was learned before it
+  // and another hole in reach held more.
   claim every i, visit in @visits {
     is_wasted = i > 0 and visit.sip.drops * 2 < @flow.capacity
     was_known = @learned_at is some(hop) and hop < visit.sip.hop
     match visit.verdict {
       :first_taste => i == 0
       :worthwhile => i > 0 and not is_wasted
-      :excused => is_wasted and not was_known
-      :premature => is_wasted and was_known
+      :excused => is_wasted and not (was_known and visit.missed_better)
+      :premature => is_wasted and was_known and visit.missed_better
     }
   }
   // Nobody is blamed while any rate but the true one would explain their earlier drinks.
@@ -64,13 +69,21 @@ pub data Review { reports: List<Report>, recalls: List<Recall> }
 
 pub fn letter_of(hole: Int) -> Text { "{Char(u8('A' + hole))}" }
 
-pub fn visits_to(hole: Hole) -> List<Visit> {
+// `missed` has an answer for each hop of the morning.
+pub fn visits_to(hole: Hole, missed: [Bool]) -> List<Visit> {
+  require missed.size == hole.hops
   claim result.size == hole.sips.size
   claim every i, visit in result {
-    visit.sip == hole.sips[i] and visit.verdict == judge(hole, i)
+    visit.sip == hole.sips[i]
+      and visit.missed_better == missed[visit.sip.hop - 1]
+      and visit.verdict == judge(hole, i, visit.missed_better)
   }
 
-  List.filled_by(hole.sips.size, i => Visit { sip: hole.sips[i], verdict: judge(hole, i) })
+  List.filled_by(hole.sips.size, i => {
+    sip = hole.sips[i]
+    missed_better = missed[sip.hop - 1]
+    Visit { sip, missed_better, verdict: judge(hole, i, missed_better) }
+  })
 }
 
 // Whether the report is about this hole, with a visit for each hop that landed there.
@@ -82,9 +95,13 @@ spec fn describes(report: Report, round: Round, hole: Int) -> Bool {
     and report.visits.map(visit => visit.sip) == round.holes[hole].sips
     and report.visits.map(visit => visit.sip.hop) == arrivals(round.hops, hole)
     and report.spilled == made - report.drunk - round.holes[hole].drops
+    and every visit in report.visits {
+      visit.missed_better == had_better(round.tree, round.hops[..visit.sip.hop - 1], hole)
+    }
 }
 
-fn report_on(round: Round, index: Int, recalls: [Recall]) -> Report {
+fn report_on(round: Round, index: Int, missed: [Bool], recalls: [Recall]) -> Report {
+  proved require missed == choice.missed_better(round)
   claim describes(result, round, index)
   claim result.drunk == round.holes[index].drunk()
   claim is_span_of(recalls.filter(recall => recall.hole == index), result.memory)
@@ -95,7 +112,7 @@ fn report_on(round: Round, index: Int, recalls: [Recall]) -> Report {
     place: round.tree.place_of(index),
     spot: round.tree.sites[index].spot,
     flow: hole.flow,
-    visits: visits_to(hole),
+    visits: visits_to(hole, missed),
     drunk: hole.drunk(),
     spilled: hole.spilled,
     learned_at: lesson(hole.sips)?.hop,
@@ -113,12 +130,27 @@ pub fn Review.new(round: Round) -> Review {
   }
 
   recalls = memory.recalls(round)
-  reports = List.filled_by(round.holes.size, hole => report_on(round, hole, recalls))
+  missed = choice.missed_better(round)
+  reports = List.filled_by(round.holes.size, hole => report_on(round, hole, missed, recalls))
   Review { reports, recalls }
 }
 
 pub fn Report.count(self, verdict: Verdict) -> Int {
   @visits.count(visit => visit.verdict == verdict)
+}
+
+// Why a wasted return was let off. If both reasons apply, it's that the rate wasn't known.
+pub fn Report.excuse(self, visit: Visit) -> Excuse {
+  require @visits.has(visit) and visit.verdict == :excused
+
+  // The reason that's given is true.
+  claim (result == :rate_unknown) == every i in 1..@visits.size {
+    @visits[i].sip.hop >= visit.sip.hop or @visits[i].sip.drops == @flow.capacity
+  }
+
+  claim if result == :nothing_better { not visit.missed_better }
+
+  if @learned_at is some(hop) and hop < visit.sip.hop { :nothing_better } else { :rate_unknown }
 }
 
 pub fn Report.is_neglected(self) -> Bool {

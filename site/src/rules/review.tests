@@ -1,5 +1,5 @@
 import random
-import ./samples { quick, slow, steady, visiting, wandering }
+import ./samples { drinks_on_offer, quick, slow, steady, visiting, wandering }
 import ./tree { Seed, Species, grow }
 
 test "a morning that was worked out by hand" {
@@ -24,21 +24,30 @@ test "a hole that spilled just as much as it gave isn't neglected" {
 }
 
 // A plain model of one hole, which keeps a list of the rates that the player could still believe.
-fn modeled_verdicts(round: Round, hole: Int) -> List<(Int, Verdict)> {
+fn modeled_verdicts(round: Round, hole: Int) -> List<(Int, Verdict, Excuse?)> {
   flow = round.tree.sites[hole].flow
-  var believed = List.filled_by(100, rate => rate), verdicts = List<(Int, Verdict)>(), last = 0
+  var believed = List.filled_by(100, rate => rate), last = 0
+  var verdicts = List<(Int, Verdict, Excuse?)>()
   for index, hop in round.hops {
     if hop != :to_hole(hole) { continue }
     gap = index + 1 - last
     last = index + 1
     if verdicts.is_empty() {
-      verdicts.push((min(flow.capacity, flow.at_dawn + flow.rate * gap), :first_taste))
+      verdicts.push((min(flow.capacity, flow.at_dawn + flow.rate * gap), :first_taste, none))
       continue
     }
 
     drops = min(flow.capacity, flow.rate * gap)
-    blame: Verdict = if believed.size == 1 { :premature } else { :excused }
-    verdicts.push((drops, if drops * 2 >= flow.capacity { :worthwhile } else { blame }))
+    if drops * 2 >= flow.capacity {
+      verdicts.push((drops, :worthwhile, none))
+    } else if believed.size > 1 {
+      verdicts.push((drops, :excused, some(:rate_unknown)))
+    } else if drinks_on_offer(round.tree, round.hops[..index]).all((_, other) => other <= drops) {
+      verdicts.push((drops, :excused, some(:nothing_better)))
+    } else {
+      verdicts.push((drops, :premature, none))
+    }
+
     believed.retain(rate => min(flow.capacity, rate * gap) == drops)
   }
 
@@ -53,10 +62,29 @@ test "whole mornings match the plain model, and slips are just the premature ret
   round = wandering(grow(species, seed), rng.bytes(60))
   review = Review(round)
   for hole, report in review.reports {
-    expect report.visits.map(visit => (visit.sip.drops, visit.verdict))
-      == modeled_verdicts(round, hole)
+    judged = report.visits.map(visit => {
+      excuse = if visit.verdict == :excused { some(report.excuse(visit)) } else { none }
+      (visit.sip.drops, visit.verdict, excuse)
+    })
+
+    expect judged == modeled_verdicts(round, hole)
     slips = review.recalls.filter(recall => recall.hole == hole and recall.has_slipped)
     early = report.visits.filter(visit => visit.verdict == :premature)
     expect slips.map(slip => some(slip.age)) == early.map(visit => visit.sip.gap)
   }
+}
+
+test "a player who always takes the fullest hole in reach is never blamed, and never slips" (
+  species: Species,
+  seed: Seed,
+) {
+  var round = Round(grow(species, seed))
+  while not round.is_noon() {
+    drinks = drinks_on_offer(round.tree, round.hops)
+    fullest = drinks.keys().max_by(hole => drinks[hole]) else panic("there's a hole in reach")
+    expect round.make(:to_hole(fullest))
+  }
+
+  review = Review(round)
+  expect review.count(:premature) == 0 and not review.recalls.any(recall => recall.has_slipped)
 }

@@ -41,3 +41,15 @@ pub fn wandering(tree: Tree, choices: [u8]) -> Round {
 
   round
 }
+
+// A plain model of what she would drink at each hole that the next hop could go to. It tries them.
+pub fn drinks_on_offer(tree: Tree, made: [Hop]) -> Map<Int, Int> {
+  before = replay(tree, made)
+  var drinks = Map<Int, Int>()
+  for hole in 0..tree.sites.size {
+    var after = copy before
+    if after.make(:to_hole(hole)) { drinks[hole] = after.drunk() - before.drunk() }
+  }
+
+  drinks
+}

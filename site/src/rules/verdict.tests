@@ -1,14 +1,14 @@
 import ./hole { Flow }
 
 // Drinks from a hole that gains 2 drops a hop and holds 12, after each of these waits.
-fn verdicts(waits: [Int]) -> List<Verdict> {
+fn verdicts(waits: [Int], missed_better: Bool = true) -> List<Verdict> {
   var hole = Hole(Flow { rate: 2, capacity: 12, at_dawn: 0 })
   for wait in waits {
     for _ in 0..wait { hole.seep() }
     hole.drink()
   }
 
-  List.filled_by(waits.size, index => judge(hole, index))
+  List.filled_by(waits.size, index => judge(hole, index, missed_better))
 }
 
 test "a first drink is never wasted, however small" { expect verdicts([1]) == [:first_taste] }
@@ -31,4 +31,9 @@ test "a rate stays known after a full drink" {
 
 test "exactly half full is worth the hop" {
   expect verdicts([1, 2, 3]) == [:first_taste, :excused, :worthwhile]
+}
+
+test "the best drink in reach is still wasted if it's low, but is never premature" {
+  expect verdicts([1, 2, 2, 3], missed_better: false)
+    == [:first_taste, :excused, :excused, :worthwhile]
 }
