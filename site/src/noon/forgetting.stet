@@ -2,6 +2,7 @@
 import ../narration { in_hops }
 import ../rules/memory { Span, certain, curve, span }
 import ../rules/review { Review }
+import ../rules/rivals { is_no_better_than_luck }
 import ../rules/tree { Tree }
 import ./map { Caption, Spread, TrunkMap }
 
@@ -21,14 +22,20 @@ fn headline(lasted: Span) -> Text {
   }
 }
 
-pub view Forgetting(tree: Tree, review: Review) {
+pub view Forgetting(tree: Tree, review: Review, baby: Span) {
+  live lasted = span(review.recalls)
+
   <Spread>
     view map() {
       <TrunkMap tree={tree} label="A map of how many hops a visit to each hole stayed in memory">
         view mark(hole) { <Rays lasted={review.reports[hole].memory}/> }
       </TrunkMap>
     }
-    <h3>{headline(span(review.recalls))}</h3>
+    <h3>{headline(@lasted)}</h3>
+    <p class="luck">
+      "The baby, who remembers nothing, gets {in_brief(baby)} on this tree by luck."
+      if is_no_better_than_luck(@lasted, baby) { " You did no better than luck." }
+    </p>
     <p class="muted">
       "Once you know a hole's rate, passing it by while it's under half full counts as remembering "
       "your last visit. Going back is a slip. Neither counts unless another hole in reach held more. "

@@ -43,6 +43,8 @@ pub view Noon(round: Round) {
 view Lenses(round: Round, review: Review, grandmother: Round) {
   var chosen = Lens.returns
 
+  live baby_memory = rivals.baby_memory(round.tree)
+
   <tabs.Tabs
     id="lenses"
     aria-label="What the map shows"
@@ -66,7 +68,7 @@ view Lenses(round: Round, review: Review, grandmother: Round) {
     match @chosen {
       :returns => <Returns tree={round.tree} review={review}/>
       :neglect => <Neglect tree={round.tree} review={review}/>
-      :memory => <Forgetting tree={round.tree} review={review}/>
+      :memory => <Forgetting tree={round.tree} review={review} baby={@baby_memory}/>
       :rerun => <Rerun yours={round} grandmothers={grandmother}/>
     }
   </tabs.Panel>

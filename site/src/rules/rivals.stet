@@ -1,10 +1,11 @@
 // Two other marmosets spend the morning on the same tree, to give the player's total a meaning.
 import random
+import ./memory { Span, recalls, span }
 import ./round { Round }
 import ./tree { Tree }
 
 const hops_planned = 3
-const baby_mornings = 20
+const baby_morning_count = 20
 
 // Grandmother knows what's in every hole, and plans a few hops ahead. She's good, but not perfect.
 pub fn grandmother(tree: Tree) -> Round {
@@ -25,20 +26,42 @@ fn best_total(round: Round, hole: Int, hops: Int) -> Int {
   after.holes_in_reach().map(next => best_total(after, next, hops - 1)).max() else after.drunk()
 }
 
-// The baby remembers nothing, and hops to any hole in sight. This is what he drinks on average.
-pub fn baby_total(tree: Tree) -> Int {
-  var rng = random.new(1), total = 0
-  for _ in 0..baby_mornings {
+// The baby remembers nothing, and hops to any hole in sight.
+fn baby_mornings(tree: Tree) -> List<Round> {
+  var rng = random.new(1), mornings = List<Round>()
+  for _ in 0..baby_morning_count {
     var round = Round(tree)
     while not round.is_noon() {
       choice = rng.choice(round.holes_in_reach())
       hop_or_circle(edit round, choice)
     }
 
-    total += round.drunk()
+    mornings.push(round)
   }
 
-  total / baby_mornings
+  mornings
+}
+
+// What he drinks on average.
+pub fn baby_total(tree: Tree) -> Int {
+  baby_mornings(tree).sum(round => round.drunk()) / baby_morning_count
+}
+
+// The memory figure that luck alone scores, from one curve of the tests in all of his mornings.
+pub fn baby_memory(tree: Tree) -> Span {
+  span(baby_mornings(tree).flat_map(round => recalls(round)))
+}
+
+pub fn is_no_better_than_luck(player: Span, baby: Span) -> Bool {
+  // Nobody is told so whose memory wasn't seen to run out, or outlasted the baby's figure.
+  claim if player is :untested | :at_least(_) or baby is :untested { not result }
+  claim if player is :about(hops) and baby is :about(luck) | :at_least(luck) {
+    result == (hops <= luck)
+  }
+
+  :about(hops) = player else return false
+  :about(luck) | :at_least(luck) = baby else return false
+  hops <= luck
 }
 
 fn hop_or_circle(edit round: Round, hole: Int?) {

@@ -17,6 +17,19 @@ test "memory pays on every species" {
   expect grandmother(tree).drunk() * 10 > baby_total(tree) * 12
 }
 
+test "the baby's memory figure is what luck scores on that tree" {
+  expect Species.all.map(species => baby_memory(grow(species, 1)))
+    == [Span.about(3), Span.about(5), Span.about(8)]
+  expect baby_memory(small_tree(2)) == :untested
+}
+
+test "only an \"about\" figure that's no greater than the baby's is no better than luck" {
+  baby = each(Span.about(3), Span.at_least(3))
+  players: List<Span> = [:about(2), :about(3), :about(4), :at_least(2), :at_least(4), :untested]
+  expect players.filter(player => is_no_better_than_luck(player, baby)) == players[..2]
+  expect not players.any(player => is_no_better_than_luck(player, :untested))
+}
+
 test "each rank begins at its share of the way from the baby to Grandmother" {
   totals = [0, 100, 101, 139, 140, 174, 175, 199, 200]
   ranks = totals.map(player => Int(Standing { player, baby: 100, grandmother: 200 }.rank()))

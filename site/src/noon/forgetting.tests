@@ -1,0 +1,31 @@
+import test_tabs { css }
+import ../helpers { open_lens, open_noon_after, open_review }
+import ../rules/morning { Morning, TreeName }
+import ../rules/round { Hop }
+import ../rules/tree { Species }
+
+with test_tabs
+
+const baby_on_inga = "The baby, who remembers nothing, gets 3 hops on this tree by luck."
+
+test "the baby's figure is under the headline, and the player is told if theirs is no better" {
+  (letters, figure, remark) = each(
+    ("BAGFGHG", "2+ hops", ""),
+    ("BCDFDED", "1 hop", " You did no better than luck."),
+    ("AHABHGA", "3 hops", " You did no better than luck."),
+    ("ABCDEFGHABCDEFGHABCDEFGHABCDEFGHABCD", "7 hops", ""),
+    ("", "untested", ""),
+  )
+  tab = open_noon_after(letters)
+  open_lens(tab, "Memory")
+  expect tab.texts(css("[role=tab] strong"))[2] == figure
+  expect tab.texts(css(".notes h3 + p")) == [baby_on_inga + remark]
+}
+
+test "the baby's figure is for the tree that was climbed" {
+  (species, figure) = each((Species.cedro, "5 hops"), (Species.kapok, "8 hops"))
+  hops = List.filled(species.hops, Hop.circle_right)
+  tab = open_review(Morning { tree: TreeName { species, seed: 1 }, hops })
+  open_lens(tab, "Memory")
+  expect tab.is_visible("The baby, who remembers nothing, gets {figure} on this tree by luck.")
+}
