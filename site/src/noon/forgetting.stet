@@ -28,7 +28,13 @@ pub view Forgetting(tree: Tree, review: Review, baby: Span) {
   <Spread>
     view map() {
       <TrunkMap tree={tree} label="A map of how many hops a visit to each hole stayed in memory">
-        view mark(hole) { <Rays lasted={review.reports[hole].memory}/> }
+        view mark(hole) {
+          at_hole = review.reports[hole].memory
+          <Rays lasted={at_hole}/>
+          if at_hole != :untested {
+            <Caption text={in_brief(at_hole)} is_bad={at_hole is :about(_)}/>
+          }
+        }
       </TrunkMap>
     }
     <h3>{headline(@lasted)}</h3>
@@ -41,6 +47,7 @@ pub view Forgetting(tree: Tree, review: Review, baby: Span) {
       "your last visit. Going back is a slip. Neither counts unless another hole in reach held more. "
       "This is an estimate, since luck looks like memory too."
     </p>
+    <Key/>
     if not review.recalls.is_empty() {
       slips = review.recalls.count(recall => recall.has_slipped)
       <Curve shares={curve(review.recalls)}/>
@@ -53,14 +60,35 @@ pub view Forgetting(tree: Tree, review: Review, baby: Span) {
 
 // A ray for each hop.
 view Rays(lasted: Span) {
-  live has_faded = lasted is :about(_)
-
   if lasted is :about(hops) | :at_least(hops) {
     for ray in 0..hops {
-      <path class="ray" class.faded={@has_faded} d="M0-23v-11" transform="rotate({ray * 17})"/>
+      <path
+        class="ray"
+        class.faded={lasted is :about(_)}
+        d="M0-23v-11"
+        transform="rotate({ray * 17})"
+      />
     }
-    <Caption text={in_brief(lasted)} is_bad={@has_faded}/>
   }
+}
+
+view Key() {
+  <div class="key" role="group" aria-label="Key to the map">
+    <p>"Each ray is one hop for which a visit to that hole stayed with you."</p>
+    <Sample lasted={:at_least(5)}>"Green: at least that long. It wasn't tested for longer."</Sample>
+    <Sample lasted={:about(5)}>"Red: about that long, and then you slipped."</Sample>
+    <Sample lasted={:untested}>"No rays: no visit there was put to the test."</Sample>
+  </div>
+}
+
+view Sample(lasted: Span, children: view()) {
+  <p class="sample">
+    <svg viewBox="-21 -38 59 59" aria-hidden="true">
+      <Rays lasted={lasted}/>
+      <circle r="17"/>
+    </svg>
+    <span>children()</span>
+  </p>
 }
 
 // The bars start at one hop, and each unit of their height is one percent.

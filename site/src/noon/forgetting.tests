@@ -29,3 +29,17 @@ test "the baby's figure is for the tree that was climbed" {
   open_lens(tab, "Memory")
   expect tab.is_visible("The baby, who remembers nothing, gets {figure} on this tree by luck.")
 }
+
+test "the key says what each kind of ray means, beside a sample that's drawn as the map's are" {
+  tab = open_noon_after(each("", "BCDFDED"))
+  open_lens(tab, "Memory")
+  expect tab.texts(css(".key p")) == [
+    "Each ray is one hop for which a visit to that hole stayed with you.",
+    "Green: at least that long. It wasn't tested for longer.",
+    "Red: about that long, and then you slipped.",
+    "No rays: no visit there was put to the test.",
+  ]
+  samples = [2, 3, 4].map(line => ".key p:nth-child({line})")
+  expect samples.map(sample => tab.count(css("{sample} .ray"))) == [5, 5, 0]
+  expect samples.map(sample => tab.count(css("{sample} .ray.faded"))) == [0, 5, 0]
+}

@@ -69,7 +69,7 @@ test "memory is mapped for each hole, and charted for the morning" {
   expect tab.is_visible("A visit stayed with you for about 2 hops")
   expect tab.is_visible("2 visits were put to the test, and 1 slipped.")
   expect tab.texts(css(".caption")) == ["2 hops"]
-  expect tab.count(css(".ray")) == 2 and tab.count(css("[data-hole='0'] .ray.faded")) == 2
+  expect tab.count(css(".map .ray")) == 2 and tab.count(css("[data-hole='0'] .ray.faded")) == 2
   expect tab.count(css(".share[height='100']")) == 2
   expect tab.count(css(".share.faded[height='50']")) == 10
 }
@@ -82,7 +82,7 @@ test "a visit that never slipped lasted at least until its hole was half full" {
   expect tab.is_visible("A visit stayed with you for at least 12 hops")
   expect tab.is_visible("1 visit was put to the test, and 0 slipped.")
   expect tab.texts(css(".caption")) == ["12+ hops"]
-  expect tab.count(css("[data-hole='0'] .ray")) == 12 and tab.count(css(".ray.faded")) == 0
+  expect tab.count(css("[data-hole='0'] .ray")) == 12 and tab.count(css(".map .ray.faded")) == 0
 }
 
 test "the tabs sum up the morning" {
