@@ -1,5 +1,8 @@
-import test_tabs { css }
-import ../helpers { open_noon }
+import test_tabs { BrowserTab, css }
+import ../helpers { open_noon, open_review }
+import ../rules/morning { Morning, TreeName }
+import ../rules/rivals
+import ../rules/tree { grow }
 
 with test_tabs
 
@@ -23,4 +26,33 @@ test "a hole's chart rises, drops at a drink, and marks the spill" {
   expect (tab.attribute(css("{chart} > g:last-child"), "transform") else "").starts_with(
     "translate(105 -20.8"
   )
+}
+
+fn open_kapok() -> BrowserTab {
+  hops = rivals.grandmother(grow(:kapok, 1)).hops
+  open_review(Morning { tree: TreeName { species: :kapok, seed: 1 }, hops })
+}
+
+test "from 320 pixels up, every hole's figures and whole chart are within the screen's width" {
+  set_time_limit(120s)
+  tab = open_kapok()
+  for width in [320, 390, 480, 568, 640, 768, 769, 844, 932, 1024, 1280] {
+    tab.resize(width, 800)
+    figures = tab.bounding_boxes(css(".ledger td.numeric"))
+    charts = tab.bounding_boxes(css(".chart"))
+    expect figures.size == 16 * 4 and charts.size == 16
+    for box in figures + charts { expect box.x >= 0.0 and box.x + box.width <= F64(width) }
+    expect figures.all(box => box.width >= 40.0) and charts.all(box => box.width >= 280.0)
+    expect not charts.any(chart => figures.any(figure => figure.overlaps(chart)))
+    expect not tab.overflows_horizontally(css(".ledger"))
+    expect not tab.overflows_horizontally(css("html"))
+  }
+}
+
+test "the holes can still be sorted on a phone" {
+  set_time_limit(120s)
+  tab = open_noon()
+  tab.resize(320, 800)
+  tab.type("Sort by", "-spilled")
+  expect tab.texts(css("tbody tr > *"))[..5] == ["H, below the berries", "7", "20", "88", "164"]
 }
