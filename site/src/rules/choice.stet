@@ -5,6 +5,8 @@ import ./trunk { is_in_sight }
 
 // Whether the hop after these could go to this hole.
 spec fn is_in_reach(tree: Tree, made: [Hop], hole: Int) -> Bool {
+  opaque
+
   site = tree.sites.get(hole) else return false
   spot = spot_after(tree, made) else return false
   is_in_sight(spot.side, site.spot.side) and made.last() != some(Hop.to_hole(hole))
@@ -12,6 +14,8 @@ spec fn is_in_reach(tree: Tree, made: [Hop], hole: Int) -> Bool {
 
 // What she would drink if the hop after these went to this hole.
 spec fn on_offer(tree: Tree, made: [Hop], hole: Int) -> Int {
+  opaque
+
   site = tree.sites.get(hole) else return 0
   gathered = if arrivals(made, hole).last() is some(latest) {
     site.flow.rate * (made.size + 1 - latest)
@@ -35,17 +39,42 @@ pub spec fn had_better(tree: Tree, made: [Hop], hole: Int) -> Bool {
 pub fn has_better(round: Round, hole: Int) -> Bool {
   require not round.is_noon() and 0 <= hole < round.holes.size
   claim result == had_better(round.tree, round.hops, hole)
+  claim never panics
+
+  prove every i, it in round.holes {
+    on_offer(round.tree, round.hops, i) == it.next_drink()
+      and is_in_reach(round.tree, round.hops, i) == round.allows(:to_hole(i))
+  } by {
+    offers_are_next_drinks(round, i)
+  }
 
   drops = round.holes[hole].next_drink()
   round.holes_in_reach().any(other => round.holes[other].next_drink() > drops)
 }
 
+// The hole's sap gives the same answer as the tree and the list of hops do.
+proof fn offers_are_next_drinks(round: Round, index: Int) {
+  require not round.is_noon() and 0 <= index < round.holes.size
+  claim on_offer(round.tree, round.hops, index) == round.holes[index].next_drink()
+  claim is_in_reach(round.tree, round.hops, index) == round.allows(:to_hole(index))
+
+  hole = round.holes[index]
+  visits = arrivals(round.hops, index)
+  prove visits.size == hole.sips.size
+  prove every i, sip in hole.sips { sip.hop == visits[i] }
+  if visits.size == 0 { return }
+  prove visits[visits.size - 1] + hole.hops_untouched == round.hops.size
+}
+
 // For each hop, whether it went to a hole while another in reach held more.
-pub fn missed_better(played: Round) -> List<Bool> {
-  claim result.size == played.hops.size
-  claim every made, hop in played.hops {
-    result[made] == (hop is :to_hole(hole) and had_better(played.tree, played.hops[..made], hole))
+pub spec fn are_misses(played: Round, missed: [Bool]) -> Bool {
+  missed.size == played.hops.size and every made, hop in played.hops {
+    missed[made] == (hop is :to_hole(hole) and had_better(played.tree, played.hops[..made], hole))
   }
+}
+
+pub fn missed_better(played: Round) -> List<Bool> {
+  claim are_misses(played, result)
 
   var round = Round(played.tree), missed = List<Bool>()
   for made, hop in played.hops {

@@ -58,7 +58,7 @@ pub fn Hole.drunk(self) -> Int {
 }
 
 // What she would drink here at the next hop, since sap seeps while she's in the air.
-pub fn Hole.next_drink(self) -> Int { min(@flow.capacity, @drops + @flow.rate) }
+pub fn Hole.next_drink(self) -> Int { @drops + min(@flow.rate, @flow.capacity - @drops) }
 
 // Lets one hop's worth of sap seep in. What doesn't fit runs down the bark.
 pub fn Hole.seep(edit self) {

@@ -152,6 +152,9 @@ proof fn traps_in_reach_are_tested(round: Round, index: Int) {
 
 // Whether a hop to this hole would be premature.
 fn is_a_trap(round: Round, index: Int) -> Bool {
+  require not round.is_noon() and 0 <= index < round.holes.size
+  claim never panics
+
   hole = round.holes[index]
   lesson(hole.sips) is not none
     and is_low(hole.next_drink(), hole.flow.capacity)

@@ -1,5 +1,5 @@
 // What the morning came to, hole by hole. Everything on the noon map is read from this.
-import ./choice { had_better }
+import ./choice { are_misses, had_better }
 import ./hole { Flow, Hole, Sip, fits }
 import ./memory { Recall, Span, is_span_of, span }
 import ./round { Round, arrivals }
@@ -101,12 +101,22 @@ spec fn describes(report: Report, round: Round, hole: Int) -> Bool {
 }
 
 fn report_on(round: Round, index: Int, missed: [Bool], recalls: [Recall]) -> Report {
-  proved require missed == choice.missed_better(round)
+  proved require are_misses(round, missed)
   claim describes(result, round, index)
   claim result.drunk == round.holes[index].drunk()
   claim is_span_of(recalls.filter(recall => recall.hole == index), result.memory)
 
   hole = round.holes[index]
+  prove missed.size == round.hops.size and hole.hops == missed.size
+  prove every i, sip in hole.sips { sip.hop == arrivals(round.hops, index)[i] }
+  prove every sip in hole.sips {
+    1 <= sip.hop <= missed.size and round.hops[sip.hop - 1] == :to_hole(index)
+  }
+
+  prove every sip in hole.sips {
+    missed[sip.hop - 1] == had_better(round.tree, round.hops[..sip.hop - 1], index)
+  }
+
   Report {
     letter: letter_of(index),
     place: round.tree.place_of(index),

@@ -38,7 +38,7 @@ pub spec fn spot_after(tree: Tree, hops: [Hop]) -> Spot? {
 
 // The numbers of the hops that went to this hole, in order. The morning's first hop is number 1.
 pub spec fn arrivals(hops: [Hop], hole: Int) -> [Int] {
-  claim every number in result { number <= hops.size }
+  claim every number in result { 1 <= number <= hops.size and hops[number - 1] == :to_hole(hole) }
 
   latest = hops.last() else return []
   earlier = arrivals(hops[..hops.size - 1], hole)
