@@ -31,7 +31,7 @@ spec fn is_tested(tree: Tree, made: [Hop], hole: Int) -> Bool {
 }
 
 // Whether the morning had this test of the visit that hop number `visit` made.
-spec fn had_test(tree: Tree, hops: [Hop], visit: Int, test: Recall) -> Bool {
+pub spec fn had_test(tree: Tree, hops: [Hop], visit: Int, test: Recall) -> Bool {
   made = visit + test.age - 1
   hop = hops.get(made) else return false
   arrivals(hops[..made], test.hole).last() == visit
@@ -41,6 +41,9 @@ spec fn had_test(tree: Tree, hops: [Hop], visit: Int, test: Recall) -> Bool {
 
 pub fn recalls(played: Round) -> List<Recall> {
   claim result == last_tests(played).values()
+  claim every recall in result {
+    any visit: Int { had_test(played.tree, played.hops, visit, recall) }
+  }
 
   last_tests(played).values()
 }

@@ -1,8 +1,8 @@
 // What the morning came to, hole by hole. Everything on the noon map is read from this.
 import ./choice { are_misses, had_better }
 import ./hole { Flow, Hole, Sip, fits }
-import ./memory { Recall, Span, is_span_of, span }
-import ./round { Round, arrivals }
+import ./memory { Recall, Span, had_test, is_span_of, span }
+import ./round { Round, arrivals, arrivals_grow }
 import ./trunk { Spot }
 import ./verdict { Verdict, judge, lesson }
 
@@ -139,10 +139,70 @@ pub fn Review.new(round: Round) -> Review {
     is_span_of(result.recalls.filter(recall => recall.hole == hole), report.memory)
   }
 
+  // Only a premature return counts as a slip of memory.
+  claim every recall in result.recalls {
+    if recall.has_slipped { lists_as_premature(result.reports, recall) }
+  }
+
   recalls = memory.recalls(round)
   missed = choice.missed_better(round)
   reports = List.filled_by(round.holes.size, hole => report_on(round, hole, missed, recalls))
+  prove every recall in recalls {
+    every visit: Int {
+      if recall.has_slipped and had_test(round.tree, round.hops, visit, recall) {
+        lists_as_premature(reports, recall)
+      }
+    }
+  } by {
+    slips_are_premature(round, reports, visit, recall)
+  }
+
   Review { reports, recalls }
+}
+
+spec fn lists_as_premature(reports: [Report], slip: Recall) -> Bool {
+  opaque
+
+  report = reports.get(slip.hole) else return false
+  any visit in report.visits { visit.verdict == :premature and visit.sip.gap == slip.age }
+}
+
+proof fn slips_are_premature(round: Round, reports: [Report], visit: Int, slip: Recall) {
+  require reports.size == round.tree.sites.size
+  require every hole, report in reports { describes(report, round, hole) }
+  require slip.has_slipped and had_test(round.tree, round.hops, visit, slip)
+  claim lists_as_premature(reports, slip)
+
+  made = visit + slip.age - 1
+  prove 0 <= slip.hole < reports.size
+  report = reports[slip.hole]
+  earlier = arrivals(round.hops[..made], slip.hole)
+  arrivals_grow(round.hops, made, slip.hole)
+  arrivals_grow(round.hops, made + 1, slip.hole)
+  prove round.hops[..made + 1][..made] == round.hops[..made]
+  prove arrivals(round.hops[..made + 1], slip.hole) == earlier + [made + 1]
+  prove describes(report, round, slip.hole)
+  prove report.visits.size == arrivals(round.hops, slip.hole).size
+  prove every i, it in report.visits { it.sip.hop == arrivals(round.hops, slip.hole)[i] }
+  prove 1 <= earlier.size < report.visits.size
+  prove every i, number in earlier { report.visits[i].sip.hop == number }
+  back = report.visits[earlier.size]
+  prove back.sip.hop == made + 1
+  prove back.sip.gap == slip.age
+  prove back.missed_better
+  prove back.sip.drops * 2 < report.flow.capacity
+  prove any i in 1..earlier.size {
+    report.flow.rate * (earlier[i] - earlier[i - 1]) < report.flow.capacity
+  }
+
+  prove every i in 1..earlier.size {
+    report.visits[i].sip.drops
+      == min(report.flow.capacity, report.flow.rate * (earlier[i] - earlier[i - 1]))
+  }
+
+  prove any i in 1..earlier.size { report.visits[i].sip.drops < report.flow.capacity }
+  prove report.learned_at is some(hop) and hop <= made
+  prove back.verdict == :premature
 }
 
 pub fn Report.count(self, verdict: Verdict) -> Int {

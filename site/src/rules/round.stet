@@ -38,11 +38,27 @@ pub spec fn spot_after(tree: Tree, hops: [Hop]) -> Spot? {
 
 // The numbers of the hops that went to this hole, in order. The morning's first hop is number 1.
 pub spec fn arrivals(hops: [Hop], hole: Int) -> [Int] {
-  claim every number in result { 1 <= number <= hops.size and hops[number - 1] == :to_hole(hole) }
+  claim every number in result {
+    1 <= number <= hops.size and hops[number - 1] == :to_hole(hole)
+  }
 
   latest = hops.last() else return []
   earlier = arrivals(hops[..hops.size - 1], hole)
   if latest == :to_hole(hole) { earlier + [hops.size] } else { earlier }
+}
+
+// Later hops only add to a hole's arrivals.
+pub proof fn arrivals_grow(hops: [Hop], made: Int, hole: Int) {
+  require 0 <= made <= hops.size
+  claim arrivals(hops[..made], hole).size <= arrivals(hops, hole).size
+  claim every i, number in arrivals(hops[..made], hole) { arrivals(hops, hole)[i] == number }
+
+  if made < hops.size {
+    arrivals_grow(hops[..hops.size - 1], made, hole)
+    prove hops[..hops.size - 1][..made] == hops[..made]
+  } else {
+    prove hops[..made] == hops
+  }
 }
 
 pub fn Round.new(tree: Tree) -> Round {
