@@ -41,29 +41,14 @@ pub fn has_better(round: Round, hole: Int) -> Bool {
   claim result == had_better(round.tree, round.hops, hole)
   claim never panics
 
+  // The holes' sap gives the same answers as the tree and the list of hops do.
   prove every i, it in round.holes {
     on_offer(round.tree, round.hops, i) == it.next_drink()
       and is_in_reach(round.tree, round.hops, i) == round.allows(:to_hole(i))
-  } by {
-    offers_are_next_drinks(round, i)
   }
 
   drops = round.holes[hole].next_drink()
   round.holes_in_reach().any(other => round.holes[other].next_drink() > drops)
-}
-
-// The hole's sap gives the same answer as the tree and the list of hops do.
-proof fn offers_are_next_drinks(round: Round, index: Int) {
-  require not round.is_noon() and 0 <= index < round.holes.size
-  claim on_offer(round.tree, round.hops, index) == round.holes[index].next_drink()
-  claim is_in_reach(round.tree, round.hops, index) == round.allows(:to_hole(index))
-
-  hole = round.holes[index]
-  visits = arrivals(round.hops, index)
-  prove visits.size == hole.sips.size
-  prove every i, sip in hole.sips { sip.hop == visits[i] }
-  if visits.size == 0 { return }
-  prove visits[visits.size - 1] + hole.hops_untouched == round.hops.size
 }
 
 // For each hop, whether it went to a hole while another in reach held more.

@@ -173,22 +173,18 @@ proof fn slips_are_premature(round: Round, reports: [Report], visit: Int, slip: 
   require slip.has_slipped and had_test(round.tree, round.hops, visit, slip)
   claim lists_as_premature(reports, slip)
 
+  // The slip is the drink that follows the arrivals that its test went by.
   made = visit + slip.age - 1
-  prove 0 <= slip.hole < reports.size
   report = reports[slip.hole]
   earlier = arrivals(round.hops[..made], slip.hole)
-  arrivals_grow(round.hops, made, slip.hole)
   arrivals_grow(round.hops, made + 1, slip.hole)
-  prove round.hops[..made + 1][..made] == round.hops[..made]
-  prove arrivals(round.hops[..made + 1], slip.hole) == earlier + [made + 1]
   prove describes(report, round, slip.hole)
-  prove report.visits.size == arrivals(round.hops, slip.hole).size
-  prove every i, it in report.visits { it.sip.hop == arrivals(round.hops, slip.hole)[i] }
   prove 1 <= earlier.size < report.visits.size
   prove every i, number in earlier { report.visits[i].sip.hop == number }
   back = report.visits[earlier.size]
-  prove back.sip.hop == made + 1
   prove back.sip.gap == slip.age
+
+  // It missed a better drink, it was wasted, and an earlier return had shown the rate.
   prove back.missed_better
   prove back.sip.drops * 2 < report.flow.capacity
   prove any i in 1..earlier.size {
@@ -199,10 +195,6 @@ proof fn slips_are_premature(round: Round, reports: [Report], visit: Int, slip: 
     report.visits[i].sip.drops
       == min(report.flow.capacity, report.flow.rate * (earlier[i] - earlier[i - 1]))
   }
-
-  prove any i in 1..earlier.size { report.visits[i].sip.drops < report.flow.capacity }
-  prove report.learned_at is some(hop) and hop <= made
-  prove back.verdict == :premature
 }
 
 pub fn Report.count(self, verdict: Verdict) -> Int {

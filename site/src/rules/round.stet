@@ -53,12 +53,7 @@ pub proof fn arrivals_grow(hops: [Hop], made: Int, hole: Int) {
   claim arrivals(hops[..made], hole).size <= arrivals(hops, hole).size
   claim every i, number in arrivals(hops[..made], hole) { arrivals(hops, hole)[i] == number }
 
-  if made < hops.size {
-    arrivals_grow(hops[..hops.size - 1], made, hole)
-    prove hops[..hops.size - 1][..made] == hops[..made]
-  } else {
-    prove hops[..made] == hops
-  }
+  if made < hops.size { arrivals_grow(hops[..hops.size - 1], made, hole) }
 }
 
 pub fn Round.new(tree: Tree) -> Round {
