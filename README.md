@@ -35,6 +35,7 @@ Decided here, where both are silent:
 - She can hop to any other hole in sight, or spend a hop circling, so a bad return is never forced.
 - A hole's rate is **known** once a return has found it short of full. The page spells it out then.
 - A return is **wasted** if the hole is less than half full.
+- The hole that she's at isn't in reach, since she can't hop on the spot, so it's never the one that held more.
 - A hole is **neglected** if it spilled more than she drank from it, or if she never came.
 - **Memory** is estimated from choices. At each test, hopping elsewhere or circling counts as remembering the last visit, and going back as a slip. The figure is the greatest age to which more than half of the visits lasted, by a Kaplan-Meier curve. Luck looks like memory, so it tends to flatter.
 - A species and a number always name the same tree, in every later version too, since that's all that a link or a saved morning says of it.
@@ -60,26 +61,29 @@ These hold for the code in site/src/rules, in any call that returns. No proof co
 
 - Each hole's report has just those drinks, and what was drunk and spilled there. The drinks add up to her total. Its letter, its place's name and its chart are only tested.
 - The time at which a rate was learned is that of the first return that found the hole short of full.
-- Just those returns that find a hole under half full are wasted, and just those that come after that time are premature.
-- If one is premature, no rate but the true one fits the earlier drinks at that hole. If it's excused, a faster rate fits them too. A first drink is taken to fit any rate.
+- Just those returns that find a hole under half full are wasted, and one is premature just if it comes after that time, and another hole that she could have hopped to would have given her more drops.
+- If one is premature, no rate but the true one fits the earlier drinks at that hole. If it's excused although another held more, a faster rate fits them too. A first drink is taken to fit any rate.
+- The excuse is that the rate wasn't known just if every earlier return had found the hole full. If it's that nothing in reach held more, nothing did. The sentence that's shown for each is only tested.
 - The list of wasted returns has all of them and nothing else, and agrees with the counts of each kind. The premature ones come first, and each kind is in time order.
 - The list of neglected holes has just those that the rule above names, with the largest spill first. A hole that she came to, and that spilled nothing, is never on it.
 
 **Memory**
 
 - One hop tests just those holes in reach where a return would be premature. The age is the number of hops since her last visit there, and it's a slip just if she goes back.
-- The review has the last test of each visit that had any, and no others.
+- The review has the last test of each visit that had any, and no others. Each slip among them is a return that it calls premature, at that hole and after that wait.
 - Given those tests, each value of the curve is the exact Kaplan-Meier share, rounded up to a hundredth of a percent. It stays between 0 and 100%, never rises, and stays at 100% if there were no slips.
 - The figure is the greatest tested age at which the exact share is over half, and a hole's figure goes by just that hole's tests. Memory is only said to have run out at an age when she slipped.
+- Given her figure and the baby's, she did no better than luck just if hers is "about" a number that's no greater than his. That his comes from the tests of his twenty mornings is only tested, on one tree of each species.
 
 ## What's only tested
 
-- The review's drinks and verdicts, and the ages of the visits that slipped or were remembered, are compared with plain models on generated mornings.
-- Page tests compare the maps, lists, charts, table and replay with a morning that was worked out by hand.
+- The review's drinks, verdicts and excuses, and the ages of the visits that slipped or were remembered, are compared with plain models on generated mornings. On generated trees, a player who always takes the fullest hole in reach is never blamed.
+- Page tests compare the maps, lists, charts, table and replay with mornings that were worked out by hand. They also read back the baby's figure and the Memory key, climb a tree twice, and open a morning that was saved under the earlier rules.
 - Holes look identical. test/holes-alike.mjs plays a morning on each species in Chromium, and compares every attribute and computed style of every hole, at rest and in mid-hop. At every eleventh hop it also compares those in reach while they're hovered, focused and numbered. A page test checks where each hole is drawn, and that only those in sight are.
 - Each number keeps its tree. All 99,999 trees of each species are compared with a recorded fingerprint, and the page opens a link and a saved morning for one of each.
 - Three tabs hop, reload and close in a random order, and are compared with a model. Links and the chooser are tried at both ends of a morning.
 - The holes and controls fit 36 sizes of phone, down to 320 by 480 either way up. A smaller window may have to be scrolled.
+- On Kapok 1, every hole's figures and whole chart fit 11 widths of screen, from 320 to 1280 pixels.
 - The rivals, ranks, saving, keys, and presses in mid-hop.
 
 Indexes, overflow and the ranges of numbers are checked at run time, wherever the compiler hasn't proved them. The artwork was checked by eye. The sound runs in a test, but nobody has listened to it.
@@ -88,7 +92,7 @@ Indexes, overflow and the ranges of numbers are checked at run time, wherever th
 
 | In site/src | What it has |
 |-|-|
-| rules/ | Holes, trees, the round, verdicts, memory and the rivals, with no vars or views |
+| rules/ | Holes, trees, the round, what else was in reach, verdicts, memory and the rivals, with no vars or views |
 | game.stet | The morning that's being played, and saving it |
 | play.stet, scene/ | The trunk, the forest and the marmoset |
 | noon/ | The review |
