@@ -38,7 +38,7 @@ pub view Forgetting(tree: Tree, review: Review, baby: Span) {
       </TrunkMap>
     }
     <h3>{headline(@lasted)}</h3>
-    <p class="luck">
+    <p>
       "The baby, who remembers nothing, gets {in_brief(baby)} on this tree by luck."
       if is_no_better_than_luck(@lasted, baby) { " You did no better than luck." }
     </p>
