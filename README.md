@@ -30,6 +30,16 @@ From the owner:
 - Of the mornings in closed tabs, only the one that was played last is kept.
 - The Memory map has a key. From 320 pixels wide, every hole's figures and chart can be read without scrolling sideways.
 
+From the owner, about the diary:
+
+- A morning's last hop enters it, with that day's local date, and nothing else does. All tabs share one diary. Every morning that's finished is in it exactly once, or the player is told that it couldn't be added.
+- An entry is a **repeat** if an earlier entry has the same tree, and otherwise a **first climb**. Abandoned mornings don't count, so a tree that was left before noon is still a first climb when it's finished.
+- A **score** is the percentage of the way from the baby's total to Grandmother's, rounded down. It's 100 from her total up, and otherwise 0 from his down.
+- A species' count, chart, best, average and memory figure go by its first climbs, and a repeat never changes them. The best is the earliest on a tie. The average and both memory figures are of the last five.
+- An entered morning's review has its score, and says if it's the best first climb of its species yet, or which climb of its tree it is. That goes by earlier entries only.
+- Looking through the diary never changes the tab's morning. While that has hops and hasn't reached noon, entries for its tree don't open, and an entry asks before it starts another.
+- No entry is dropped to make room. A damaged one is left out and counted, and costs no other.
+
 Decided here, where both are silent:
 
 - She can hop to any other hole in sight, or spend a hop circling, so a bad return is never forced.
@@ -41,6 +51,9 @@ Decided here, where both are silent:
 - A species and a number always name the same tree, in every later version too, since that's all that a link or a saved morning says of it.
 - A link asks before it replaces a morning that has any hops, even a finished one. The chooser warns of that too, unless the noon map is open.
 - The total is set between a baby's, who hops at random, and Grandmother's, who sees all the sap and plans three hops ahead. Hers needn't be the best possible.
+- A new entry comes after all those that its tab knows of, even if the clock has been set back.
+- An entry is **damaged** if it can't be read, or its hops aren't a whole morning on its tree that comes to its drops. It stays in storage, but counts for nothing, so the next climb of its tree may become the first.
+- An entry that the browser refused isn't tried again.
 
 ## What's proved
 
