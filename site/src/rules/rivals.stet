@@ -71,6 +71,28 @@ fn hop_or_circle(edit round: Round, hole: Int?) {
 
 pub data Standing { player: Int, baby: Int, grandmother: Int }
 
+pub type Score = Int where 0 <= it <= 100
+
+// The percentage of the way that the player got from the baby's total to Grandmother's.
+pub fn Standing.score(self) -> Score {
+  spec way = @grandmother - @baby
+  claim (result == 100) == (@player >= @grandmother)
+  claim if @player < @grandmother and @player <= @baby { result == 0 }
+  claim if @baby < @player < @grandmother {
+    result * way <= (@player - @baby) * 100 < (result + 1) * way
+  }
+
+  if @player >= @grandmother { return 100 }
+  if @player <= @baby { return 0 }
+  (@player - @baby) * 100 / (@grandmother - @baby)
+}
+
+// Nobody scores less for drinking more.
+pub proof fn more_never_scores_less(standing: Standing, more: Int) {
+  require more >= standing.player
+  claim Standing { ..standing, player: more }.score() >= standing.score()
+}
+
 pub table Rank | title: Str {
   peckish      | "A hungry morning"
   learning     | "Getting the hang of it"
@@ -83,7 +105,7 @@ pub table Rank | title: Str {
 pub fn Standing.rank(self) -> Rank {
   if @player >= @grandmother { return :unrivaled }
   if @player <= @baby { return :peckish }
-  match (@player - @baby) * 100 / (@grandmother - @baby) {
+  match @score() {
     0..=39 => :learning
     40..=74 => :well_fed
     else => :expert

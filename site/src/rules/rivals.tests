@@ -35,3 +35,15 @@ test "each rank begins at its share of the way from the baby to Grandmother" {
   ranks = totals.map(player => Int(Standing { player, baby: 100, grandmother: 200 }.rank()))
   expect ranks == [0, 0, 1, 1, 2, 2, 3, 3, 4]
 }
+
+test "a score is the share of the way from the baby to Grandmother, rounded down" {
+  totals = [0, 427, 428, 429, 524, 609, 610, 700]
+  scores = totals.map(player => Int(Standing { player, baby: 427, grandmother: 610 }.score()))
+  expect scores == [0, 0, 0, 1, 53, 99, 100, 100]
+}
+
+test "Grandmother's total scores 100, even if the baby did as well" {
+  baby = each(200, 250)
+  expect Standing { player: 200, baby, grandmother: 200 }.score() == 100
+  expect Standing { player: 199, baby, grandmother: 200 }.score() == 0
+}
