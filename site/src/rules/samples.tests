@@ -1,7 +1,11 @@
 // A tree that's small enough to work out by hand.
+import time
+import ./entry { Entry }
 import ./hole { Flow }
+import ./morning { TreeName }
+import ./rivals { Score }
 import ./round { Hop, Round, replay }
-import ./tree { Mark, Site, Tree }
+import ./tree { Mark, Seed, Site, Species, Tree, grow }
 import ./trunk { Landmark, Spot, side_count }
 
 pub const quick = 0
@@ -52,4 +56,22 @@ pub fn drinks_on_offer(tree: Tree, made: [Hop]) -> Map<Int, Int> {
   }
 
   drinks
+}
+
+// Every hole in order from A, round and round until noon.
+pub fn laps(species: Species) -> List<Hop> {
+  List.filled_by(species.hops, made => Hop.to_hole(made % species.rates().size))
+}
+
+// An entry for laps on this tree, with a score that's made up.
+pub fn sample_entry(species: Species, seed: Seed, score: Score = 50) -> Entry {
+  hops = laps(species)
+  Entry {
+    tree: TreeName { species, seed },
+    hops,
+    date: time.Date { year: 2027, month: 2, day: 14 },
+    order: 0,
+    drops: replay(grow(species, seed), hops).drunk(),
+    score,
+  }
 }
