@@ -53,7 +53,11 @@ view Page() {
         <Icon name={icons.circle_question_mark}/>
       </button>
     </header>
-    if game.is_reviewing { <Noon round={game.round}/> } else { <Play shows_keys={@is_using_keys}/> }
+    if game.is_reviewing {
+      <Noon round={game.round} entry_id={game.entry_id}/>
+    } else {
+      <Play shows_keys={@is_using_keys}/>
+    }
     if @overlay == :chooser { <Chooser on.close={@overlay = none}/> }
     if @overlay == :help { <Help on.close={@overlay = none}/> }
     <dialog.ConfirmDialog/>

@@ -1,10 +1,13 @@
 // The morning that's being played.
 import locale
+import page
 import router
 import storage
 import widgets/dialog
 import widgets/toasts
+import ./diary/diary
 import ./rules/morning { Morning, TreeName, read_code, resumed, seed_of_day }
+import ./rules/rivals { Standing }
 import ./rules/round { Hop, replay }
 import ./rules/tree { Seed, grow, last_seed }
 import ./scene/leap { Leap }
@@ -24,6 +27,9 @@ pub var leap: Leap? = none
 pub live name = @playing.tree
 pub live tree = grow(@name.species, @name.seed)
 pub live round = replay(@tree, @playing.hops)
+pub live entry_id = @playing.entry_id
+
+live rival_totals = (rivals.baby_total(@tree), rivals.grandmother(@tree).drunk())
 
 // The noon map is what a morning is played for, so it isn't over until that's open.
 pub live is_under_way = not @round.hops.is_empty() and not @is_reviewing
@@ -51,6 +57,18 @@ fn play_and_save(take changed: Morning) {
 // Another tab may replace the latest morning before this one has made a hop.
 task keep_resumed_morning {
   if not @playing.hops.is_empty() { @own.set(@playing) }
+}
+
+task check_resumed_entry {
+  if @entry_id is some(id) { diary.check_for(id) }
+}
+
+// Grandmother takes a moment to work out, and the last hop's score shouldn't have to wait for her.
+task work_out_rivals {
+  run while @round.hops.size == @tree.hops - 1
+
+  await sleep(20ms)
+  _ = @rival_totals
 }
 
 task follow_link {
@@ -89,8 +107,18 @@ pub action make(hop: Hop) {
 
   if not @round.allows(hop) { return }
   await fly(Leap { from: @round.spot, to: @round.landing(hop), progress: 0.0 })
-  play_and_save(Morning { tree: @name, hops: @round.hops + [hop] })
+  land(hop)
   if @round.current_sip() is some(sip) { sound.drink(sip) }
+}
+
+fn land(hop: Hop) {
+  hops = @round.hops + [hop]
+  id = if hops.size == @tree.hops { some(page.uuid()) } else { none }
+  play_and_save(Morning { tree: @name, hops, entry_id: id })
+  if id is some(new_id) {
+    (baby, grandmother) = @rival_totals
+    diary.add(new_id, @playing, Standing { player: @round.drunk(), baby, grandmother }, Clock.now())
+  }
 }
 
 fn fly(path: Leap) {

@@ -13,6 +13,8 @@ import json
 import test_tabs { BrowserTab, css, open_blank_tab, open_tab, wait }
 import ./rules/morning { Morning, TreeName }
 import ./rules/round { Hop }
+import ./rules/samples { laps }
+import ./rules/tree { Seed, Species, grow }
 
 pub const butterfly = "Hole below the butterfly"
 pub const snail = "Hole below the snail"
@@ -77,3 +79,46 @@ pub fn open_review(finished: Morning) -> BrowserTab {
 }
 
 pub fn open_lens(tab: BrowserTab, title: Str) { tab.click(css("[role=tab] span", text: title)) }
+
+pub fn laps_on(species: Species, seed: Seed) -> Morning {
+  Morning { tree: TreeName { species, seed }, hops: laps(species) }
+}
+
+pub fn open_quiet_tab() -> BrowserTab {
+  tab = open_blank_tab()
+  tab.set_frame_rate(8)
+  tab.store(:local, "sound", "false")
+  tab
+}
+
+// Loads the tab with all but the last hop of this morning.
+pub fn come_near_noon(tab: BrowserTab, finished: Morning) {
+  nearly = json.encode(Morning { ..finished, hops: finished.hops[..finished.hops.size - 1] })
+  tab.store(:local, "morning", nearly)
+  tab.store(:session, "tab-morning", nearly)
+  tab.visit("/")
+}
+
+// Enter is used, since a click on a hole would need Chromium.
+pub fn make_last_hop(tab: BrowserTab, finished: Morning) {
+  tree = grow(finished.tree.species, finished.tree.seed)
+  target = match finished.hops[finished.hops.size - 1] {
+    :to_hole(hole) => "Hole {tree.place_of(hole)}"
+    :circle_left => "Circle left"
+    :circle_right => "Circle right"
+  }
+
+  tab.press_in(target, "enter")
+  wait(1s)
+}
+
+pub fn finish(tab: BrowserTab, finished: Morning) {
+  come_near_noon(tab, finished)
+  make_last_hop(tab, finished)
+}
+
+// Opens the noon map, and returns its score and what it says of the diary's earlier entries.
+pub fn noon_news(tab: BrowserTab) -> List<Text> {
+  tab.click("See the noon map")
+  tab.texts(css(".entered > *"))
+}

@@ -1,5 +1,6 @@
 // The review that comes at noon.
 import widgets/tabs
+import ../diary/diary
 import ../rules/memory { span }
 import ../rules/review { Review }
 import ../rules/rivals { Standing }
@@ -18,7 +19,7 @@ table Lens | title: Str {
   rerun    | "Replay"
 }
 
-pub view Noon(round: Round) {
+pub view Noon(round: Round, entry_id: Text?) {
   live review = Review(round)
   live grandmother = rivals.grandmother(round.tree)
   live standing = Standing {
@@ -31,6 +32,7 @@ pub view Noon(round: Round) {
     <div class="outcome">
       <div class="stack">
         <h2 tabindex="-1" autofocus>{@standing.rank().title}</h2>
+        if entry_id is some(id) and diary.contents.ids.find(id) is some(at) { <Entered at={at}/> }
         <Onward/>
       </div>
       <Totals standing={@standing}/>
@@ -38,6 +40,10 @@ pub view Noon(round: Round) {
     <Lenses round={round} review={@review} grandmother={@grandmother}/>
     <Ledger review={@review} noon={round.tree.hops}/>
   </main>
+}
+
+view Entered(at: Int) {
+  <p class="entered"><strong>"Score {diary.contents.entries[at].score}"</strong></p>
 }
 
 view Lenses(round: Round, review: Review, grandmother: Round) {

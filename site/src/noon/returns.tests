@@ -78,5 +78,8 @@ test "each morning is judged by itself, even on a tree whose map was seen before
   hop(tab, [snail, butterfly, bromeliad, berries, bromeliad])
   for _ in 5..36 { hop(tab, ["Circle right"]) }
   tab.click("See the noon map")
-  expect tab.texts(css(".noon")) == first_review
+
+  // The first morning was loaded already finished, so only the second is entered and has a score.
+  expect tab.texts(css(".noon"))
+    == [first_review[0].replace("A hungry morning", "A hungry morning Score 0")]
 }

@@ -8,7 +8,8 @@ pub data TreeName { species: Species, seed: Seed }
 pub TreeName is Json
 
 // Everything else about a morning follows from these, so a saved one can't break the rules.
-pub data Morning { tree: TreeName, hops: List<Hop> = [] }
+// Its last hop gives it an `entry_id`, which is its key in the diary.
+pub data Morning { tree: TreeName, hops: List<Hop> = [], entry_id: Text? = none }
 pub Morning is Json
 
 // The morning that a tab takes up as it loads, given its own and the one that any tab played last.
@@ -17,7 +18,11 @@ pub fn resumed(own: Morning, latest: Morning) -> Morning {
   claim every i, hop in own.hops { result.tree == own.tree and result.hops.get(i) == hop }
   claim result == latest or (result == own and own.hops.size > 0)
 
-  has_gone_on = latest.tree == own.tree and latest.hops.starts_with(own.hops)
+  // A finished morning keeps its own entry, even if another tab has made the very same hops.
+  claim if own.hops.size > 0 and own.hops.size >= latest.hops.size { result == own }
+
+  is_longer = latest.hops.size > own.hops.size
+  has_gone_on = is_longer and latest.tree == own.tree and latest.hops.starts_with(own.hops)
   if has_gone_on or own.hops.is_empty() { latest } else { own }
 }
 

@@ -1,0 +1,49 @@
+// The diary that all tabs share.
+import locale
+import storage
+import time
+import widgets/toasts
+import ../rules/entry { Diary, Entry, next_order }
+import ../rules/morning { Morning }
+import ../rules/rivals { Standing }
+
+// Each entry has a record of its own, so no tab writes over another's, and damage costs just one.
+live stored = storage.records<Entry>("diary", shows_notice: false)
+
+pub live contents = Diary(@stored.all)
+
+pub action add(id: Text, finished: Morning, standing: Standing, now: Moment) {
+  queue if running
+
+  @stored.set(id, Entry {
+    tree: finished.tree,
+    hops: finished.hops,
+    date: locale.local_date(now) else time.date(now),
+    order: next_order(@stored.all.map((_, entry) => entry.order), now.ms()),
+    drops: standing.player,
+    score: standing.score(),
+  })
+
+  await until @stored.is_saved or @stored.has_failed
+  if @stored.is_saved { return }
+
+  // Left there, it would look as if it had been kept, and be gone after a reload.
+  @stored.remove(id)
+  report_loss()
+}
+
+// The page may have been left before its entry reached the disk.
+pub action check_for(id: Text) {
+  skip if running
+
+  await until not @stored.is_loading
+
+  // The tab that finished the morning may still be storing it.
+  await sleep(2s)
+  is_there = @stored.all.has(id) or @stored.unreadable.has(id)
+  if not is_there and not @stored.is_unavailable { report_loss() }
+}
+
+fn report_loss() {
+  toasts.show("This morning couldn't be added to your diary.", kind: :error, duration: 0s)
+}

@@ -1,0 +1,58 @@
+import json
+import test_tabs { BrowserTab, css, open_tab, wait }
+import ../helpers {
+  come_near_noon, finish, laps_on, make_last_hop, noon_news, open_quiet_tab, tally,
+}
+
+with test_tabs
+
+const loss = "This morning couldn't be added to your diary."
+
+// The key of the entry for the morning that the tab has finished.
+fn entry_key(tab: BrowserTab) -> Text {
+  saved = json.decode<Morning>(tab.stored(:session, "tab-morning") else "")
+  "diary/{saved.entry_id else panic("the morning has no entry")}"
+}
+
+test "the last hop stores an entry, with the local date, before the map is opened" {
+  tab = open_quiet_tab()
+
+  // It's 09:00 on March 1 in Greenwich.
+  (zone, date) = each(("UTC", "2027-03-01"), ("Pacific/Honolulu", "2027-02-28"))
+  tab.set_time_zone(zone)
+  finish(tab, laps_on(:inga, 1))
+  entry = json.decode<Entry>(tab.stored_file(entry_key(tab))?.text() else "")
+  expect entry.tree.title() == "Inga 1" and entry.hops == laps_on(:inga, 1).hops
+  expect "{entry.date}" == date and entry.drops == 524 and entry.score == 53
+}
+
+test "an entered morning's review has its score, after a reload and in a new tab too" {
+  tab = open_quiet_tab()
+  finish(tab, laps_on(:inga, 1))
+  expect noon_news(tab) == ["Score 53"]
+  expect tab.texts(css(".amount")) == ["427 drops", "524 drops", "610 drops"]
+  tab.reload()
+  expect noon_news(tab) == ["Score 53"] and noon_news(open_tab("/")) == ["Score 53"]
+  wait(5s)
+  expect not tab.is_visible(loss)
+}
+
+test "an entry that the browser refuses is reported, and the review still opens" {
+  tab = open_quiet_tab()
+  come_near_noon(tab, laps_on(:inga, 1))
+  tab.set_storage_full(true)
+  make_last_hop(tab, laps_on(:inga, 1))
+  expect tab.is_visible(loss) and tally(tab) == ["12:00", "524"]
+  expect noon_news(tab).is_empty() and tab.has_text(css("h3"), "9 premature")
+  wait(1m)
+  expect tab.is_visible(loss)
+}
+
+test "an entry that never reached the disk is reported after a reload, and isn't made again" {
+  tab = open_quiet_tab()
+  finish(tab, laps_on(:inga, 1))
+  tab.store_file(entry_key(tab), none)
+  tab.reload()
+  wait(3s)
+  expect tab.is_visible(loss) and tab.stored_file(entry_key(tab)) is none
+}
