@@ -84,6 +84,12 @@ pub fn laps_on(species: Species, seed: Seed) -> Morning {
   Morning { tree: TreeName { species, seed }, hops: laps(species) }
 }
 
+// B, C, D, F, D, E, D on Inga 1, and then circling right until noon.
+pub fn short_morning() -> Morning {
+  drinks = [1, 2, 3, 5, 3, 4, 3].map(hole => Hop.to_hole(hole))
+  Morning { ..laps_on(:inga, 1), hops: drinks + List.filled(29, Hop.circle_right) }
+}
+
 pub fn open_quiet_tab() -> BrowserTab {
   tab = open_blank_tab()
   tab.set_frame_rate(8)

@@ -1,7 +1,7 @@
 import json
 import test_tabs { BrowserTab, css, open_tab, wait }
 import ../helpers {
-  come_near_noon, finish, laps_on, make_last_hop, noon_news, open_quiet_tab, tally,
+  come_near_noon, finish, laps_on, make_last_hop, noon_news, open_quiet_tab, short_morning, tally,
 }
 
 with test_tabs
@@ -55,4 +55,41 @@ test "an entry that never reached the disk is reported after a reload, and isn't
   tab.reload()
   wait(3s)
   expect tab.is_visible(loss) and tab.stored_file(entry_key(tab)) is none
+}
+
+test "only a first climb that beats those before it is the best yet" {
+  set_time_limit(120s)
+  tab = open_quiet_tab()
+  var said = List<List<Text>>()
+  for seed in [6, 1, 2, 3] {
+    finish(tab, laps_on(:inga, seed))
+    said.push(noon_news(tab))
+  }
+
+  expect said.map(news => news.join(", "))
+    == ["Score 53", "Score 53", "Score 76, Your best Inga yet.", "Score 68"]
+}
+
+test "a repeat says which climb it is, and the best total before it" {
+  set_time_limit(120s)
+  tab = open_quiet_tab()
+  finish(tab, short_morning())
+  expect noon_news(tab) == ["Score 0"]
+  finish(tab, laps_on(:inga, 1))
+  expect noon_news(tab) == ["Score 53", "Climb 2 of this tree. Your best before was 83 drops."]
+  finish(tab, laps_on(:inga, 1))
+  expect noon_news(tab) == ["Score 53", "Climb 3 of this tree. Your best before was 524 drops."]
+}
+
+test "two tabs that finish the same hops each have an entry, and keep it after a reload" {
+  set_time_limit(120s)
+  (first, second) = (open_quiet_tab(), open_quiet_tab())
+  for tab in [first, second] { come_near_noon(tab, laps_on(:inga, 1)) }
+  for tab in [first, second] { make_last_hop(tab, laps_on(:inga, 1)) }
+  for _ in 0..2 {
+    expect noon_news(first) == ["Score 53"]
+    expect noon_news(second)[1] == "Climb 2 of this tree. Your best before was 524 drops."
+    first.reload()
+    second.reload()
+  }
 }

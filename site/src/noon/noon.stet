@@ -1,7 +1,10 @@
 // The review that comes at noon.
 import widgets/tabs
 import ../diary/diary
+import ../narration { in_drops }
+import ../rules/entry { Entry }
 import ../rules/memory { span }
+import ../rules/progress { news_of }
 import ../rules/review { Review }
 import ../rules/rivals { Standing }
 import ../rules/round { Round }
@@ -32,7 +35,9 @@ pub view Noon(round: Round, entry_id: Text?) {
     <div class="outcome">
       <div class="stack">
         <h2 tabindex="-1" autofocus>{@standing.rank().title}</h2>
-        if entry_id is some(id) and diary.contents.ids.find(id) is some(at) { <Entered at={at}/> }
+        if entry_id is some(id) and diary.contents.ids.find(id) is some(at) { 
+          <Entered entry={diary.contents.entries[at]} earlier={diary.contents.entries[..at]}/>
+        }
         <Onward/>
       </div>
       <Totals standing={@standing}/>
@@ -42,8 +47,17 @@ pub view Noon(round: Round, entry_id: Text?) {
   </main>
 }
 
-view Entered(at: Int) {
-  <p class="entered"><strong>"Score {diary.contents.entries[at].score}"</strong></p>
+view Entered(entry: Entry, earlier: [Entry]) {
+  <p class="entered">
+    <strong>"Score {entry.score}"</strong>
+    match news_of(entry, earlier) {
+      :nothing => {}
+      :best_yet => <span>"Your best {entry.tree.species.title} yet."</span>
+      :repeat(climb, best_drops) => {
+        <span>"Climb {climb} of this tree. Your best before was {in_drops(best_drops)}."</span>
+      }
+    }
+  </p>
 }
 
 view Lenses(round: Round, review: Review, grandmother: Round) {
