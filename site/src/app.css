@@ -10,3 +10,12 @@ header {
 }
 
 h1 { flex: 1; margin: 0; font-size: clamp(0.95rem, 3.6vw, 1.3rem); line-height: 1.1; }
+
+/* A phone's header has no room for both the picture and the words on a button. */
+@media (max-width: 30rem) {
+  header { gap: 0.2rem; }
+  h1 { font-size: clamp(0.8rem, 3.8vw, 0.95rem); overflow-wrap: anywhere; }
+  header button { padding-inline: 0.5rem; }
+  header button.icon { width: 2rem; min-width: 0; }
+  header button:not(.icon) :global(svg) { display: none; }
+}

@@ -4,6 +4,7 @@ import widgets/dialog
 import widgets/shortcuts
 import widgets/toasts
 import ./chooser { Chooser }
+import ./diary/book { Book }
 import ./game
 import ./help { Help }
 import ./keys
@@ -14,10 +15,15 @@ import ./sound
 type Overlay = chooser | help
 
 var overlay: Overlay? = none
+var is_diary_open = false
 var listener = shortcuts.Listener()
 var is_using_keys = false
 
-live commands = if game.round.is_noon() {
+live commands = if @is_diary_open {
+  []
+} else if @overlay is not none {
+  [keys.diary]
+} else if game.round.is_noon() {
   keys.everywhere
 } else {
   keys.drinking(game.round) + keys.circling + keys.everywhere
@@ -30,6 +36,7 @@ fn press(event: KeyEvent) {
     // A key that's held down would spend the whole morning.
     :hop(hop) => if not event.repeat { game.make(hop) }
     :choose_tree => @overlay = :chooser
+    :diary => @is_diary_open = true
     :help => @overlay = :help
   }
 }
@@ -40,6 +47,9 @@ view Page() {
       <h1>"The Marmoset's Morning Round"</h1>
       <button aria-label="{game.name.title()}: choose a tree" on.click={@overlay = :chooser}>
         <Icon name={icons.trees}/>{game.name.title()}
+      </button>
+      <button on.click={@is_diary_open = true}>
+        <Icon name={icons.book_open}/>"Diary"
       </button>
       <button
         class="ghost icon"
@@ -58,8 +68,13 @@ view Page() {
     } else {
       <Play shows_keys={@is_using_keys}/>
     }
-    if @overlay == :chooser { <Chooser on.close={@overlay = none}/> }
-    if @overlay == :help { <Help on.close={@overlay = none}/> }
+    if @overlay == :chooser {
+      <Chooser on.close={@overlay = none} on.keydown={press(event)}/>
+    }
+    if @overlay == :help {
+      <Help on.close={@overlay = none} on.keydown={press(event)}/>
+    }
+    if @is_diary_open { <Book on.close={@is_diary_open = false}/> }
     <dialog.ConfirmDialog/>
     <toasts.ToastList/>
   </div>

@@ -4,7 +4,7 @@ import ./game
 import ./rules/morning { TreeName }
 import ./rules/tree { Seed, Species, last_seed }
 
-pub view Chooser(on.close) {
+pub view Chooser(on.close, ...dialog) {
   var species = game.name.species
   var seed: Seed? = game.random_seed()
 
@@ -14,7 +14,7 @@ pub view Chooser(on.close) {
     on.close()
   }
 
-  <dialog.Dialog aria-label="Choose a tree" on.close={on.close()}>
+  <dialog.Dialog aria-label="Choose a tree" on.close={on.close()} ...>
     <h2>"Choose a tree"</h2>
     <form on.submit={climb()}>
       <div class="kinds" role="group" aria-label="Species">

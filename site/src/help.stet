@@ -22,8 +22,8 @@ pub view Basics() {
   </ol>
 }
 
-pub view Help(on.close) {
-  <dialog.Dialog aria-label="How to play" on.close={on.close()}>
+pub view Help(on.close, ...dialog) {
+  <dialog.Dialog aria-label="How to play" on.close={on.close()} ...>
     <h2 tabindex="-1" autofocus>"How to play"</h2>
     <div class="stack">
       <p>"A pygmy marmoset gnaws holes in the bark, and comes back when the sap has gathered."</p>
@@ -32,6 +32,7 @@ pub view Help(on.close) {
         "A return shows you a hole's rate, unless you find it full. "
         "If nothing in sight is worth a visit, you can spend a hop circling the trunk."
       </p>
+      <p>"Each morning that you finish goes in your diary, which the Diary button opens."</p>
       <div class="wide-only">
         <p>"The number keys pick a hole, counting from the left."</p>
         <shortcuts.Sheet commands={listed_keys}/>

@@ -11,6 +11,7 @@
 //     H     9     below the berries     7     20        20
 import json
 import test_tabs { BrowserTab, css, open_blank_tab, open_tab, wait }
+import ./rules/entry { Entry }
 import ./rules/morning { Morning, TreeName }
 import ./rules/round { Hop }
 import ./rules/samples { laps }
@@ -128,3 +129,17 @@ pub fn noon_news(tab: BrowserTab) -> List<Text> {
   tab.click("See the noon map")
   tab.texts(css(".entered > *"))
 }
+
+// Stores these as another tab would, in this order, which is far quicker than finishing them.
+pub fn store_entries(tab: BrowserTab, entries: [Entry]) {
+  for order, entry in entries {
+    tab.store_file("diary/{order}", json.encode(Entry { ..entry, order }).bytes)
+  }
+}
+
+// Each row of the open diary, with a bar between its cells.
+pub fn diary_rows(tab: BrowserTab) -> List<Text> {
+  tab.texts(css(".mornings tbody tr > *")).chunks(6).map(cells => cells.join(" | "))
+}
+
+pub fn diary_trees(tab: BrowserTab) -> List<Text> { tab.texts(css(".mornings strong")) }

@@ -2,10 +2,13 @@
 import widgets/shortcuts { Command }
 import ./rules/round { Hop, Round }
 
-pub type Order = hop(Hop) | choose_tree | help
+pub type Order = hop(Hop) | choose_tree | diary | help
+
+pub const diary: Command<Order> = Command { id: :diary, label: "Open your diary", keys: "d" }
 
 pub const everywhere: List<Command<Order>> = [
   Command { id: :choose_tree, label: "Choose a tree", keys: "t" },
+  diary,
   Command { id: :help, label: "How to play", keys: "?" },
 ]
 

@@ -11,6 +11,9 @@ import ../rules/rivals { Standing }
 live stored = storage.records<Entry>("diary", shows_notice: false)
 
 pub live contents = Diary(@stored.all)
+pub live damaged_count = @stored.unreadable.size + @stored.all.size - @contents.ids.size
+pub live is_loading = @stored.is_loading
+pub live is_unavailable = @stored.is_unavailable
 
 pub action add(id: Text, finished: Morning, standing: Standing, now: Moment) {
   queue if running

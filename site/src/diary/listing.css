@@ -1,0 +1,22 @@
+h3 { margin: 0.75rem 0 0; font-size: 1.3rem; }
+strong { font: 700 1.1rem var(--font-heading); }
+b { color: var(--sap); }
+
+i {
+  display: inline-block;
+  width: clamp(3rem, 10vw, 9rem);
+  height: 0.5rem;
+  margin-inline-start: 0.6rem;
+  border-radius: 1rem;
+  background: linear-gradient(to right, var(--sap) var(--share), var(--secondary) 0);
+}
+
+/* Up to this width data_table makes each morning a card. Its figures go side by side. */
+@media (max-width: 48rem) {
+  i { display: none; }
+  :global(.mornings tr td:not(:first-child)) { padding-inline: 0; }
+  :global(.mornings tr td::before) { position: static; float: none; width: auto; margin: 0; }
+  :global(.mornings tr td:nth-child(2)) { color: var(--muted-foreground); }
+  :global(.mornings tr td:nth-child(2)::before) { display: none; }
+  :global(.mornings tr td.numeric) { flex: 1 1 0; }
+}

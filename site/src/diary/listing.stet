@@ -1,0 +1,60 @@
+// The table of entries, with the last made first.
+import fields
+import locale
+import extra/data_table { column }
+import ../noon/forgetting { in_brief }
+import ../rules/entry { Diary, Entry }
+import ../rules/memory { recalls, span }
+import ../rules/progress { repeats }
+import ../rules/review { Review }
+
+data Line { id: Text, at: Int, tree: Text }
+Line is fields.Fields
+
+const columns = [
+  column("tree", "Tree", sortable: false),
+  column("date", "Date", sortable: false, has_data: false),
+  figure("drops", "Drops"),
+  figure("score", "Score"),
+  figure("premature", "Premature"),
+  figure("memory", "Memory"),
+]
+
+fn figure(field: Str, label: Str) -> data_table.Column {
+  column(field, label, sortable: false, numeric: true, has_data: false)
+}
+
+pub view Listing(contents: Diary) {
+  live marks = repeats(contents.entries)
+  live lines = List
+    .filled_by(contents.ids.size, at => {
+      Line { id: contents.ids[at], at, tree: contents.entries[at].tree.title() }
+    })
+    .reversed()
+  live mornings = data_table.table(@lines, line => line.id, columns)
+
+  <h3>"Morning by morning"</h3>
+  <data_table.Table table={@mornings} label="Every morning" class="mornings">
+    view cell(line, field) {
+      if field == "tree" {
+        <strong>{line.tree}</strong>
+        if @marks[line.at] { " " <span class="badge">"Repeat"</span> }
+      } else {
+        <Figure entry={contents.entries[line.at]} field={field}/>
+      }
+    }
+  </data_table.Table>
+  <data_table.Footer table={@mornings}/>
+}
+
+// Only the mornings on this page of the table are reviewed, so a long diary opens as quickly.
+view Figure(entry: Entry, field: Str) {
+  match field {
+    "date" => "{locale.date(entry.date)}"
+    "drops" => "{entry.drops.with_commas()}"
+    "score" => <b>{entry.score}</b><i aria-hidden="true" style.--share="{entry.score}%"></i>
+    "premature" => "{Review(entry.round()).count(:premature)}"
+    "memory" => "{in_brief(span(recalls(entry.round())))}"
+    else => {}
+  }
+}
