@@ -1,6 +1,7 @@
 /* A leaf of the diary fills the window, and scrolls in place of the page. */
 :global(dialog.leaf) {
   --popover: var(--background);
+  --card: inherit;
 
   inset: 0;
   width: 100%;

@@ -3,6 +3,7 @@ import icons { Icon }
 import widgets/dialog
 import ./diary
 import ./listing { Listing }
+import ./trends { Trends }
 
 pub view Book(on.close) {
   <dialog.Dialog class="leaf" aria-label="Your diary" on.close={on.close()}>
@@ -22,6 +23,7 @@ pub view Book(on.close) {
         </p>
       }
       if not diary.contents.entries.is_empty() {
+        <Trends entries={diary.contents.entries}/>
         <Listing contents={diary.contents}/>
       } else if not diary.is_loading and not diary.is_unavailable {
         <div class="empty">

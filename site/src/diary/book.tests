@@ -60,15 +60,17 @@ test "from 320 pixels up, the header fits, even with the longest name of a tree"
 test "from 320 pixels up, the diary fits without scrolling sideways" {
   set_time_limit(120s)
   tab = open_inga()
-  store_entries(tab, List.filled(26, sample_entry(:kapok, 99_999, score: 100)))
+  longest = List.filled(24, sample_entry(:kapok, 99_999, score: 100))
+  store_entries(tab, [sample_entry(:inga, 99_999), sample_entry(:cedro, 99_999)] + longest)
   tab.press("d")
   for width in widths {
     tab.resize(width, 800)
     leaf = tab.bounding_box(css(".leaf"))
     expect [leaf.x, leaf.y, leaf.width, leaf.height] == [0.0, 0.0, F64(width), 800.0]
     figures = tab.bounding_boxes(css(".mornings td.numeric"))
-    expect figures.size == 25 * 4
-    for box in figures { expect box.x >= 0.0 and box.x + box.width <= F64(width) }
+    trends = tab.bounding_boxes(css(".trend svg, .trend dd"))
+    expect figures.size == 25 * 4 and trends.size == 3 * 7
+    for box in figures + trends { expect box.x >= 0.0 and box.x + box.width <= F64(width) }
     for box in [".leaf", ".mornings"] { expect not tab.overflows_horizontally(css(box)) }
   }
 }

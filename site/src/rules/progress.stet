@@ -1,7 +1,11 @@
 // What the diary's entries add up to. Every list of them here is in order, from the earliest.
 import ./entry { Entry }
+import ./memory { Span, recalls, span }
 import ./morning { TreeName }
-import ./tree { Species }
+import ./rivals { Score, baby_recalls }
+import ./tree { Species, grow }
+
+const recent_count = 5
 
 spec fn is_repeat(entries: [Entry], at: Int) -> Bool {
   entries[..at].any(earlier => earlier.tree == entries[at].tree)
@@ -40,6 +44,54 @@ pub fn first_climbs(entries: [Entry], species: Species) -> List<Entry> {
   }
 
   found
+}
+
+// How she's getting on with one species. The average and both memory figures are of the last
+// `recent` climbs.
+pub data Progress {
+  scores: List<Score>,
+  best: Entry,
+  recent: Int,
+  average: Int,
+  memory: Span,
+  baby_memory: Span,
+}
+
+pub fn progress_on(entries: [Entry], species: Species) -> Progress? {
+  claim (result is none) == every entry in entries { entry.tree.species != species }
+
+  sum_up(first_climbs(entries, species))
+}
+
+fn sum_up(climbs: [Entry]) -> Progress? {
+  claim (result is none) == (climbs.size == 0)
+  claim if result is some(it) { it.scores == climbs.map(climb => climb.score) }
+
+  // The best is the earliest of those with the highest score.
+  claim if result is some(it) {
+    (every climb in climbs { climb.score <= it.best.score }) and any at in 0..climbs.size {
+      climbs[at] == it.best and every before in 0..at { climbs[before].score < it.best.score }
+    }
+  }
+
+  claim if result is some(it) {
+    total = climbs[climbs.size - it.recent..].sum(climb => Int(climb.score))
+    it.recent == min(5, climbs.size)
+      and it.average * it.recent <= total < (it.average + 1) * it.recent
+  }
+
+  best = try climbs.max_by(climb => climb.score)
+  recent = climbs[max(0, climbs.size - recent_count)..]
+  Progress {
+    scores: climbs.map(climb => climb.score),
+    best,
+    recent: recent.size,
+    average: recent.sum(climb => Int(climb.score)) / recent.size,
+    memory: span(recent.flat_map(climb => recalls(climb.round()))),
+    baby_memory: span(
+      recent.flat_map(climb => baby_recalls(grow(climb.tree.species, climb.tree.seed)))
+    ),
+  }
 }
 
 // What an entry's review says of it.

@@ -1,6 +1,6 @@
 // Two other marmosets spend the morning on the same tree, to give the player's total a meaning.
 import random
-import ./memory { Span, recalls, span }
+import ./memory { Recall, Span, recalls, span }
 import ./round { Round }
 import ./tree { Tree }
 
@@ -48,8 +48,10 @@ pub fn baby_total(tree: Tree) -> Int {
 }
 
 // The memory figure that luck alone scores, from one curve of the tests in all of his mornings.
-pub fn baby_memory(tree: Tree) -> Span {
-  span(baby_mornings(tree).flat_map(round => recalls(round)))
+pub fn baby_memory(tree: Tree) -> Span { span(baby_recalls(tree)) }
+
+pub fn baby_recalls(tree: Tree) -> List<Recall> {
+  baby_mornings(tree).flat_map(round => recalls(round))
 }
 
 pub fn is_no_better_than_luck(player: Span, baby: Span) -> Bool {
