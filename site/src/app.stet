@@ -10,6 +10,7 @@ import ./help { Help }
 import ./keys
 import ./noon/noon { Noon }
 import ./play { Play }
+import ./rules/morning { TreeName }
 import ./sound
 
 type Overlay = chooser | help
@@ -41,6 +42,15 @@ fn press(event: KeyEvent) {
   }
 }
 
+action climb_from_diary(chosen: TreeName) {
+  skip if running
+
+  if game.is_partway and not await game.agrees_to_leave(chosen) { return }
+  game.start(chosen)
+  @is_diary_open = false
+  @overlay = none
+}
+
 view Page() {
   <div class="app dark" on.keydown={press(event)} on.pointerdown={@is_using_keys = false}>
     <header>
@@ -64,7 +74,7 @@ view Page() {
       </button>
     </header>
     if game.is_reviewing {
-      <Noon round={game.round} entry_id={game.entry_id}/>
+      <Noon name={game.name} round={game.round} entry_id={game.entry_id} on.climb={game.start(value)}/>
     } else {
       <Play shows_keys={@is_using_keys}/>
     }
@@ -74,7 +84,7 @@ view Page() {
     if @overlay == :help {
       <Help on.close={@overlay = none} on.keydown={press(event)}/>
     }
-    if @is_diary_open { <Book on.close={@is_diary_open = false}/> }
+    if @is_diary_open { <Book on.close={@is_diary_open = false} on.climb={climb_from_diary(value)}/> }
     <dialog.ConfirmDialog/>
     <toasts.ToastList/>
   </div>

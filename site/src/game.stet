@@ -34,6 +34,11 @@ live rival_totals = (rivals.baby_total(@tree), rivals.grandmother(@tree).drunk()
 // The noon map is what a morning is played for, so it isn't over until that's open.
 pub live is_under_way = not @round.hops.is_empty() and not @is_reviewing
 
+pub live is_partway = not @round.hops.is_empty() and not @round.is_noon()
+
+// Whether a map of this tree would give away the morning that's being played.
+pub fn is_partway_up(other: TreeName) -> Bool { @is_partway and other == @name }
+
 pub fn random_seed() -> Seed { 1 + Random.below(last_seed) }
 
 pub fn todays_seed() -> Seed {
@@ -89,10 +94,10 @@ task follow_link {
   start(linked)
 }
 
-fn agrees_to_leave(linked: TreeName) -> Bool {
+pub fn agrees_to_leave(next: TreeName) -> Bool {
   detail = "This ends your morning on {@name.title()}."
   await dialog.confirm(
-    "Climb {linked.title()}?",
+    "Climb {next.title()}?",
     detail: detail,
     accept: "Climb it",
     decline: "Stay here",

@@ -142,4 +142,7 @@ pub fn diary_rows(tab: BrowserTab) -> List<Text> {
   tab.texts(css(".mornings tbody tr > *")).chunks(6).map(cells => cells.join(" | "))
 }
 
+// Opens the review of the only entry for this tree.
+pub fn open_entry(tab: BrowserTab, tree: Str) { tab.click(css(".mornings button", text: tree)) }
+
 pub fn diary_trees(tab: BrowserTab) -> List<Text> { tab.texts(css(".mornings strong")) }

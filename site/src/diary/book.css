@@ -31,6 +31,8 @@
 }
 
 h2 { margin: 0; font-size: 1.3rem; outline: none; }
+.dated { font-size: clamp(0.95rem, 3.6vw, 1.3rem); line-height: 1.1; text-align: center; }
+.dated span { white-space: nowrap; }
 
 .pages {
   display: grid;

@@ -1,17 +1,22 @@
 // The diary, open. It lies over the page, so that closing it leaves everything as it was.
 import icons { Icon }
+import locale
 import widgets/dialog
+import ../game
+import ../noon/noon { Noon }
+import ../rules/entry { Entry }
+import ../rules/morning { TreeName }
 import ./diary
 import ./listing { Listing }
 import ./trends { Trends }
 
-pub view Book(on.close) {
+pub view Book(on.close, on.climb: TreeName) {
+  var opened: Text? = none
+
   <dialog.Dialog class="leaf" aria-label="Your diary" on.close={on.close()}>
     <div class="bar">
       <h2 tabindex="-1" autofocus>"Your diary"</h2>
-      <button aria-label="Close the diary" on.click={on.close()}>
-        <Icon name={icons.x}/>"Close"
-      </button>
+      <Close on.close={on.close()}/>
     </div>
     <div class="pages">
       if diary.is_unavailable {
@@ -24,7 +29,7 @@ pub view Book(on.close) {
       }
       if not diary.contents.entries.is_empty() {
         <Trends entries={diary.contents.entries}/>
-        <Listing contents={diary.contents}/>
+        <Listing contents={diary.contents} on.open={@opened = value}/>
       } else if not diary.is_loading and not diary.is_unavailable {
         <div class="empty">
           <Icon name={icons.book_open}/>
@@ -34,4 +39,33 @@ pub view Book(on.close) {
       }
     </div>
   </dialog.Dialog>
+
+  // This is asked again here, since a first hop may land after its tree's entry has been opened.
+  if @opened is some(id) and diary.entry(id) is some(entry) and not game.is_partway_up(entry.tree) {
+    <LookingBack
+      key={id}
+      id={id}
+      entry={entry}
+      on.back={@opened = none}
+      on.close={on.close()}
+      on.climb={on.climb(value)}
+    />
+  }
+}
+
+view LookingBack(id: Text, entry: Entry, on.back, on.close, on.climb: TreeName) {
+  <dialog.Dialog class="leaf" aria-label={entry.tree.title()} on.close={on.back()}>
+    <div class="bar">
+      <button aria-label="Back to the diary" on.click={on.back()}>
+        <Icon name={icons.arrow_left}/>"Diary"
+      </button>
+      <h2 class="dated">"{entry.tree.title()}, " <span>{locale.date(entry.date)}</span></h2>
+      <Close on.close={on.close()}/>
+    </div>
+    <Noon name={entry.tree} round={entry.round()} entry_id={id} on.climb={on.climb(value)}/>
+  </dialog.Dialog>
+}
+
+view Close(on.close) {
+  <button aria-label="Close the diary" on.click={on.close()}><Icon name={icons.x}/>"Close"</button>
 }

@@ -15,6 +15,8 @@ pub live damaged_count = @stored.unreadable.size + @stored.all.size - @contents.
 pub live is_loading = @stored.is_loading
 pub live is_unavailable = @stored.is_unavailable
 
+pub fn entry(id: Str) -> Entry? { @contents.entries[try @contents.ids.find(id)] }
+
 pub action add(id: Text, finished: Morning, standing: Standing, now: Moment) {
   queue if running
 
@@ -22,7 +24,7 @@ pub action add(id: Text, finished: Morning, standing: Standing, now: Moment) {
     tree: finished.tree,
     hops: finished.hops,
     date: locale.local_date(now) else time.date(now),
-    order: next_order(@stored.all.map((_, entry) => entry.order), now.ms()),
+    order: next_order(@stored.all.map((_, it) => it.order), now.ms()),
     drops: standing.player,
     score: standing.score(),
   })

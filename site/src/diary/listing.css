@@ -1,5 +1,8 @@
 h3 { margin: 0.75rem 0 0; font-size: 1.3rem; }
 strong { font: 700 1.1rem var(--font-heading); }
+button { display: inline; width: auto; padding: 0; }
+button:enabled strong { text-decoration: underline var(--sap) 1px; text-underline-offset: 0.2em; }
+small { display: block; color: var(--muted-foreground); font-weight: 400; }
 b { color: var(--sap); }
 
 i {

@@ -2,6 +2,7 @@
 import fields
 import locale
 import extra/data_table { column }
+import ../game
 import ../noon/forgetting { in_brief }
 import ../rules/entry { Diary, Entry }
 import ../rules/memory { recalls, span }
@@ -24,7 +25,7 @@ fn figure(field: Str, label: Str) -> data_table.Column {
   column(field, label, sortable: false, numeric: true, has_data: false)
 }
 
-pub view Listing(contents: Diary) {
+pub view Listing(contents: Diary, on.open: Text) {
   live marks = repeats(contents.entries)
   live lines = List
     .filled_by(contents.ids.size, at => {
@@ -37,8 +38,12 @@ pub view Listing(contents: Diary) {
   <data_table.Table table={@mornings} label="Every morning" class="mornings">
     view cell(line, field) {
       if field == "tree" {
-        <strong>{line.tree}</strong>
+        is_shut = game.is_partway_up(contents.entries[line.at].tree)
+        <button class="plain row-link" disabled={is_shut} on.click={on.open(line.id)}>
+          <strong>{line.tree}</strong>
+        </button>
         if @marks[line.at] { " " <span class="badge">"Repeat"</span> }
+        if is_shut { <small>"Finish your morning on this tree first."</small> }
       } else {
         <Figure entry={contents.entries[line.at]} field={field}/>
       }

@@ -1,7 +1,7 @@
 import json
 import test_tabs { css, open_tab, wait }
 import ../helpers {
-  come_near_noon, diary_rows, diary_trees, finish, laps_on, make_last_hop, noon_news,
+  come_near_noon, diary_rows, diary_trees, finish, laps_on, make_last_hop, noon_news, open_entry,
   open_quiet_tab, short_morning, store_entries,
 }
 import ../rules/samples { sample_entry }
@@ -113,6 +113,11 @@ test "a damaged entry is left out and counted, and costs no other" {
   expect diary_trees(tab) == ["Inga 4", "Inga 3", "Inga 1"]
   expect tab.is_visible("1 entry couldn't be read.")
   expect tab.stored_file("diary/1")?.text() == damaged
+  for (tree, drops) in [("Inga 1", "524 drops"), ("Inga 3", "559 drops")] {
+    open_entry(tab, tree)
+    expect tab.texts(css(".amount"))[1] == drops
+    tab.click("Back to the diary")
+  }
 }
 
 test "a refused entry is never listed, and costs neither earlier nor later ones" {

@@ -1,9 +1,11 @@
 // The review that comes at noon.
+import page
 import widgets/tabs
 import ../diary/diary
 import ../narration { in_drops }
 import ../rules/entry { Entry }
 import ../rules/memory { span }
+import ../rules/morning { TreeName }
 import ../rules/progress { news_of }
 import ../rules/review { Review }
 import ../rules/rivals { Standing }
@@ -22,7 +24,7 @@ table Lens | title: Str {
   rerun    | "Replay"
 }
 
-pub view Noon(round: Round, entry_id: Text?) {
+pub view Noon(name: TreeName, round: Round, entry_id: Text?, on.climb: TreeName) {
   live review = Review(round)
   live grandmother = rivals.grandmother(round.tree)
   live standing = Standing {
@@ -38,7 +40,7 @@ pub view Noon(round: Round, entry_id: Text?) {
         if entry_id is some(id) and diary.contents.ids.find(id) is some(at) { 
           <Entered entry={diary.contents.entries[at]} earlier={diary.contents.entries[..at]}/>
         }
-        <Onward/>
+        <Onward name={name} drunk={round.drunk()} on.climb={on.climb(value)}/>
       </div>
       <Totals standing={@standing}/>
     </div>
@@ -63,10 +65,13 @@ view Entered(entry: Entry, earlier: [Entry]) {
 view Lenses(round: Round, review: Review, grandmother: Round) {
   var chosen = Lens.returns
 
+  // An entry's review may be open over this morning's.
+  var id = page.uuid()
+
   live baby_memory = rivals.baby_memory(round.tree)
 
   <tabs.Tabs
-    id="lenses"
+    id="lenses-{@id}"
     aria-label="What the map shows"
     items={Lens.all}
     selected={@chosen}
@@ -84,7 +89,7 @@ view Lenses(round: Round, review: Review, grandmother: Round) {
       </strong>
     }
   </tabs.Tabs>
-  <tabs.Panel id="lenses">
+  <tabs.Panel id="lenses-{@id}">
     match @chosen {
       :returns => <Returns tree={round.tree} review={review}/>
       :neglect => <Neglect tree={round.tree} review={review}/>

@@ -5,11 +5,11 @@ import widgets/toasts
 import ../game
 import ../rules/morning { TreeName }
 
-action share() {
+action share(name: TreeName, drunk: Int) {
   skip if running
 
-  link = "{window.location.origin}/?tree={game.name.code()}"
-  boast = "I drank {game.round.drunk().with_noun("drop", "drops")} on {game.name.title()}."
+  link = "{window.location.origin}/?tree={name.code()}"
+  boast = "I drank {drunk.with_noun("drop", "drops")} on {name.title()}."
   if await Clipboard.write("{boast} Can you do better? {link}") {
     toasts.show("Copied your total, and a link to this tree.", kind: :success)
   } else {
@@ -17,17 +17,14 @@ action share() {
   }
 }
 
-pub view Onward() {
+pub view Onward(name: TreeName, drunk: Int, on.climb: TreeName) {
   <div class="row">
-    <button
-      class="primary"
-      on.click={game.start(TreeName { ..game.name, seed: game.random_seed() })}
-    >
-      <Icon name={icons.sunrise}/>"Another {game.name.species.title}"
+    <button class="primary" on.click={on.climb(TreeName { ..name, seed: game.random_seed() })}>
+      <Icon name={icons.sunrise}/>"Another {name.species.title}"
     </button>
-    <button on.click={game.start(game.name)}>
+    <button on.click={on.climb(name)}>
       <Icon name={icons.rotate_ccw}/>"This tree again"
     </button>
-    <button on.click={share()}><Icon name={icons.link}/>"Challenge a friend"</button>
+    <button on.click={share(name, drunk)}><Icon name={icons.link}/>"Challenge a friend"</button>
   </div>
 }
