@@ -19,3 +19,6 @@ h1 { flex: 1; margin: 0; font-size: clamp(0.95rem, 3.6vw, 1.3rem); line-height: 
   header button.icon { width: 2rem; min-width: 0; }
   header button:not(.icon) :global(svg) { display: none; }
 }
+
+/* An error stays up, so it keeps clear of the controls, and of the notice that storage is full. */
+.app :global(.toasts:has([data-kind="error"])) { --toasts-inset: 4.6rem 1rem auto auto; }
