@@ -7,6 +7,8 @@ import ../rules/entry { Diary, Entry, next_order }
 import ../rules/morning { Morning }
 import ../rules/rivals { Standing }
 
+const time_to_store = 2s
+
 // Each entry has a record of its own, so no tab writes over another's, and damage costs just one.
 live stored = storage.records<Entry>("diary", shows_notice: false)
 
@@ -20,6 +22,7 @@ pub fn entry(id: Str) -> Entry? { @contents.entries[try @contents.ids.find(id)] 
 pub action add(id: Text, finished: Morning, standing: Standing, now: Moment) {
   queue if running
 
+  was_failing = @stored.has_failed
   @stored.set(id, Entry {
     tree: finished.tree,
     hops: finished.hops,
@@ -29,6 +32,8 @@ pub action add(id: Text, finished: Morning, standing: Standing, now: Moment) {
     score: standing.score(),
   })
 
+  // An earlier failure shows until a save succeeds, so it says nothing of this one at first.
+  if was_failing { await sleep(time_to_store) }
   await until @stored.is_saved or @stored.has_failed
   if @stored.is_saved { return }
 
@@ -44,7 +49,7 @@ pub action check_for(id: Text) {
   await until not @stored.is_loading
 
   // The tab that finished the morning may still be storing it.
-  await sleep(2s)
+  await sleep(time_to_store)
   is_there = @stored.all.has(id) or @stored.unreadable.has(id)
   if not is_there and not @stored.is_unavailable { report_loss() }
 }
