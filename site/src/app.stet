@@ -74,7 +74,12 @@ view Page() {
       </button>
     </header>
     if game.is_reviewing {
-      <Noon name={game.name} round={game.round} entry_id={game.entry_id} on.climb={game.start(value)}/>
+      <Noon
+        name={game.name}
+        round={game.round}
+        entry_id={game.entry_id}
+        on.climb={game.start(value)}
+      />
     } else {
       <Play shows_keys={@is_using_keys}/>
     }
@@ -84,7 +89,9 @@ view Page() {
     if @overlay == :help {
       <Help on.close={@overlay = none} on.keydown={press(event)}/>
     }
-    if @is_diary_open { <Book on.close={@is_diary_open = false} on.climb={climb_from_diary(value)}/> }
+    if @is_diary_open {
+      <Book on.close={@is_diary_open = false} on.climb={climb_from_diary(value)}/>
+    }
     <dialog.ConfirmDialog/>
     <toasts.ToastList/>
   </div>

@@ -37,7 +37,7 @@ pub view Noon(name: TreeName, round: Round, entry_id: Text?, on.climb: TreeName)
     <div class="outcome">
       <div class="stack">
         <h2 tabindex="-1" autofocus>{@standing.rank().title}</h2>
-        if entry_id is some(id) and diary.contents.ids.find(id) is some(at) { 
+        if entry_id is some(id) and diary.contents.ids.find(id) is some(at) {
           <Entered entry={diary.contents.entries[at]} earlier={diary.contents.entries[..at]}/>
         }
         <Onward name={name} drunk={round.drunk()} on.climb={on.climb(value)}/>

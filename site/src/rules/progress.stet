@@ -17,7 +17,11 @@ pub fn repeats(entries: [Entry]) -> List<Bool> {
   claim every at, mark in result { mark == is_repeat(entries, at) }
 
   var seen = Set<TreeName>(), marks = List<Bool>()
-  for entry in entries {
+  for at, entry in entries {
+    invariant every tree: TreeName {
+      seen.has(tree) == entries[..at].any(earlier => earlier.tree == tree)
+    }
+
     marks.push(seen.has(entry.tree))
     seen.add(entry.tree)
   }
@@ -60,11 +64,7 @@ pub data Progress {
 pub fn progress_on(entries: [Entry], species: Species) -> Progress? {
   claim (result is none) == every entry in entries { entry.tree.species != species }
 
-  sum_up(first_climbs(entries, species))
-}
-
-fn sum_up(climbs: [Entry]) -> Progress? {
-  claim (result is none) == (climbs.size == 0)
+  spec climbs = firsts(entries, species)
   claim if result is some(it) { it.scores == climbs.map(climb => climb.score) }
 
   // The best is the earliest of those with the highest score.
@@ -80,6 +80,10 @@ fn sum_up(climbs: [Entry]) -> Progress? {
       and it.average * it.recent <= total < (it.average + 1) * it.recent
   }
 
+  sum_up(first_climbs(entries, species))
+}
+
+fn sum_up(climbs: [Entry]) -> Progress? {
   best = try climbs.max_by(climb => climb.score)
   recent = climbs[max(0, climbs.size - recent_count)..]
   Progress {
@@ -91,6 +95,28 @@ fn sum_up(climbs: [Entry]) -> Progress? {
     baby_memory: span(
       recent.flat_map(climb => baby_recalls(grow(climb.tree.species, climb.tree.seed)))
     ),
+  }
+}
+
+// Wherever a repeat is in the diary, every species' figures are what they would be without it.
+pub proof fn repeats_change_nothing(entries: [Entry], at: Int, without: [Entry], species: Species) {
+  require 0 <= at < entries.size and entries[..at].any(earlier => earlier.tree == entries[at].tree)
+  require without == entries[..at] + entries[at + 1..]
+  claim if progress_on(entries, species) returns figures {
+    if progress_on(without, species) returns unrepeated { figures == unrepeated }
+  }
+
+  firsts_ignore_a_repeat(entries, at, without, species)
+}
+
+proof fn firsts_ignore_a_repeat(entries: [Entry], at: Int, without: [Entry], species: Species) {
+  require 0 <= at < entries.size and is_repeat(entries, at)
+  require without == entries[..at] + entries[at + 1..]
+  claim firsts(entries, species) == firsts(without, species)
+
+  last = entries.size - 1
+  if at < last {
+    firsts_ignore_a_repeat(entries[..last], at, without[..last - 1], species)
   }
 }
 
