@@ -239,3 +239,22 @@ test "a press anywhere on an entry's row opens it, on a phone too" {
   tab.pointer_up()
   expect tab.is_visible("Cedro 1, Feb 14, 2027")
 }
+
+test "the review and the diary's list each stay scrolled to where they were" {
+  set_time_limit(120s)
+  tab = open_noon()
+  store_entries(tab, List.filled_by(20, i => sample_entry(:cedro, i + 1)))
+  tab.scroll_by(css(".map"), 0.0, 300.0)
+  wait(1s)
+  ledger = tab.bounding_box(css(".ledger"))
+  expect tab.bounding_box(css("header")).y < 0.0
+  tab.press("d")
+  oldest = css(".mornings button", text: "Cedro 1")
+  tab.focus(oldest)
+  row = tab.bounding_box(oldest)
+  tab.press("enter")
+  tab.click("Back to the diary")
+  expect tab.bounding_box(oldest) == row and tab.is_focused(oldest)
+  tab.press("escape")
+  expect tab.bounding_box(css(".ledger")) == ledger
+}
