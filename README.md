@@ -1,8 +1,8 @@
 # The Marmoset's Morning Round
 
-A memory game. A pygmy marmoset hops round a trunk, drinking from sap holes that all look alike and refill at different rates. You see how full a hole was only once you've emptied it, and half of them are always out of sight. At noon, a map of the unrolled trunk shows your wasted returns, the holes that you neglected, and how many hops a visit stayed in your memory. You can also replay the morning with the sap on show, or watch Grandmother do it better.
+A memory game. A pygmy marmoset hops round a trunk, drinking from sap holes that all look alike and refill at different rates. You see how full a hole was only once you've emptied it, and half of them are always out of sight. At noon, a map of the unrolled trunk shows your wasted returns, the holes that you neglected, and how many hops a visit stayed in your memory. You can also replay the morning with the sap on show, or watch Grandmother do it better. A diary keeps every morning that you finish, shows whether you're getting better, and opens the old maps again.
 
-Press a hole to hop there and drink. On a keyboard, the numbers pick a hole from the left, the arrows circle the trunk, T chooses a tree, and ? gives help. There are three sizes of tree, and each has a number, so a friend can climb the same one. Tabs play separately, and each one's morning outlasts a reload. A new tab takes up the morning that was played last, and so does a reloaded one if that loses none of its hops.
+Press a hole to hop there and drink. On a keyboard, the numbers pick a hole from the left, the arrows circle the trunk, T chooses a tree, D opens the diary, and ? gives help. There are three sizes of tree, and each has a number, so a friend can climb the same one. Tabs play separately, and each one's morning outlasts a reload. A new tab takes up the morning that was played last, and so does a reloaded one if that loses none of its hops.
 
 The page is written in Stet, whose pages are experimental. It has been tried only in Chromium.
 
@@ -53,7 +53,9 @@ Decided here, where both are silent:
 - The total is set between a baby's, who hops at random, and Grandmother's, who sees all the sap and plans three hops ahead. Hers needn't be the best possible.
 - A new entry comes after all those that its tab knows of, even if the clock has been set back.
 - An entry is **damaged** if it can't be read, or its hops aren't a whole morning on its tree that comes to its drops. It stays in storage, but counts for nothing, so the next climb of its tree may become the first.
-- An entry that the browser refused isn't tried again.
+- An entry that the browser refused isn't tried again. If the page is left before an entry reaches the disk, the browser asks first, and a tab that takes that morning up says that it couldn't be added.
+- An entry keeps the score that it was given. The rest of its review is worked out from its hops, by today's rules.
+- The diary lies over the page, even over the help or the chooser, and its list is in pages. Escape goes back one step. A hop that's in the air when it opens still lands, and if that's the first on a tree whose entry is open, the entry shuts.
 
 ## What's proved
 
@@ -66,7 +68,7 @@ These hold for the code in site/src/rules, in any call that returns. No proof co
 - She sees two sides each way. From every side of every generated tree, that's exactly half of the holes.
 - Until noon she can circle, or hop to any other hole in sight. Every other hop is refused. From any point, she can reach noon without another drink.
 - She begins at the first landmark. Her place, and the route that the replay is given, follow from her hops. The list from which holes are numbered has just those in sight. Its order is only tested.
-- A list of hops is replayed up to the first that's refused. Given a tab's own morning and the one that was played last, the one that it takes up has all of its own hops. Saving and loading them are only tested.
+- A list of hops is replayed up to the first that's refused. Given a tab's own morning and the one that was played last, the one that it takes up has all of its own hops, and is its own morning, with its own entry, if it has hops and the other has no more. Saving and loading them are only tested.
 - A hole has one drink for each hop that landed there. Every drink but the first is a return, and its wait is the number of hops since the drink before.
 - A rate is worked out at just those returns that find the hole short of full, and it's the true rate.
 
@@ -88,6 +90,16 @@ These hold for the code in site/src/rules, in any call that returns. No proof co
 - The figure is the greatest tested age at which the exact share is over half, and a hole's figure goes by just that hole's tests. Memory is only said to have run out at an age when she slipped.
 - Given her figure and the baby's, she did no better than luck just if hers is "about" a number that's no greater than his. That his comes from the tests of his twenty mornings is only tested, on one tree of each species.
 
+**The diary**
+
+- Given the three totals, the score is as the rule above says, and drinking more never scores less.
+- Of the stored entries, each that passes the test for damage is in the diary exactly once, in order, and no other is. That test itself is only tested.
+- A new entry is put after all those that it's shown, whatever the clock says, unless one has the greatest order that can be stored.
+- An entry is marked as a repeat just if an earlier one has the same tree.
+- A species has figures just if it has an entry. Its scores are those of its first climbs, in order. The best is the highest, and the earliest on a tie. The average is of the last five, or of all if fewer, rounded down. Which tests go into its two memory figures is only tested.
+- Taking a repeat out, wherever it is, changes none of any species' figures, including both memory figures.
+- Given the entries before it, a repeat has its true number and the most that was drunk on its tree. A first climb is the best yet just if there's an earlier first climb of its species, and it beats them all.
+
 ## What's only tested
 
 - The review's drinks, verdicts and excuses, and the ages of the visits that slipped or were remembered, are compared with plain models on generated mornings. On generated trees, a player who always takes the fullest hole in reach is never blamed.
@@ -97,6 +109,9 @@ These hold for the code in site/src/rules, in any call that returns. No proof co
 - Three tabs hop, reload and close in a random order, and are compared with a model. Links and the chooser are tried at both ends of a morning.
 - The holes and controls fit 36 sizes of phone, down to 320 by 480 either way up. A smaller window may have to be scrolled.
 - On Kapok 1, every hole's figures and whole chart fit 11 widths of screen, from 320 to 1280 pixels.
+- That every finished morning is entered once or reported, and that looking through the diary neither changes the morning nor shows its tree. Page tests read back the diary and the reviews, with tabs that finish together, damaged entries, full storage and a hop in the air. A species' figures are compared with a plain model on generated diaries.
+- The header, the diary and an entry's review fit 9 widths of screen, from 320 to 1280 pixels.
+- test/diary-storage.mjs fills Chromium's storage with 1,000 Kapok entries, and times the diary and the hops. The diary opened in about 0.3 seconds, and hops took as long as before. It also has the browser refuse an entry in three ways.
 - The rivals, ranks, saving, keys, and presses in mid-hop.
 
 Indexes, overflow and the ranges of numbers are checked at run time, wherever the compiler hasn't proved them. The artwork was checked by eye. The sound runs in a test, but nobody has listened to it.
@@ -105,9 +120,10 @@ Indexes, overflow and the ranges of numbers are checked at run time, wherever th
 
 | In site/src | What it has |
 |-|-|
-| rules/ | Holes, trees, the round, what else was in reach, verdicts, memory and the rivals, with no vars or views |
+| rules/ | Holes, trees, the round, what else was in reach, verdicts, memory, the rivals, and the diary's entries and figures, with no vars or views |
 | game.stet | The morning that's being played, and saving it |
 | play.stet, scene/ | The trunk, the forest and the marmoset |
 | noon/ | The review |
+| diary/ | Storing entries, and the diary's pages |
 
 It uses Stet's look, icons, dialog, tabs, toasts, shortcuts and data_table. It leaves out extra/zoomable, since the map folds into two halves that a phone can read as they are, and tooltips, since the map prints each figure where a finger can't hover.
