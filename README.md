@@ -40,6 +40,15 @@ From the owner, about the diary:
 - Looking through the diary never changes the tab's morning. While that has hops and hasn't reached noon, entries for its tree don't open, and an entry asks before it starts another.
 - No entry is dropped to make room. A damaged one is left out and counted, and costs no other.
 
+From the owner, about taking a hop back:
+
+- "Take back", or U, takes back the latest hop, whether she drank or circled. She, the clock, her total and every hole's sap are then exactly as they were before it. Until her next hop, the page says that it was taken back.
+- No morning has more than one hop taken back, however often it's reloaded. Each new morning has its own, and so does one that was saved before there were any.
+- It does nothing, and isn't spent, before the first hop, in mid-hop, at noon, or while the diary, the help or the chooser is open. The button is disabled before the first hop and once it's spent, and is gone at noon.
+- The review, its replay, the score and the diary count the hops that stand.
+- A reload or a new tab takes the morning up with the hop still taken back.
+- The button covers no hole, and is well away from "Circle".
+
 Decided here, where both are silent:
 
 - She can hop to any other hole in sight, or spend a hop circling, so a bad return is never forced.
@@ -56,6 +65,9 @@ Decided here, where both are silent:
 - An entry that the browser refused isn't tried again. If the page is left before an entry reaches the disk, the browser asks first, and a tab that takes that morning up says that it couldn't be added.
 - An entry keeps the score that it was given. The rest of its review is worked out from its hops, by today's rules.
 - The diary lies over the page, even over the help or the chooser, and its list is in pages. Escape goes back one step. A hop that's in the air when it opens still lands, and if that's the first on a tree whose entry is open, the entry shuts.
+- Tabs still play separately, so a hop that's taken back in one stays in another that already has it, even after a reload, and that tab keeps its own take-back. A tab that has taken a hop back only takes up a morning that had one taken back at the same point.
+- A morning whose only hop was taken back outlasts a reload, and a link to its own tree. It has no hops to lose, so nothing asks or warns before it's replaced, and its tree's entries open.
+- What a hop showed is forgotten by the review once it's taken back, so a rate that only that hop showed isn't known.
 
 ## What's proved
 
