@@ -27,7 +27,7 @@ live commands = if @is_diary_open {
 } else if game.round.is_noon() {
   keys.everywhere
 } else {
-  keys.drinking(game.round) + keys.circling + keys.everywhere
+  keys.drinking(game.round) + keys.circling + [keys.take_back] + keys.everywhere
 }
 
 fn press(event: KeyEvent) {
@@ -36,6 +36,7 @@ fn press(event: KeyEvent) {
   match order {
     // A key that's held down would spend the whole morning.
     :hop(hop) => if not event.repeat { game.make(hop) }
+    :take_back => if not event.repeat { game.take_back() }
     :choose_tree => @overlay = :chooser
     :diary => @is_diary_open = true
     :help => @overlay = :help

@@ -28,6 +28,8 @@ pub live name = @playing.tree
 pub live tree = grow(@name.species, @name.seed)
 pub live round = replay(@tree, @playing.hops)
 pub live entry_id = @playing.entry_id
+pub live can_take_back = @playing.can_take_back(@round)
+pub live has_just_taken_back = @playing.taken_back_at == @round.hops.size
 
 live rival_totals = (rivals.baby_total(@tree), rivals.grandmother(@tree).drunk())
 
@@ -117,13 +119,19 @@ pub action make(hop: Hop) {
 }
 
 fn land(hop: Hop) {
-  hops = @round.hops + [hop]
-  id = if hops.size == @tree.hops { some(page.uuid()) } else { none }
-  play_and_save(Morning { tree: @name, hops, entry_id: id })
+  landed = @playing.with_hop(@round, hop)
+  id = if landed.hops.size == @tree.hops { some(page.uuid()) } else { none }
+  play_and_save(Morning { ..landed, entry_id: id })
   if id is some(new_id) {
     (baby, grandmother) = @rival_totals
     diary.add(new_id, @playing, Standing { player: @round.drunk(), baby, grandmother }, Clock.now())
   }
+}
+
+pub fn take_back() {
+  // With reduced motion there's no leap to show that she's in the air.
+  if make.running { return }
+  if @playing.with_hop_taken_back(@round) is some(earlier) { play_and_save(earlier) }
 }
 
 fn fly(path: Leap) {

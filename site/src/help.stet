@@ -3,7 +3,7 @@ import widgets/dialog
 import widgets/shortcuts
 import ./keys
 
-const listed_keys = keys.circling + keys.everywhere
+const listed_keys = keys.circling + [keys.take_back] + keys.everywhere
 
 pub view Basics() {
   <ol>
@@ -32,6 +32,7 @@ pub view Help(on.close, ...dialog) {
         "A return shows you a hole's rate, unless you find it full. "
         "If nothing in sight is worth a visit, you can spend a hop circling the trunk."
       </p>
+      <p>"Once in a morning, the Take back button or the U key takes back your latest hop."</p>
       <p>"Each morning that you finish goes in your diary, which the Diary button opens."</p>
       <div class="wide-only">
         <p>"The number keys pick a hole, counting from the left."</p>

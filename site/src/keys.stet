@@ -2,9 +2,15 @@
 import widgets/shortcuts { Command }
 import ./rules/round { Hop, Round }
 
-pub type Order = hop(Hop) | choose_tree | diary | help
+pub type Order = hop(Hop) | take_back | choose_tree | diary | help
 
 pub const diary: Command<Order> = Command { id: :diary, label: "Open your diary", keys: "d" }
+
+pub const take_back: Command<Order> = Command {
+  id: :take_back,
+  label: "Take back a hop",
+  keys: "u",
+}
 
 pub const everywhere: List<Command<Order>> = [
   Command { id: :choose_tree, label: "Choose a tree", keys: "t" },

@@ -14,6 +14,11 @@ pub fn in_drops(count: Int) -> Text { count.with_noun("drop", "drops") }
 
 pub data Remark { headline: Text, detail: Text }
 
+pub const taken_back = Remark {
+  headline: "Hop taken back.",
+  detail: "That was your one for this morning.",
+}
+
 pub fn latest_remark(round: Round) -> Remark {
   if round.hops.is_empty() {
     return Remark {

@@ -26,10 +26,13 @@ strong { font-family: var(--font-heading); line-height: 1.15; }
   grid-area: tally;
   display: flex;
   justify-content: space-between;
-  gap: 1.5rem;
+  gap: 0.3rem;
   margin: 0.5rem 0.5rem 0;
   padding: 0.4rem 1rem;
 }
+
+/* Its two words stack, so that it fits between the figures and takes no room from the trunk. */
+.tally button { width: min-content; height: auto; padding: 0 0.6rem; line-height: 1.15; white-space: normal; }
 
 .tally strong { font-size: 1.5rem; font-variant-numeric: lining-nums tabular-nums; }
 .tally span { color: var(--muted-foreground); font-size: 0.85rem; }
@@ -68,11 +71,14 @@ strong { font-family: var(--font-heading); line-height: 1.15; }
 
   aside h2 { margin: 0 0 0.7rem; font-size: 1.35rem; }
   .tally { position: absolute; grid-area: stage; top: 1rem; right: 1rem; min-width: 15rem; padding: 0.9rem 1.2rem; }
+  .tally { display: grid; grid-template-columns: auto auto; gap: 0.7rem 1.5rem; }
   .tally strong { font-size: 2.2rem; }
+  .tally button { grid-area: 2 / span 2; width: auto; padding: 0.6rem; }
 }
 
 /* A phone on its side needs all of its height for the trunk. */
-@media (min-width: 30rem) and (max-width: 66rem) and (max-height: 32rem) {
+@media (min-width: 30rem) and (width < 66rem) and (max-height: 32rem) {
   .play { grid-template: "stage tally" auto "stage controls" 1fr / minmax(0, 1fr) min(22rem, 58%); }
+  .tally { padding-inline: 0.7rem; }
   .controls { align-self: end; }
 }

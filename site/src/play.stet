@@ -2,7 +2,7 @@
 import icons { Icon }
 import ./game
 import ./help { Basics }
-import ./narration { in_hops, latest_remark, time_of_day }
+import ./narration { in_hops, latest_remark, taken_back, time_of_day }
 import ./scene/forest { Forest }
 import ./scene/scene { Scene }
 
@@ -35,6 +35,10 @@ view Tally() {
       <strong>{time_of_day(@made, game.tree.hops)}</strong>
       <span>"{in_hops(game.tree.hops - @made)} to noon"</span>
     </p>
+    // Up here it's clear of the holes, and far from a thumb that's reaching for "Circle".
+    if not game.round.is_noon() {
+      <button disabled={not game.can_take_back} on.click={game.take_back()}>"Take back"</button>
+    }
     <p class="drunk">
       <strong>{game.round.drunk().with_commas()}</strong><span>"drops drunk"</span>
     </p>
@@ -42,7 +46,7 @@ view Tally() {
 }
 
 view Controls() {
-  live remark = latest_remark(game.round)
+  live remark = if game.has_just_taken_back { taken_back } else { latest_remark(game.round) }
   live is_noon = game.round.is_noon()
 
   <div class="controls">

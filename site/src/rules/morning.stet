@@ -1,7 +1,7 @@
 // What's kept between visits to the page, and how a link names a tree.
 import json { Json }
 import time
-import ./round { Hop }
+import ./round { Hop, Round }
 import ./tree { Seed, Species, last_seed }
 
 pub data TreeName { species: Species, seed: Seed }
@@ -9,8 +9,31 @@ pub TreeName is Json
 
 // Everything else about a morning follows from these, so a saved one can't break the rules.
 // Its last hop gives it an `entry_id`, which is its key in the diary.
-pub data Morning { tree: TreeName, hops: List<Hop> = [], entry_id: Text? = none }
+// Once a hop has been taken back, `taken_back_at` is the number of hops that were left standing.
+pub data Morning {
+  tree: TreeName,
+  hops: List<Hop> = [],
+  entry_id: Text? = none,
+  taken_back_at: Int? = none,
+}
+
 pub Morning is Json
+
+// These methods are given the round that the morning's hops come to. They go by its hops, since a
+// damaged morning has more than could be played.
+pub fn Morning.with_hop(self, round: Round, hop: Hop) -> Morning {
+  Morning { ..self, hops: round.hops + [hop] }
+}
+
+pub fn Morning.can_take_back(self, round: Round) -> Bool {
+  @taken_back_at is none and not round.hops.is_empty() and not round.is_noon()
+}
+
+pub fn Morning.with_hop_taken_back(self, round: Round) -> Morning? {
+  if not @can_take_back(round) { return none }
+  standing = round.hops.size - 1
+  Morning { ..self, hops: round.hops[..standing], taken_back_at: standing }
+}
 
 // The morning that a tab takes up as it loads, given its own and the one that any tab played last.
 pub fn resumed(own: Morning, latest: Morning) -> Morning {

@@ -1,0 +1,218 @@
+import test_tabs { BrowserTab, css, open_tab, wait }
+import ./helpers {
+  butterfly, come_near_noon, diary_rows, laps_on, open_entry, open_inga, open_lens, open_quiet_tab,
+  open_tree, remark, snail, tally,
+}
+import ./rules/tree { grow }
+
+with test_tabs
+
+const button = "Take back"
+const taken_back: List<Text> = ["Hop taken back.", "That was your one for this morning."]
+
+// The hole with this letter on Inga 1's noon map.
+fn hole(letter: u8) -> Text { "Hole {grow(:inga, 1).place_of(Int(letter - 'A'))}" }
+
+// Enter is used, since a click on a hole would need Chromium.
+fn visit(tab: BrowserTab, letters: Str) {
+  for letter in letters.bytes {
+    tab.press_in(hole(letter), "enter")
+    wait(1s)
+  }
+}
+
+fn open_after(letters: Str) -> BrowserTab {
+  tab = open_inga()
+  visit(tab, letters)
+  tab
+}
+
+fn in_reach(tab: BrowserTab) -> List<u8> {
+  "ABCDEFGH".bytes.filter(letter => tab.is_visible(hole(letter)) and tab.is_enabled(hole(letter)))
+}
+
+fn expect_nothing_to_take_back(tab: BrowserTab) {
+  before = (tally(tab), remark(tab))
+  tab.press("u")
+  expect tab.is_disabled(button) and (tally(tab), remark(tab)) == before
+}
+
+test "the button or U takes back the latest hop, once" {
+  set_time_limit(120s)
+  tab = open_after("BAG")
+  expect tally(tab) == ["6:30", "56"]
+  if each(true, false) { tab.click(button) } else { tab.press("u") }
+  expect tally(tab) == ["6:20", "33"] and tab.is_visible("34 hops to noon")
+  expect tab.is_disabled(butterfly) and in_reach(tab) == "BGH".bytes
+  wait(1m)
+  expect remark(tab) == taken_back
+  expect_nothing_to_take_back(tab)
+  visit(tab, "H")
+  expect tally(tab) == ["6:30", "53"] and remark(tab)[0] == "20 of 20 drops"
+  expect_nothing_to_take_back(tab)
+}
+
+test "the sap goes back too" {
+  tab = open_after("BC")
+  expect tally(tab) == ["6:20", "19"]
+  tab.click(button)
+  visit(tab, "A")
+  expect remark(tab)[0] == "23 of 25 drops"
+  visit(tab, "B")
+  expect remark(tab) == ["2 of 23 drops", "That took 2 hops, so it gains 1 drop a hop."]
+  expect tally(tab)[1] == "35" and tab.is_visible("33 hops to noon")
+}
+
+test "the hole that she drank from is as if she had never come" {
+  tab = open_after("BC")
+  tab.click(button)
+  visit(tab, "C")
+  expect remark(tab) == ["9 of 20 drops", "A first taste. Come back to learn how fast it refills."]
+}
+
+test "there's nothing to take back at dawn, and taking back the first hop spends it" {
+  tab = open_inga()
+  expect_nothing_to_take_back(tab)
+  visit(tab, "A")
+  expect tally(tab) == ["6:10", "22"]
+  tab.click(button)
+  expect tally(tab) == ["6:00", "0"] and tab.is_visible("36 hops to noon")
+  tab.reload()
+  expect remark(tab) == taken_back
+  visit(tab, "B")
+  expect tally(tab) == ["6:10", "10"]
+  expect_nothing_to_take_back(tab)
+}
+
+test "it stays taken back after a reload and in a new tab, but a new morning has its own" {
+  first = open_after("BAG")
+  first.click(button)
+  first.reload()
+  second = open_tab("/")
+  for tab in [first, second] {
+    expect tally(tab) == ["6:20", "33"] and tab.is_disabled(butterfly) and remark(tab) == taken_back
+    expect_nothing_to_take_back(tab)
+  }
+
+  afresh = each(first, second)
+  afresh.press("t")
+  afresh.type("Tree number", "1")
+  afresh.click("Climb it")
+  visit(afresh, "B")
+  afresh.click(button)
+  expect tally(afresh) == ["6:00", "0"] and remark(afresh) == taken_back
+}
+
+test "the diary and the replay have just the hops that stand" {
+  set_time_limit(120s)
+  tab = open_after("ABCDEFGHAB")
+  tab.click("Circle left")
+  wait(1s)
+  tab.click(button)
+  expect tab.is_disabled(snail) and tally(tab)[0] == "7:40"
+  visit(tab, "CDEFGH" + "ABCDEFGH".repeat(2) + "ABCD")
+  tab.click("Diary")
+  expect diary_rows(tab) == ["Inga 1 | Mar 1, 2027 | 524 | 53 | 9 | 7 hops"]
+  open_entry(tab, "Inga 1")
+  open_lens(tab, "Replay")
+  expect tab.attribute("Hop", "max") == "36"
+  for made, letter in "ABCDEFGH".repeat(5).bytes[..36] {
+    tab.type("Hop", "{made + 1}")
+    expect tab.has_text(css(".leaf p"), " at {Char(letter)}, ")
+  }
+}
+
+test "U does nothing, and isn't spent, while the diary, the help or the chooser is open" {
+  tab = open_after("B")
+  tab.press(each("d", "?", "t"))
+  tab.press("u")
+  expect tab.count(css("dialog")) == 1
+  tab.press("escape")
+  expect tally(tab) == ["6:10", "10"]
+  tab.press("u")
+  expect tally(tab) == ["6:00", "0"]
+}
+
+test "it does nothing, and isn't spent, while she's in the air" {
+  set_time_limit(120s)
+  tab = open_after("B")
+  tab.set_reduced_motion(each(false, true))
+  tab.press_in(butterfly, "enter")
+  wait(each(0ms, 200ms))
+  tab.click(button)
+  tab.key_down("u")
+  wait(1s)
+
+  // Nor does a key that's still held when she lands.
+  tab.key_repeat("u")
+  tab.key_up("u")
+  expect tally(tab) == ["6:20", "33"]
+  tab.press("u")
+  expect tally(tab) == ["6:10", "10"] and tab.is_disabled(snail)
+}
+
+test "at noon there's no button, and U does nothing" {
+  tab = open_quiet_tab()
+  come_near_noon(tab, laps_on(:inga, 1))
+  expect tab.is_enabled(button)
+  visit(tab, "D")
+  tab.press("u")
+  expect not tab.is_visible(button) and tally(tab) == ["12:00", "524"]
+  tab.click("See the noon map")
+  tab.press("u")
+  expect tab.texts(css(".amount"))[1] == "524 drops"
+}
+
+// The second has a hop that can't be made, so its latest is the one before that.
+test "a morning that was saved before there was a button has its own hop to take back" {
+  made = `{"to_hole":1},{"to_hole":0},{"to_hole":6}` + each("", `,{"to_hole":99}`)
+  tab = open_quiet_tab()
+  tab.store(:local, "morning", `{"tree":{"species":"inga","seed":1},"hops":[` + made + "]}")
+  tab.visit("/")
+  expect tally(tab) == ["6:30", "56"]
+  tab.click(button)
+  expect tally(tab) == ["6:20", "33"]
+}
+
+test "the keys still work once the button that had the focus is disabled" {
+  set_time_limit(120s)
+  tab = open_after("B")
+
+  // Asking for a box moves the test to Chromium, whose handling of the focus is what matters.
+  _ = tab.bounding_box(button)
+  tab.press_in(button, "enter")
+  tab.press("left")
+  wait(1s)
+  expect remark(tab)[0] == "Round to the bromeliad"
+}
+
+test "the help mentions the button and its key, on a phone too" {
+  tab = open_inga()
+  tab.click("Help")
+  expect tab.is_visible("Take back a hop")
+  tab.resize(320, 480)
+  expect tab.has_text(css("dialog p"), "the Take back button or the U key")
+}
+
+// Kapok 42 begins with holes in sight at the top level and at the bottom one. 1056 pixels is the
+// narrowest window in which the tally lies beside the trunk.
+test "on any screen, the button covers nothing and is well away from circling" {
+  set_time_limit(120s)
+  tab = open_tree(each("kapok-42", "kapok-99999"))
+  var screens: List<(Int, Int)> = [(768, 1024), (1055, 600), (1056, 400), (1280, 800), (1920, 1080)]
+  for short in [320, 360, 430] {
+    for long in [480, 533, 568, 640, 740, 932] { screens.extend([(short, long), (long, short)]) }
+  }
+
+  for (width, height) in screens {
+    tab.resize(width, height)
+    box = tab.bounding_box(button)
+    expect box.x >= 0.0 and box.x + box.width <= F64(width)
+    expect box.y >= 0.0 and box.y + box.height <= F64(height)
+    others = tab.bounding_boxes(css(".hole .target, header > *, .tally p > *, .controls"))
+    expect others.size == 8 + 5 + 4 + 1 and not others.any(other => other.overlaps(box))
+    circling = tab.bounding_boxes(css(".controls button"))
+    expect circling.size == 2 and circling.all(it => it.y - (box.y + box.height) >= 48.0)
+    expect not tab.overflows_horizontally(css(".tally"))
+  }
+}
