@@ -63,7 +63,7 @@ fn play_and_save(take changed: Morning) {
 
 // Another tab may replace the latest morning before this one has made a hop.
 task keep_resumed_morning {
-  if not @playing.hops.is_empty() { @own.set(@playing) }
+  if @playing.has_begun() { @own.set(@playing) }
 }
 
 task check_resumed_entry {
@@ -88,11 +88,9 @@ task follow_link {
     return
   }
 
-  if @is_under_way {
-    is_playing_it = linked == @name and not @round.is_noon()
-    if is_playing_it or not await agrees_to_leave(linked) { return }
-  }
-
+  is_playing_it = linked == @name and @playing.has_begun() and not @round.is_noon()
+  if is_playing_it { return }
+  if @is_under_way and not await agrees_to_leave(linked) { return }
   start(linked)
 }
 

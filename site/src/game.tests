@@ -55,6 +55,9 @@ fn expect_showing(tab: BrowserTab, expected: Morning) {
   played = replay(grow(expected.tree.species, expected.tree.seed), expected.hops)
   expect tab.is_visible("{expected.tree.title()}: choose a tree")
   expect tally(tab) == [time_of_day(expected.hops.size, played.tree.hops), "{played.drunk()}"]
+  is_spent = expected.taken_back_at is not none
+  expect tab.is_disabled("Take back") == (is_spent or expected.hops.is_empty())
+  expect tab.is_visible("Hop taken back.") == (expected.taken_back_at == expected.hops.size)
 }
 
 // The model is the morning that each tab shows, and the one that was played last.
@@ -64,10 +67,10 @@ test "whatever three tabs do, a reload takes back no hop, and a new tab has the 
   var tabs = List.filled_by(3, _ => open_inga())
   var last_played = Morning { tree: TreeName { species: :inga, seed: 1 } }
   var mornings = List.filled(3, last_played)
-  for _ in 0..35 {
+  for _ in 0..42 {
     i = rng.below(3)
-    shown = copy mornings[i]
-    match rng.below(10) {
+    var shown = copy mornings[i]
+    match rng.below(12) {
       0..=3 => {
         played = replay(grow(shown.tree.species, shown.tree.seed), shown.hops)
         hole = played.holes_in_reach()[rng.below(2)]
@@ -79,7 +82,10 @@ test "whatever three tabs do, a reload takes back no hop, and a new tab has the 
       4..=7 => {
         tabs[i].reload()
         has_gone_on = last_played.tree == shown.tree and last_played.hops.starts_with(shown.hops)
-        if has_gone_on or shown.hops.is_empty() { mornings[i] = last_played }
+        is_spent = shown.taken_back_at is not none
+        stays_spent = not is_spent or last_played.taken_back_at == shown.taken_back_at
+        is_fresh = shown.hops.is_empty() and not is_spent
+        if (has_gone_on and stays_spent) or is_fresh { mornings[i] = last_played }
       }
       8 => {
         last_played = Morning { tree: TreeName { species: :inga, seed: 1 + rng.below(2) } }
@@ -87,6 +93,13 @@ test "whatever three tabs do, a reload takes back no hop, and a new tab has the 
         tabs[i].type("Tree number", "{last_played.tree.seed}")
         tabs[i].press("enter")
         mornings[i] = last_played
+      }
+      9..=10 => {
+        tabs[i].press("u")
+        if shown.taken_back_at is none and shown.hops.pop() is not none {
+          last_played = Morning { ..shown, taken_back_at: shown.hops.size }
+          mornings[i] = last_played
+        }
       }
       else => {
         tabs[i].close()

@@ -103,6 +103,54 @@ test "it stays taken back after a reload and in a new tab, but a new morning has
   expect tally(afresh) == ["6:00", "0"] and remark(afresh) == taken_back
 }
 
+test "a tab that took a hop back doesn't get it again from one that played on" {
+  first = open_after("BAG")
+  second = open_tab("/")
+  first.press("u")
+  visit(second, "H")
+  if each(false, true) { second.press("u") }
+  first.reload()
+  expect tally(first) == ["6:20", "33"] and remark(first) == taken_back
+  expect_nothing_to_take_back(first)
+}
+
+test "a hop that's taken back in one tab isn't taken from another that has it" {
+  first = open_after("BAG")
+  second = open_tab("/")
+  first.press("u")
+  second.reload()
+  expect tally(second) == ["6:30", "56"] and second.is_enabled(button)
+}
+
+test "a reloaded tab follows another that went on from its hops and took one back" {
+  first = open_after("BA")
+  second = open_tab("/")
+  visit(second, "G")
+  second.press("u")
+  first.reload()
+  expect tally(first) == ["6:20", "33"] and remark(first) == taken_back
+  visit(second, "H")
+  first.reload()
+  expect tally(first) == ["6:30", "53"]
+  expect_nothing_to_take_back(first)
+}
+
+test "a morning whose only hop was taken back outlasts another tab's, and a link to its tree" {
+  first = open_after("A")
+  first.press("u")
+  second = open_tab("/")
+  _ = open_tree(each("inga-2", "cedro-7"))
+  for tab in [first, second] {
+    for address in ["/", "/?tree=inga-1"] {
+      tab.visit(address)
+      expect tab.is_visible("Inga 1: choose a tree") and remark(tab) == taken_back
+    }
+  }
+
+  first.visit("/?tree=kapok-42")
+  expect first.is_visible("60 hops to noon") and remark(first)[0] == "Pick a hole to drink from"
+}
+
 test "the diary and the replay have just the hops that stand" {
   set_time_limit(120s)
   tab = open_after("ABCDEFGHAB")

@@ -35,18 +35,37 @@ pub fn Morning.with_hop_taken_back(self, round: Round) -> Morning? {
   Morning { ..self, hops: round.hops[..standing], taken_back_at: standing }
 }
 
+// Whether any hop has been made, even one that was then taken back.
+pub fn Morning.has_begun(self) -> Bool { not @hops.is_empty() or @taken_back_at is not none }
+
 // The morning that a tab takes up as it loads, given its own and the one that any tab played last.
 pub fn resumed(own: Morning, latest: Morning) -> Morning {
   // Whatever other tabs have done, none of this tab's hops is lost.
   claim every i, hop in own.hops { result.tree == own.tree and result.hops.get(i) == hop }
-  claim result == latest or (result == own and own.hops.size > 0)
+  claim result == latest or (result == own and (own.hops.size > 0 or own.taken_back_at is not none))
 
-  // A finished morning keeps its own entry, even if another tab has made the very same hops.
-  claim if own.hops.size > 0 and own.hops.size >= latest.hops.size { result == own }
+  // Nor does it get another hop to take back.
+  claim if own.taken_back_at is not none {
+    result.tree == own.tree and result.taken_back_at == own.taken_back_at
+  }
 
+  // A finished morning keeps its own entry, even if another tab has made the very same hops. An
+  // unfinished one gives way to the same hops just if they've had one taken back, and it hasn't.
+  claim if own.hops.size > 0 and own.hops.size >= latest.hops.size {
+    is_twin = own.entry_id is none and latest.tree == own.tree and latest.hops == own.hops
+    is_behind = is_twin and own.taken_back_at is none and latest.taken_back_at is not none
+    result == if is_behind { latest } else { own }
+  }
+
+  if not own.has_begun() { return latest }
   is_longer = latest.hops.size > own.hops.size
-  has_gone_on = is_longer and latest.tree == own.tree and latest.hops.starts_with(own.hops)
-  if has_gone_on or own.hops.is_empty() { latest } else { own }
+  is_further = match (own.taken_back_at, latest.taken_back_at) {
+    (none, some(_)) => is_longer or own.entry_id is none
+    (mine, theirs) => is_longer and mine == theirs
+  }
+
+  has_gone_on = is_further and latest.tree == own.tree and latest.hops.starts_with(own.hops)
+  if has_gone_on { latest } else { own }
 }
 
 pub fn TreeName.title(self) -> Text { "{@species.title} {@seed}" }

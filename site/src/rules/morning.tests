@@ -16,3 +16,9 @@ test "a reloaded tab keeps its own entry, when another has finished with the sam
   expect resumed(own, latest) == own
   expect resumed(Morning { tree, hops: own.hops[..35] }, latest) == latest
 }
+
+test "a finished morning doesn't give way to the same hops with one taken back" {
+  tree = TreeName { species: :inga, seed: 1 }
+  own = Morning { tree, hops: List.filled(36, Hop.circle_left), entry_id: "own" }
+  expect resumed(own, Morning { ..own, entry_id: "other", taken_back_at: 3 }) == own
+}
