@@ -9,7 +9,12 @@ header {
   border-bottom: 1px solid var(--border);
 }
 
-h1 { flex: 1; margin: 0; font-size: clamp(0.95rem, 3.6vw, 1.3rem); line-height: 1.1; }
+h1 { flex: 1; margin: 0; font-size: clamp(0.95rem, 3.6vw, 1.3rem); line-height: 1.1; container-type: inline-size; }
+
+/* Beside a long name of a tree, the whole title would take more than two lines. */
+@container (width < 8.5em) {
+  h1 span { display: none; }
+}
 
 /* A phone's header has no room for both the picture and the words on a button. */
 @media (max-width: 30rem) {

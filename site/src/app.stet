@@ -55,7 +55,7 @@ action climb_from_diary(chosen: TreeName) {
 view Page() {
   <div class="app dark" on.keydown={press(event)} on.pointerdown={@is_using_keys = false}>
     <header>
-      <h1>"The Marmoset's Morning Round"</h1>
+      <h1><span>"The Marmoset's "</span>"Morning Round"</h1>
       <button aria-label="{game.name.title()}: choose a tree" on.click={@overlay = :chooser}>
         <Icon name={icons.trees}/>{game.name.title()}
       </button>

@@ -1,5 +1,5 @@
 import test_tabs { BrowserTab, css, open_tab, wait }
-import ./helpers { berries, hop, open_inga, open_noon, remark, tally }
+import ./helpers { berries, hop, open_inga, open_noon, open_tree, remark, tally }
 
 with test_tabs
 
@@ -67,4 +67,23 @@ test "the morning and its review both fit a small phone" {
   tab = if each(true, false) { open_inga() } else { open_noon() }
   tab.resize(340, 640)
   expect not tab.overflows_horizontally(css("html"))
+}
+
+test "the title has two lines at most, and is shortened only beside a long name" {
+  set_time_limit(120s)
+  code = each("inga-1", "cedro-777", "kapok-99999")
+  tab = open_tree(code)
+  for width in [320, 330, 340, 350, 360, 375, 390, 430, 480, 481, 568, 1280] {
+    tab.resize(width, if width < 480 { 480 } else { 320 })
+
+    // A line is 1.1 times the size of the type, which is at least this.
+    type_size = if width <= 480 { 12.8 } else { 17.3 }
+    expect tab.bounding_box(css("h1")).height < 2.9 * 1.1 * type_size
+    expect not tab.overflows_horizontally(css("h1"))
+    if code == "inga-1" or width >= 390 {
+      expect tab.texts(css("h1")) == ["The Marmoset's Morning Round"]
+    } else if code == "kapok-99999" and width == 320 {
+      expect tab.texts(css("h1")) == ["Morning Round"]
+    }
+  }
 }
