@@ -240,6 +240,22 @@ test "a press anywhere on an entry's row opens it, on a phone too" {
   expect tab.is_visible("Cedro 1, Feb 14, 2027")
 }
 
+// The outline is the outermost 2 pixels of the row.
+test "a focused row's outline is clear of its first and last letters" {
+  set_time_limit(120s)
+  tab = open_with_entries()
+  tab.press("d")
+  tab.focus(css(".mornings button", text: "Inga 1"))
+  row = ".mornings tbody tr:focus-within"
+  for width in widths {
+    tab.resize(width, 1200)
+    box = tab.bounding_box(css(row))
+    first = tab.bounding_box(css("{row} strong"))
+    last = tab.bounding_box(css("{row} td:last-child span"))
+    expect first.x - box.x >= 5.0 and (box.x + box.width) - (last.x + last.width) >= 5.0
+  }
+}
+
 test "the review and the diary's list each stay scrolled to where they were" {
   set_time_limit(120s)
   tab = open_noon()

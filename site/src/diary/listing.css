@@ -14,9 +14,16 @@ i {
   background: linear-gradient(to right, var(--sap) var(--share), var(--secondary) 0);
 }
 
+/* A focused row's outline is drawn inside it, so the first and last letters stand clear of it. */
+@media (width > 48rem) {
+  :global(.mornings tr > :first-child) { padding-inline-start: 0.75rem; }
+  :global(.mornings tr > :last-child) { padding-inline-end: 0.75rem; }
+}
+
 /* Up to this width data_table makes each morning a card. Its figures go side by side. */
 @media (max-width: 48rem) {
   i { display: none; }
+  :global(.mornings tbody tr) { padding-inline: 0.4rem; }
   :global(.mornings tr td:not(:first-child)) { padding-inline: 0; }
   :global(.mornings tr td::before) { position: static; float: none; width: auto; margin: 0; }
   :global(.mornings tr td:nth-child(2)) { color: var(--muted-foreground); }

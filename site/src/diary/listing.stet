@@ -59,7 +59,7 @@ view Figure(entry: Entry, field: Str) {
     "drops" => "{entry.drops.with_commas()}"
     "score" => <b>{entry.score}</b><i aria-hidden="true" style.--share="{entry.score}%"></i>
     "premature" => "{Review(entry.round()).count(:premature)}"
-    "memory" => "{in_brief(span(recalls(entry.round())))}"
+    "memory" => <span>{in_brief(span(recalls(entry.round())))}</span>
     else => {}
   }
 }
