@@ -1,8 +1,8 @@
 // What's kept between visits to the page, and how a link names a tree.
 import json { Json }
 import time
-import ./round { Hop, Round }
-import ./tree { Seed, Species, last_seed }
+import ./round { Hop, Round, replay }
+import ./tree { Seed, Species, Tree, grow, last_seed }
 
 pub data TreeName { species: Species, seed: Seed }
 pub TreeName is Json
@@ -22,6 +22,9 @@ pub Morning is Json
 // These methods are given the round that the morning's hops come to. They go by its hops, since a
 // damaged morning has more than could be played.
 pub fn Morning.with_hop(self, round: Round, hop: Hop) -> Morning {
+  claim result.tree == @tree and result.hops == round.hops + [hop]
+  claim result.taken_back_at == @taken_back_at
+
   Morning { ..self, hops: round.hops + [hop] }
 }
 
@@ -30,9 +33,35 @@ pub fn Morning.can_take_back(self, round: Round) -> Bool {
 }
 
 pub fn Morning.with_hop_taken_back(self, round: Round) -> Morning? {
+  claim (result is not none) == (@taken_back_at is none and 0 < round.hops.size < round.tree.hops)
+  claim (result is not none) == @can_take_back(round)
+  claim if result is some(earlier) {
+    earlier.tree == @tree
+      and earlier.hops == round.hops[..round.hops.size - 1]
+      and earlier.taken_back_at == earlier.hops.size
+  }
+
   if not @can_take_back(round) { return none }
   standing = round.hops.size - 1
   Morning { ..self, hops: round.hops[..standing], taken_back_at: standing }
+}
+
+// Once a hop has landed before noon, it can be taken back if none has been yet. That leaves her,
+// the clock, her total and every hole as they were before it.
+pub proof fn taking_back_restores(
+  tree: Tree,
+  morning: Morning,
+  before: Round,
+  after: Round,
+  hop: Hop,
+) {
+  require before == replay(tree, morning.hops) and before.hops == morning.hops
+  require after.tree == tree and after.hops == before.hops + [hop] and not after.is_noon()
+  require morning.taken_back_at is none
+  claim morning.with_hop(before, hop).with_hop_taken_back(after) is some(earlier)
+    and replay(tree, earlier.hops) == before
+
+  prove after.hops[..after.hops.size - 1] == morning.hops
 }
 
 // Whether any hop has been made, even one that was then taken back.
@@ -66,6 +95,33 @@ pub fn resumed(own: Morning, latest: Morning) -> Morning {
 
   has_gone_on = is_further and latest.tree == own.tree and latest.hops.starts_with(own.hops)
   if has_gone_on { latest } else { own }
+}
+
+// What can happen to a tab's morning. A reload may find any morning at all to be the latest.
+pub type Step = hop(Hop) | take_back | reload(latest: Morning)
+
+// However often a tab is reloaded, it takes back one hop at most until another morning is started.
+pub fn hops_taken_back(first: Morning, steps: [Step]) -> Int {
+  claim result <= if first.taken_back_at is none { 1 } else { 0 }
+
+  var morning = copy first
+  var count = 0
+  for step in steps {
+    invariant count <= if first.taken_back_at is none { 1 } else { 0 }
+    invariant if morning.taken_back_at is none { count == 0 and first.taken_back_at is none }
+
+    round = replay(grow(morning.tree.species, morning.tree.seed), morning.hops)
+    match step {
+      :hop(hop) => morning = morning.with_hop(round, hop)
+      :reload(latest) => morning = resumed(morning, latest)
+      :take_back => {
+        morning = morning.with_hop_taken_back(round) else continue
+        count += 1
+      }
+    }
+  }
+
+  count
 }
 
 pub fn TreeName.title(self) -> Text { "{@species.title} {@seed}" }
