@@ -1,8 +1,9 @@
 import test_tabs { BrowserTab, css, open_tab, wait }
 import ./helpers {
-  butterfly, come_near_noon, diary_rows, laps_on, open_entry, open_inga, open_lens, open_quiet_tab,
-  open_tree, remark, snail, tally,
+  butterfly, come_near_noon, diary_rows, laps_on, make_last_hop, open_entry, open_inga, open_lens,
+  open_quiet_tab, open_tree, remark, snail, tally,
 }
+import ./rules/morning { Morning }
 import ./rules/tree { grow }
 
 with test_tabs
@@ -209,6 +210,19 @@ test "at noon there's no button, and U does nothing" {
   tab.click("See the noon map")
   tab.press("u")
   expect tab.texts(css(".amount"))[1] == "524 drops"
+}
+
+test "the last hop but one of the longest morning can be taken back, and it's entered once" {
+  set_time_limit(120s)
+  tab = open_quiet_tab()
+  finished = laps_on(:kapok, 99_999)
+  come_near_noon(tab, finished)
+  tab.click(button)
+  expect tally(tab)[0] == "11:48" and tab.is_visible("2 hops to noon")
+  make_last_hop(tab, Morning { ..finished, hops: finished.hops[..59] })
+  make_last_hop(tab, finished)
+  tab.click("Diary")
+  expect diary_rows(tab).size == 1 and diary_rows(tab)[0].contains(" | 1,761 | ")
 }
 
 // The second has a hop that can't be made, so its latest is the one before that.
