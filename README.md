@@ -2,7 +2,7 @@
 
 A memory game. A pygmy marmoset hops round a trunk, drinking from sap holes that all look alike and refill at different rates. You see how full a hole was only once you've emptied it, and half of them are always out of sight. At noon, a map of the unrolled trunk shows your wasted returns, the holes that you neglected, and how many hops a visit stayed in your memory. You can also replay the morning with the sap on show, or watch Grandmother do it better. A diary keeps every morning that you finish, shows whether you're getting better, and opens the old maps again.
 
-Press a hole to hop there and drink. On a keyboard, the numbers pick a hole from the left, the arrows circle the trunk, T chooses a tree, D opens the diary, and ? gives help. There are three sizes of tree, and each has a number, so a friend can climb the same one. Tabs play separately, and each one's morning outlasts a reload. A new tab takes up the morning that was played last, and so does a reloaded one if that loses none of its hops.
+Press a hole to hop there and drink. Once in a morning, you can take a hop back. On a keyboard, the numbers pick a hole from the left, the arrows circle the trunk, U takes a hop back, T chooses a tree, D opens the diary, and ? gives help. There are three sizes of tree, and each has a number, so a friend can climb the same one. Tabs play separately, and each one's morning outlasts a reload. A new tab takes up the morning that was played last, and so does a reloaded one if that loses none of its hops and gives it no second hop to take back.
 
 The page is written in Stet, whose pages are experimental. It has been tried only in Chromium.
 
@@ -80,9 +80,15 @@ These hold for the code in site/src/rules, in any call that returns. No proof co
 - She sees two sides each way. From every side of every generated tree, that's exactly half of the holes.
 - Until noon she can circle, or hop to any other hole in sight. Every other hop is refused. From any point, she can reach noon without another drink.
 - She begins at the first landmark. Her place, and the route that the replay is given, follow from her hops. The list from which holes are numbered has just those in sight. Its order is only tested.
-- A list of hops is replayed up to the first that's refused. Given a tab's own morning and the one that was played last, the one that it takes up has all of its own hops, and is its own morning, with its own entry, if it has hops and the other has no more. Saving and loading them are only tested.
+- A list of hops is replayed up to the first that's refused. Given a tab's own morning and the one that was played last, the one that it takes up has all of its own hops, and is its own morning, with its own entry, if it has hops and the other has no more. The one exception is that an unfinished morning with no hop taken back gives way to the very same hops with one taken back. Saving and loading them are only tested.
 - A hole has one drink for each hop that landed there. Every drink but the first is a return, and its wait is the number of hops since the drink before.
 - A rate is worked out at just those returns that find the hole short of full, and it's the true rate.
+
+**Taking a hop back**
+
+- A hop can be taken back just if none has been yet, she has made one, and it isn't noon. Only the latest goes.
+- Making a hop and taking it back leaves her, the clock, her total and every hole exactly as they were. For a saved morning that has an impossible hop, that's only tested.
+- Through any run of hops, take-backs and reloads, whatever other tabs have played, a tab has one hop taken back at most. That takes a reload to find the morning that the tab last had, which is only tested.
 
 **The review**
 
@@ -118,8 +124,10 @@ These hold for the code in site/src/rules, in any call that returns. No proof co
 - Page tests compare the maps, lists, charts, table and replay with mornings that were worked out by hand. They also read back the baby's figure and the Memory key, climb a tree twice, and open a morning that was saved under the earlier rules.
 - Holes look identical. test/holes-alike.mjs plays a morning on each species in Chromium, and compares every attribute and computed style of every hole, at rest and in mid-hop. At every eleventh hop it also compares those in reach while they're hovered, focused and numbered. A page test checks where each hole is drawn, and that only those in sight are.
 - Each number keeps its tree. All 99,999 trees of each species are compared with a recorded fingerprint, and the page opens a link and a saved morning for one of each.
-- Three tabs hop, reload and close in a random order, and are compared with a model. Links and the chooser are tried at both ends of a morning.
+- Three tabs hop, take hops back, reload and close in a random order, and are compared with a model. Links and the chooser are tried at both ends of a morning.
 - The holes and controls fit 36 sizes of phone, down to 320 by 480 either way up. A smaller window may have to be scrolled.
+- That a take-back does nothing in mid-hop or under a dialog, that each new morning and each old saved one has its own, and that the diary and the replay have just the hops that stand. On 41 sizes of screen, the button covers no hole or control, and is at least 48 pixels from "Circle".
+- The title has two lines at most on 12 widths of screen, and is shortened to "Morning Round" where it needs to be. A diary row's letters are clear of its outline on 9.
 - On Kapok 1, every hole's figures and whole chart fit 11 widths of screen, from 320 to 1280 pixels.
 - That every finished morning is entered once or reported, and that looking through the diary neither changes the morning nor shows its tree. Page tests read back the diary and the reviews, with tabs that finish together, damaged entries, full storage and a hop in the air. A species' figures are compared with a plain model on generated diaries.
 - The header, the diary and an entry's review fit 9 widths of screen, from 320 to 1280 pixels.
