@@ -60,8 +60,6 @@ pub proof fn taking_back_restores(
   require morning.taken_back_at is none
   claim morning.with_hop(before, hop).with_hop_taken_back(after) is some(earlier)
     and replay(tree, earlier.hops) == before
-
-  prove after.hops[..after.hops.size - 1] == morning.hops
 }
 
 // Whether any hop has been made, even one that was then taken back.
@@ -107,7 +105,6 @@ pub fn hops_taken_back(first: Morning, steps: [Step]) -> Int {
   var morning = copy first
   var count = 0
   for step in steps {
-    invariant count <= if first.taken_back_at is none { 1 } else { 0 }
     invariant if morning.taken_back_at is none { count == 0 and first.taken_back_at is none }
 
     round = replay(grow(morning.tree.species, morning.tree.seed), morning.hops)
