@@ -71,7 +71,7 @@ Decided here, where both are silent:
 
 ## What's proved
 
-These hold for the code in site/src/rules, in any call that returns. No proof covers what's drawn, or that the page hands the rules the right hop.
+These are proved of the rules, in site/src/rules, unless the code stops with an error. No proof covers what's drawn or worded, saving and loading, or that the page hands the rules the right hop and the right morning. After the browser's Back or Forward button it can hand them an old morning, which loses hops and allows a second take-back (see REVIEWS.md).
 
 **The morning**
 
@@ -79,24 +79,26 @@ These hold for the code in site/src/rules, in any call that returns. No proof co
 - Every drop was drunk, was spilled or is still in its hole.
 - She sees two sides each way. From every side of every generated tree, that's exactly half of the holes.
 - Until noon she can circle, or hop to any other hole in sight. Every other hop is refused. From any point, she can reach noon without another drink.
-- She begins at the first landmark. Her place, and the route that the replay is given, follow from her hops. The list from which holes are numbered has just those in sight. Its order is only tested.
-- A list of hops is replayed up to the first that's refused. Given a tab's own morning and the one that was played last, the one that it takes up has all of its own hops, and is its own morning, with its own entry, if it has hops and the other has no more. The one exception is that an unfinished morning with no hop taken back gives way to the very same hops with one taken back. Saving and loading them are only tested.
+- She begins at the first landmark. Her place, and the route that the replay is given, follow from her hops. The list that the number keys go by has just the holes in sight. That it runs from left to right is only tested.
+- A saved morning is replayed up to its first impossible hop, if it has one.
+- A reload loses none of the hops that the tab had saved. It takes up either the tab's own morning or the one that was played last.
+- A tab that has hops keeps its own morning, and its own diary entry, unless the other morning is longer. The one exception is an unfinished morning that still has its take-back: it gives way to the very same hops with the take-back spent. That a tab catches up with a longer morning is only tested.
 - A hole has one drink for each hop that landed there. Every drink but the first is a return, and its wait is the number of hops since the drink before.
 - A rate is worked out at just those returns that find the hole short of full, and it's the true rate.
 
 **Taking a hop back**
 
-- A hop can be taken back just if none has been yet, she has made one, and it isn't noon. Only the latest goes.
+- The rules let a hop be taken back just if none has been yet, she has made one, and it isn't noon. Only the latest goes.
 - Making a hop and taking it back leaves her, the clock, her total and every hole exactly as they were. For a saved morning that has an impossible hop, that's only tested.
-- Through any run of hops, take-backs and reloads, whatever other tabs have played, a tab has one hop taken back at most. That takes a reload to find the morning that the tab last had, which is only tested.
+- No run of hops and reloads gives a tab a second take-back, whatever other tabs have played, so long as each move was saved. That's proved for one tab, and not for one morning: a second tab that already has the morning keeps a take-back of its own.
 
 **The review**
 
-- Each hole's report has just those drinks, and what was drunk and spilled there. The drinks add up to her total. Its letter, its place's name and its chart are only tested.
+- Each hole's report has every drink that she had there and no other, and how much was drunk and spilled. The drinks add up to her total. Its letter, its place's name and its chart are only tested.
 - The time at which a rate was learned is that of the first return that found the hole short of full.
 - Just those returns that find a hole under half full are wasted, and one is premature just if it comes after that time, and another hole that she could have hopped to would have given her more drops.
-- If one is premature, no rate but the true one fits the earlier drinks at that hole. If it's excused although another held more, a faster rate fits them too. A first drink is taken to fit any rate.
-- The excuse is that the rate wasn't known just if every earlier return had found the hole full. If it's that nothing in reach held more, nothing did. The sentence that's shown for each is only tested.
+- She's only blamed when she could have known: no rate but the true one fits her earlier drinks at that hole. If she's excused although another hole held more, a faster rate fits them too. A first drink counts as fitting any rate.
+- Each excuse is true. It's "the rate wasn't known" just if every earlier return had found the hole full, and "nothing in reach held more" only if nothing did.
 - The list of wasted returns has all of them and nothing else, and agrees with the counts of each kind. The premature ones come first, and each kind is in time order.
 - The list of neglected holes has just those that the rule above names, with the largest spill first. A hole that she came to, and that spilled nothing, is never on it.
 
@@ -105,18 +107,18 @@ These hold for the code in site/src/rules, in any call that returns. No proof co
 - One hop tests just those holes in reach where a return would be premature. The age is the number of hops since her last visit there, and it's a slip just if she goes back.
 - The review has the last test of each visit that had any, and no others. Each slip among them is a return that it calls premature, at that hole and after that wait.
 - Given those tests, each value of the curve is the exact Kaplan-Meier share, rounded up to a hundredth of a percent. It stays between 0 and 100%, never rises, and stays at 100% if there were no slips.
-- The figure is the greatest tested age at which the exact share is over half, and a hole's figure goes by just that hole's tests. Memory is only said to have run out at an age when she slipped.
+- The figure is the greatest age at which the exact share is over half, and is never beyond the oldest test. A hole's figure goes by just that hole's tests. Memory is only said to have run out at an age when she slipped.
 - Given her figure and the baby's, she did no better than luck just if hers is "about" a number that's no greater than his. That his comes from the tests of his twenty mornings is only tested, on one tree of each species.
 
 **The diary**
 
-- Given the three totals, the score is as the rule above says, and drinking more never scores less.
-- Of the stored entries, each that passes the test for damage is in the diary exactly once, in order, and no other is. That test itself is only tested.
-- A new entry is put after all those that it's shown, whatever the clock says, unless one has the greatest order that can be stored.
+- Given her total, the baby's and Grandmother's, the score is as the rule above says, and drinking more never scores less. Working out those two rivals' totals is only tested.
+- Each stored entry that isn't damaged is in the diary exactly once, in order, and no other is. Telling which are damaged is only tested, and so is storing just one entry for each finished morning.
+- A new entry comes after all those that its tab knows of, whatever the clock says, unless one already has the highest position that can be stored.
 - An entry is marked as a repeat just if an earlier one has the same tree.
 - A species has figures just if it has an entry. Its scores are those of its first climbs, in order. The best is the highest, and the earliest on a tie. The average is of the last five, or of all if fewer, rounded down. Which tests go into its two memory figures is only tested.
 - Taking a repeat out, wherever it is, changes none of any species' figures, including both memory figures.
-- Given the entries before it, a repeat has its true number and the most that was drunk on its tree. A first climb is the best yet just if there's an earlier first climb of its species, and it beats them all.
+- Given the entries before it, a repeat says truly which climb of its tree it is, and the most that was drunk there before. A first climb is the best yet just if there's an earlier first climb of its species, and it beats them all.
 
 ## What's only tested
 
