@@ -41,3 +41,37 @@ I saw each of these. None plainly breaks a rule as README.md words it, but each 
 - Two tabs that finish together, the local date at UTC+14, and a refused entry.
 - Full storage. A reload then loses the unsaved hops and the record of a take-back, but the page has said that it couldn't save.
 - A diary of 3,000 entries, two of them damaged. It opened in 0.2 seconds, counted both, and kept its page after an entry was closed.
+
+## 2027-01-08, a second look, at 052d3ef
+
+I played the released page in Chromium 156, looking where the review above didn't. I found one new bug, which is in the layout and loses no data. The Back button's bug is still there, and is the worse of the two.
+
+### Bug: with larger text, the title runs to twelve lines and pushes the game off a phone's screen
+
+**Input.** Set the browser's default font size to 20, which is Chromium's "Large", in place of 16. Open `/?tree=kapok-99999` on a touch screen of 320 by 480. Apart from the font, that's the ticket's case 8.
+
+**The right answer** is a title of two lines at most, "shortened if need be", as the ticket asks. The ticket names no font size, but it filed four lines as a blemish.
+
+**What it did.** "Morning Round" ran down the left edge in twelve lines of one letter each, with the "g" partly under the tree's button. The header took 224 of the 480 pixels, in place of 55. The lower holes, both "Circle" buttons and the line that gives a hole's rate were below the screen, and had to be scrolled to.
+
+At 360 by 640 the title has four lines on that tree. With the font at 24, "Very large", it has twelve there, and four on Inga 1.
+
+### For the owner to decide
+
+I saw each of these. README.md allows them, but each could mislead or hinder a player.
+
+1. **Should the review say that a rate was never shown, when a hop that was taken back showed it?** On Inga 1, hop to B, A, B, and the page says "it gains 1 drop a hop". Take that back, hop to H and B, and circle until noon. That return is excused with "Nothing this morning had shown you its rate." The ticket counts only the hops that stand, but the owner also asked that an excuse be true.
+2. **Should giving up earn a good memory figure?** On Inga 1, hop to A, H, A, and circle left until noon. The score is 0, but the review says "A visit stayed with you for at least 12 hops", from one visit. The diary shows "12+ hops" for the species, beside the baby's 3, without saying how little that rests on. Laps, with a score of 53, gets 7.
+3. **Should an entry ask before it replaces a finished morning that isn't in the diary?** Have the browser refuse a morning's entry. Before opening its noon map, open an older entry and press "Another Cedro". Nothing asks, and that map can never be seen. A link asks at that point, and the chooser warns.
+4. **Should the notice that nothing can be saved cover the controls?** With site data blocked, at 360 by 640, it hides both "Circle" buttons and the line that gives a hole's rate. Holes can still be pressed, so she can be blamed for a rate that was hidden. Once it's dismissed, later hops don't bring it back.
+
+### Tried, and found right
+
+- Twenty-four mornings on 21 random trees, against a separate model. Grandmother's total and all 1,152 frames of her replays matched. So did each score, "best yet" and repeat, and each species' chart, best, average and memory figure. The baby's total was near the average of 2,000 random mornings, though mostly a little above it. I didn't model the baby's memory figure.
+- About 2,500 random keys, clicks, taps and reloads in two tabs at once, with sound on, and reduced motion in one. Nothing threw, no morning had a second take-back, and nine finished mornings made nine entries.
+- Reloading, closing or crashing the tab as the last hop lands, and a real storage quota. Each morning was entered once or reported.
+- A morning and a diary saved by the build before the take-back, and a tab still running that build.
+- The diary in a frozen tab, site data cleared in mid-play, an entry refused while its review was open, and fourteen altered entries. One whose score alone is changed, to another from 0 to 100, isn't noticed.
+- Plain HTTP, blocked storage, a refused clipboard, and six pairs of language and time zone, from UTC-11 to UTC+9.
+- Double presses on buttons that close a dialog or change the screen, Escape through four stacked dialogs, keys after the focused hole or button has gone, and sorting the table of holes by each column.
+- At the usual font size, the title on 15 names of tree at 101 widths, and the holes and controls on 14 screens, early and late in a Kapok morning.
