@@ -1,6 +1,6 @@
 // Serves the built site, and opens it in a Chromium of its own.
 import { spawn } from "node:child_process";
-import { once } from "node:events";
+import { EventEmitter, once } from "node:events";
 import { mkdtemp, readFile, rm } from "node:fs/promises";
 import { createServer } from "node:http";
 import { tmpdir } from "node:os";
@@ -38,8 +38,8 @@ function connect(chromium, onEvent) {
   chromium.stdio[4].setEncoding("utf8").on("data", (text) => {
     const messages = (unread + text).split("\0");
     unread = messages.pop();
-    for (const { id, result, error, method, params } of messages.map((it) => JSON.parse(it))) {
-      if (method) onEvent(method, params);
+    for (const { id, result, error, method, params, sessionId } of messages.map((it) => JSON.parse(it))) {
+      if (method) onEvent(method, params, sessionId);
       else if (error) calls[id]?.reject(new Error(error.message));
       else calls[id]?.resolve(result);
     }
@@ -52,37 +52,58 @@ function connect(chromium, onEvent) {
     });
 }
 
-// Runs `steps` inside the page, where it can use nothing from its own file, and returns its result.
-// It can move the real pointer, by `moveMouse(JSON.stringify({ x, y }))`.
-export async function runInPage({ address, width, height }, steps) {
+// Calls `use` with a function that opens a blank tab. The tabs share one new profile.
+export async function withChromium(use) {
   const server = await serveSite();
   const profile = await mkdtemp(join(tmpdir(), "marmoset-"));
   const chromium = startChromium(profile);
   const closed = once(chromium, "close");
-  try {
-    const call = connect(chromium, (method, params) => {
-      if (method !== "Runtime.bindingCalled") return;
-      callTab("Input.dispatchMouseEvent", { type: "mouseMoved", ...JSON.parse(params.payload) });
-    });
-    const { targetId } = await call("Target.createTarget", { url: "about:blank" });
+  const events = new EventEmitter();
+  const call = connect(chromium, (method, params, sessionId) => events.emit(`${sessionId} ${method}`, params));
+
+  async function openTab({ width, height, isTouch = false }) {
+    const { targetId } = await call("Target.createTarget", { url: "about:blank", newWindow: true });
     const { sessionId } = await call("Target.attachToTarget", { targetId, flatten: true });
-    const callTab = (method, params) => call(method, params, sessionId);
-    const screen = { width, height, deviceScaleFactor: 1, mobile: false };
-    await callTab("Emulation.setDeviceMetricsOverride", screen);
-    await callTab("Page.navigate", { url: `http://127.0.0.1:${server.address().port}${address}` });
-    await callTab("Runtime.enable");
-    await callTab("Runtime.addBinding", { name: "moveMouse" });
-    const { result, exceptionDetails } = await callTab("Runtime.evaluate", {
-      expression: `(${steps})()`,
-      awaitPromise: true,
-      returnByValue: true,
-    });
-    if (exceptionDetails) throw new Error(`${address}: ${exceptionDetails.exception.description}`);
-    return result.value;
+    const tab = {
+      origin: `http://127.0.0.1:${server.address().port}`,
+      call: (method, params) => call(method, params, sessionId),
+      on: (method, listener) => events.on(`${sessionId} ${method}`, listener),
+      resize: (width, height) =>
+        tab.call("Emulation.setDeviceMetricsOverride", { width, height, deviceScaleFactor: 1, mobile: isTouch }),
+
+      // Runs `steps` inside the page, where it can use nothing from its own file, and returns its result.
+      async run(steps, ...args) {
+        const expression = `(${steps})(...${JSON.stringify(args)})`;
+        const { result, exceptionDetails } =
+          await tab.call("Runtime.evaluate", { expression, awaitPromise: true, returnByValue: true });
+        if (exceptionDetails) throw new Error(exceptionDetails.exception.description);
+        return result.value;
+      },
+    };
+    await tab.resize(width, height);
+    if (isTouch) await tab.call("Emulation.setTouchEmulationEnabled", { enabled: true });
+    return tab;
+  }
+
+  try {
+    return await use(openTab);
   } finally {
     chromium.kill();
     await closed;
     server.close();
     await rm(profile, { recursive: true, force: true, maxRetries: 10 });
   }
+}
+
+// Runs `steps` in a page of its own, which can move the real pointer by `moveMouse(JSON.stringify({ x, y }))`.
+export function runInPage({ address, width, height }, steps) {
+  return withChromium(async (openTab) => {
+    const tab = await openTab({ width, height });
+    tab.on("Runtime.bindingCalled", ({ payload }) =>
+      tab.call("Input.dispatchMouseEvent", { type: "mouseMoved", ...JSON.parse(payload) }));
+    await tab.call("Page.navigate", { url: tab.origin + address });
+    await tab.call("Runtime.enable");
+    await tab.call("Runtime.addBinding", { name: "moveMouse" });
+    return tab.run(steps).catch((error) => Promise.reject(new Error(`${address}: ${error.message}`)));
+  });
 }
