@@ -1,0 +1,98 @@
+// Plays the game in a tab of Chromium. Holes are named by their letters on Inga 1's noon map.
+import assert from "node:assert/strict";
+import { setTimeout as pause } from "node:timers/promises";
+
+const labels = {
+  A: "Hole below the butterfly",
+  B: "Hole below the snail",
+  C: "Hole above the frog",
+  D: "Hole below the orchid",
+  E: "Hole below the cobweb",
+  F: "Hole below the fern",
+  G: "Hole above the bromeliad",
+  H: "Hole below the berries",
+  "<": "Circle left",
+  ">": "Circle right",
+};
+
+export const laps = "ABCDEFGH".repeat(5).slice(0, 36);
+
+// This runs in each page before the game does.
+function prepare() {
+  window.all = (selector) => [...document.querySelectorAll(selector)];
+  window.texts = (selector) => all(selector).map((element) => element.textContent);
+  window.control = (label) =>
+    all("button, [role=button]").findLast((it) => [it.ariaLabel, it.textContent].includes(label));
+
+  // A leap ends at its second frame, so a hop takes only as long as its work.
+  let now = 0;
+  window.requestAnimationFrame = (callback) => setTimeout(() => callback((now += 500)));
+
+  // The browser keeps a page that's left, and this counts how often it has been brought back.
+  window.returns = 0;
+  addEventListener("pageshow", (event) => (returns += event.persisted));
+}
+
+export async function openPlayer(openTab, screen = { width: 800, height: 700 }) {
+  const tab = await openTab(screen);
+  await tab.call("Page.enable");
+  await tab.call("Page.addScriptToEvaluateOnNewDocument", { source: `(${prepare})()` });
+  tab.on("Page.javascriptDialogOpening", () => tab.call("Page.handleJavaScriptDialog", { accept: true }));
+
+  // A page that's being replaced may fail to answer.
+  async function until(condition, ...args) {
+    const deadline = Date.now() + 30_000;
+    while (!(await tab.run(condition, ...args).catch(() => false))) {
+      assert.ok(Date.now() < deadline, `it never came true that ${condition}, given ${args}`);
+      await pause(5);
+    }
+  }
+
+  async function navigate(method, params) {
+    const showing = () => `${performance.timeOrigin} ${window.returns}`;
+    const before = await tab.run(showing);
+    await tab.call(method, params);
+    await until(`(before) => (${showing})() !== before && document.querySelector("h1") && !location.search`, before);
+  }
+
+  async function go(steps) {
+    const { currentIndex, entries } = await tab.call("Page.getNavigationHistory");
+    await navigate("Page.navigateToHistoryEntry", { entryId: entries[currentIndex + steps].id });
+  }
+
+  async function click(label) {
+    await until((label) => control(label) !== undefined, label);
+    await tab.run((label) => control(label).dispatchEvent(new MouseEvent("click", { bubbles: true })), label);
+  }
+
+  return {
+    ...tab,
+    until,
+    click,
+    visit: (address) => navigate("Page.navigate", { url: new URL(address, tab.origin).href }),
+    reload: () => navigate("Page.reload"),
+    back: (steps = 1) => go(-steps),
+    forward: () => go(1),
+    texts: (selector) => tab.run((selector) => texts(selector), selector),
+
+    async press(key) {
+      for (const type of ["keyDown", "keyUp"]) await tab.call("Input.dispatchKeyEvent", { type, key });
+    },
+
+    // Each hop is a hole's letter, or "<" or ">" for circling.
+    async hop(hops) {
+      for (const hop of hops) {
+        const before = await tab.run(() => texts(".clock")[0]);
+        await click(labels[hop]);
+        await until((before) => texts(".clock")[0] !== before, before);
+      }
+    },
+
+    // The page asks to be kept open until its entry is on the disk.
+    settleDiary: () => until(() => dispatchEvent(new Event("beforeunload", { cancelable: true }))),
+
+    // The tree, the clock, the total, and whether a hop can be taken back.
+    morning: () =>
+      tab.run(() => [texts("header button")[0], ...texts(".tally strong"), control("Take back")?.disabled === false]),
+  };
+}
