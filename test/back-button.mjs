@@ -69,3 +69,61 @@ playing("Back doesn't let a morning be finished twice", async (tab) => {
   await pause(3000);
   assert.doesNotMatch((await tab.texts("body"))[0], /couldn't/);
 });
+
+// Chromium may load the game in another process after a visit to another site, and then the page
+// that was left doesn't even see the tab's storage change.
+async function openLink(tab, code, isFromElsewhere) {
+  if (isFromElsewhere) await tab.visit(tab.origin.replace("127.0.0.1", "localhost"));
+  await tab.visit(`/?tree=${code}`);
+}
+
+for (const seed of [1, 2, 3, 4]) {
+  playing(`whatever was done before, Back and Forward give what a reload would (${seed})`, async (tab, openAnother) => {
+    let state = seed;
+    const below = (count) => (state = (state * 48_271) % 2_147_483_647) % count;
+    const pick = (choices) => choices[below(choices.length)];
+    const hopsLeft = async (player) => parseInt((await player.texts(".clock span"))[0]);
+    const isAsking = async () => (await tab.texts("dialog")).length > 0;
+    let finished = 0;
+
+    async function play(player) {
+      const left = await hopsLeft(player);
+      const count = Math.min(left, pick([1, 2, 3, Math.max(1, left - 1)]));
+      await player.hop(Array.from({ length: count }, () => pick("<>")));
+      if (below(3) === 0) await player.press("u");
+      if (left > 0 && count === left) finished += 1;
+      await player.settleDiary();
+    }
+
+    // A question may be left unanswered, and a hop in the air.
+    async function travel(expected) {
+      const { currentIndex, entries } = await tab.call("Page.getNavigationHistory");
+      const steps = entries.flatMap(({ url }, at) => (url.startsWith(tab.origin) ? [at - currentIndex] : []));
+      if (!(await isAsking()) && (await hopsLeft(tab)) > 0 && below(2) === 0) await tab.hangInTheAir();
+      await tab.go(pick(steps.filter((step) => step !== 0 && Math.abs(step) <= 4)));
+      await pause(50);
+      assert.deepEqual(await tab.morning(), expected);
+      assert.equal(await isAsking(), false);
+    }
+
+    const another = await openAnother();
+    for (let turn = 0; turn < 12; turn++) {
+      await play(tab);
+      await openLink(tab, pick(["inga-1", "inga-1", "inga-2"]), below(2) === 0);
+      if ((await isAsking()) && below(4) > 0) await tab.click(pick(["Climb it", "Climb it", "Stay here"]));
+      if (!(await isAsking())) await play(tab);
+      if (below(4) === 0) {
+        await another.visit("/");
+        await play(another);
+        await tab.reload();
+      }
+
+      const expected = await tab.morning();
+      for (let trips = 1 + below(2); trips > 0; trips--) await travel(expected);
+    }
+
+    assert.ok(finished > 0, "no morning reached noon");
+    assert.equal((await diary(tab)).length, finished);
+    assert.ok(tab.returns() > 0, "the browser kept no page, so this tested nothing");
+  });
+}

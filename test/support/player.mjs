@@ -26,11 +26,16 @@ function prepare() {
 
   // A leap ends at its second frame, so a hop takes only as long as its work.
   let now = 0;
-  window.requestAnimationFrame = (callback) => setTimeout(() => callback((now += 500)));
+  window.requestAnimationFrame = (callback) => setTimeout(() => callback((now += window.isHanging ? 0 : 500)));
 
   // The browser keeps a page that's left, and this counts how often it has been brought back.
   window.returns = 0;
-  addEventListener("pageshow", (event) => (returns += event.persisted));
+  addEventListener("pageshow", (event) => {
+    if (!event.persisted) return;
+    window.isHanging = false;
+    returns += 1;
+    noteReturn("");
+  });
 }
 
 export async function openPlayer(openTab, screen = { width: 800, height: 700 }) {
@@ -38,6 +43,11 @@ export async function openPlayer(openTab, screen = { width: 800, height: 700 }) 
   await tab.call("Page.enable");
   await tab.call("Page.addScriptToEvaluateOnNewDocument", { source: `(${prepare})()` });
   tab.on("Page.javascriptDialogOpening", () => tab.call("Page.handleJavaScriptDialog", { accept: true }));
+
+  let returns = 0;
+  await tab.call("Runtime.enable");
+  await tab.call("Runtime.addBinding", { name: "noteReturn" });
+  tab.on("Runtime.bindingCalled", () => (returns += 1));
 
   // A page that's being replaced may fail to answer.
   async function until(condition, ...args) {
@@ -71,8 +81,10 @@ export async function openPlayer(openTab, screen = { width: 800, height: 700 }) 
     click,
     visit: (address) => navigate("Page.navigate", { url: new URL(address, tab.origin).href }),
     reload: () => navigate("Page.reload"),
-    back: (steps = 1) => go(-steps),
+    go,
+    back: () => go(-1),
     forward: () => go(1),
+    returns: () => returns,
     texts: (selector) => tab.run((selector) => texts(selector), selector),
 
     async press(key) {
@@ -86,6 +98,12 @@ export async function openPlayer(openTab, screen = { width: 800, height: 700 }) 
         await click(labels[hop]);
         await until((before) => texts(".clock")[0] !== before, before);
       }
+    },
+
+    // Begins a hop that can't land until the page has been left and brought back.
+    async hangInTheAir() {
+      await tab.run(() => (window.isHanging = true));
+      await click(labels["<"]);
     },
 
     // The page asks to be kept open until its entry is on the disk.
