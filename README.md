@@ -2,7 +2,7 @@
 
 A memory game. A pygmy marmoset hops round a trunk, drinking from sap holes that all look alike and refill at different rates. You see how full a hole was only once you've emptied it, and half of them are always out of sight. At noon, a map of the unrolled trunk shows your wasted returns, the holes that you neglected, and how many hops a visit stayed in your memory. You can also replay the morning with the sap on show, or watch Grandmother do it better. A diary keeps every morning that you finish, shows whether you're getting better, and opens the old maps again.
 
-Press a hole to hop there and drink. Once in a morning, you can take a hop back. On a keyboard, the numbers pick a hole from the left, the arrows circle the trunk, U takes a hop back, T chooses a tree, D opens the diary, and ? gives help. There are three sizes of tree, and each has a number, so a friend can climb the same one. Tabs play separately, and each one's morning outlasts a reload. A new tab takes up the morning that was played last, and so does a reloaded one if that loses none of its hops and gives it no second hop to take back.
+Press a hole to hop there and drink. Once in a morning, you can take a hop back. On a keyboard, the numbers pick a hole from the left, the arrows circle the trunk, U takes a hop back, T chooses a tree, D opens the diary, and ? gives help. There are three sizes of tree, and each has a number, so a friend can climb the same one. Tabs play separately, and each one's morning outlasts a reload. A new tab takes up the morning that was played last, and so does a reloaded one if that loses none of its hops and gives it no second hop to take back. Back and Forward give what a reload would. A crash of the browser may lose the latest hops.
 
 The page is written in Stet, whose pages are experimental. It has been tried only in Chromium.
 
@@ -49,6 +49,11 @@ From the owner, about taking a hop back:
 - A reload or a new tab takes the morning up with the hop still taken back.
 - The button covers no hole, and is well away from "Circle".
 
+From the owner, about coming back to a morning:
+
+- Whenever Back or Forward shows the page, it has the morning that a reload would have given just before.
+- Back, Forward and reloading never lose a saved hop, give a morning a second take-back, or enter it twice.
+
 Decided here, where both are silent:
 
 - She can hop to any other hole in sight, or spend a hop circling, so a bad return is never forced.
@@ -67,11 +72,12 @@ Decided here, where both are silent:
 - The diary lies over the page, even over the help or the chooser, and its list is in pages. Escape goes back one step. A hop that's in the air when it opens still lands, and if that's the first on a tree whose entry is open, the entry shuts.
 - Tabs still play separately, so a hop that's taken back in one stays in another that already has it, even after a reload, and that tab keeps its own take-back. A tab that has taken a hop back only takes up a morning that had one taken back at the same point.
 - A morning whose only hop was taken back outlasts a reload, and a link to its own tree. It has no hops to lose, so nothing asks or warns before it's replaced, and its tree's entries open.
+- Back and Forward do reload the page. So they need the site to be in reach, close whatever was open, and lose a hop that was in the air or couldn't be saved.
 - What a hop showed is forgotten by the review once it's taken back, so a rate that only that hop showed isn't known.
 
 ## What's proved
 
-These are proved of the rules, in site/src/rules, unless the code stops with an error. No proof covers what's drawn or worded, saving and loading, or that the page hands the rules the right hop and the right morning. After the browser's Back or Forward button it can hand them an old morning, which loses hops and allows a second take-back (see REVIEWS.md).
+These are proved of the rules, in site/src/rules, unless the code stops with an error. No proof covers what's drawn or worded, saving and loading, or that the page hands the rules the right hop and the right morning.
 
 **The morning**
 
@@ -127,6 +133,7 @@ These are proved of the rules, in site/src/rules, unless the code stops with an 
 - Holes look identical. test/holes-alike.mjs plays a morning on each species in Chromium, and compares every attribute and computed style of every hole, at rest and in mid-hop. At every eleventh hop it also compares those in reach while they're hovered, focused and numbered. A page test checks where each hole is drawn, and that only those in sight are.
 - Each number keeps its tree. All 99,999 trees of each species are compared with a recorded fingerprint, and the page opens a link and a saved morning for one of each.
 - Three tabs hop, take hops back, reload and close in a random order, and are compared with a model. Links and the chooser are tried at both ends of a morning.
+- Back and Forward. test/back-button.mjs presses Chromium's own, in drawn sessions of hops, take-backs, links, visits to another site and a second tab. One case is known to fail. If a script has opened the game in a second window from this one, and this tab plays another morning after visiting another site, Chromium gives Back an old copy of the tab's storage.
 - The holes and controls fit 36 sizes of phone, down to 320 by 480 either way up. A smaller window may have to be scrolled.
 - That a take-back does nothing in mid-hop or under a dialog, that each new morning and each old saved one has its own, and that the diary and the replay have just the hops that stand. On 41 sizes of screen, the button covers no hole or control, and is at least 48 pixels from "Circle".
 - The title has two lines at most on 12 widths of screen, and is shortened to "Morning Round" where it needs to be. A diary row's letters are clear of its outline on 9.
@@ -144,6 +151,7 @@ Indexes, overflow and the ranges of numbers are checked at run time, wherever th
 |-|-|
 | rules/ | Holes, trees, the round, what else was in reach, verdicts, memory, the rivals, and the diary's entries and figures, with no vars or views |
 | game.stet | The morning that's being played, and saving it |
+| kept_page.stet | What Back and Forward do to a page that the browser has kept |
 | play.stet, scene/ | The trunk, the forest and the marmoset |
 | noon/ | The review |
 | diary/ | Storing entries, and the diary's pages |

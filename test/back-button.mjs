@@ -77,6 +77,29 @@ async function openLink(tab, code, isFromElsewhere) {
   await tab.visit(`/?tree=${code}`);
 }
 
+playing("Back past another site keeps a morning that was started after it", async (tab) => {
+  await tab.hop("BAG");
+  await openLink(tab, "cedro-7", true);
+  await tab.click("Climb it");
+  await tab.hop("<<");
+  await tab.go(-2);
+  assert.deepEqual(await tab.morning(), ["Cedro 7", "6:16", "0", true]);
+});
+
+playing("nothing can be played on a kept page while it's loaded again", async (tab) => {
+  await tab.hop("BAG");
+  await tab.run(() => addEventListener("pageshow", () => (localStorage.offered = texts("button, [role=button]"))));
+  await tab.hangInTheAir();
+  await tab.visit("/?tree=inga-1");
+
+  // The reload is held up for long enough that the hop could land.
+  await tab.call("Fetch.enable", { patterns: [{ resourceType: "Document" }] });
+  tab.on("Fetch.requestPaused", ({ requestId }) => pause(1000).then(() => tab.call("Fetch.continueRequest", { requestId })));
+  await tab.back();
+  assert.equal(await tab.run(() => localStorage.offered), "Return to your morning");
+  assert.deepEqual(await tab.morning(), ["Inga 1", "6:30", "56", true]);
+});
+
 for (const seed of [1, 2, 3, 4]) {
   playing(`whatever was done before, Back and Forward give what a reload would (${seed})`, async (tab, openAnother) => {
     let state = seed;

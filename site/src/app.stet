@@ -7,11 +7,14 @@ import ./chooser { Chooser }
 import ./diary/book { Book }
 import ./game
 import ./help { Help }
+import ./kept_page { KeptPages, OverChannel }
 import ./keys
 import ./noon/noon { Noon }
 import ./play { Play }
 import ./rules/morning { TreeName }
 import ./sound
+
+with KeptPages = OverChannel {}
 
 type Overlay = chooser | help
 
@@ -53,6 +56,17 @@ action climb_from_diary(chosen: TreeName) {
 }
 
 view Page() {
+  if kept_page.has_been_left {
+    // This shows until the page has been loaded again, and the player can stop that.
+    <main class="app dark empty">
+      <button on.click={Nav.reload()}>"Return to your morning"</button>
+    </main>
+  } else {
+    <Game/>
+  }
+}
+
+view Game() {
   <div class="app dark" on.keydown={press(event)} on.pointerdown={@is_using_keys = false}>
     <header>
       <h1><span>"The Marmoset's "</span>"Morning Round"</h1>

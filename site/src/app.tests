@@ -1,7 +1,7 @@
 import test_tabs { BrowserTab, css, open_tab, wait }
-import ./helpers { berries, hop, open_inga, open_noon, open_tree, remark, tally }
+import ./helpers { NoneKept, berries, hop, open_inga, open_noon, open_tree, remark, tally }
 
-with test_tabs
+with test_tabs, KeptPages = NoneKept {}
 
 fn press_each(tab: BrowserTab, names: [Str]) {
   for name in names {

@@ -6,6 +6,7 @@ import storage
 import widgets/dialog
 import widgets/toasts
 import ./diary/diary
+import ./kept_page { KeptPages }
 import ./rules/morning { Morning, TreeName, read_code, resumed, seed_of_day }
 import ./rules/rivals { Standing }
 import ./rules/round { Hop, replay }
@@ -59,6 +60,14 @@ fn play_and_save(take changed: Morning) {
   @playing = changed
   @own.set(@playing)
   @latest.set(@playing)
+  KeptPages.discard_all()
+}
+
+// A hop that was in the air would otherwise land, and be saved, as Back shows the page.
+task stop_once_left {
+  run while kept_page.has_been_left
+
+  make.stop()
 }
 
 // Another tab may replace the latest morning before this one has made a hop.

@@ -2,13 +2,13 @@ import json
 import random
 import test_tabs { BrowserTab, css, open_blank_tab, open_tab, wait }
 import ./helpers {
-  berries, hop, open_inga, open_noon, open_tree, play_until_noon, remark, snail, tally,
+  NoneKept, berries, hop, open_inga, open_noon, open_tree, play_until_noon, remark, snail, tally,
 }
 import ./narration { time_of_day }
 import ./rules/samples { wandering }
 import ./rules/tree { Species }
 
-with test_tabs
+with test_tabs, KeptPages = NoneKept {}
 
 fn choose(tab: BrowserTab, species: Str, number: Str) {
   tab.click("Inga 1: choose a tree")

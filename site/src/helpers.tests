@@ -11,6 +11,7 @@
 //     H     9     below the berries     7     20        20
 import json
 import test_tabs { BrowserTab, css, open_blank_tab, open_tab, wait }
+import ./kept_page { KeptPages }
 import ./rules/entry { Entry }
 import ./rules/morning { Morning, TreeName }
 import ./rules/round { Hop }
@@ -21,6 +22,14 @@ pub const butterfly = "Hole below the butterfly"
 pub const snail = "Hole below the snail"
 pub const bromeliad = "Hole above the bromeliad"
 pub const berries = "Hole below the berries"
+
+// A page test's Back always loads the page. test/back-button.mjs tries the ones that are kept.
+pub data NoneKept {}
+
+pub NoneKept is KeptPages {
+  fn listen(self) {}
+  fn discard_all(self) {}
+}
 
 pub fn open_inga() -> BrowserTab { open_tree("inga-1") }
 

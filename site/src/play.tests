@@ -1,10 +1,13 @@
 import random
 import test_tabs { css, role, wait }
-import ./helpers { berries, bromeliad, butterfly, hop, open_inga, open_tree, remark, snail, tally }
+import ./helpers {
+  NoneKept, berries, bromeliad, butterfly, hop, open_inga, open_tree, remark, snail, tally,
+}
+import ./kept_page { KeptPages }
 import ./rules/samples { wandering }
 import ./rules/tree { Species, grow }
 
-with test_tabs
+with test_tabs, KeptPages = NoneKept {}
 
 test "a drink shows how full the hole was, and a return shows its rate unless it's full" {
   tab = open_inga()

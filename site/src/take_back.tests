@@ -1,12 +1,13 @@
 import test_tabs { BrowserTab, css, open_tab, wait }
 import ./helpers {
-  butterfly, come_near_noon, diary_rows, laps_on, make_last_hop, open_entry, open_inga, open_lens,
-  open_quiet_tab, open_tree, remark, snail, tally,
+  NoneKept, butterfly, come_near_noon, diary_rows, laps_on, make_last_hop, open_entry, open_inga,
+  open_lens, open_quiet_tab, open_tree, remark, snail, tally,
 }
+import ./kept_page { KeptPages }
 import ./rules/morning { Morning }
 import ./rules/tree { grow }
 
-with test_tabs
+with test_tabs, KeptPages = NoneKept {}
 
 const button = "Take back"
 const taken_back: List<Text> = ["Hop taken back.", "That was your one for this morning."]

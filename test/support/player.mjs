@@ -38,7 +38,7 @@ function prepare() {
   });
 }
 
-export async function openPlayer(openTab, screen = { width: 800, height: 700 }) {
+export async function openPlayer(openTab, screen = { width: 360, height: 640 }) {
   const tab = await openTab(screen);
   await tab.call("Page.enable");
   await tab.call("Page.addScriptToEvaluateOnNewDocument", { source: `(${prepare})()` });

@@ -1,14 +1,15 @@
 import json
 import test_tabs { BrowserTab, css, in_row, wait }
 import ../helpers {
-  berries, bromeliad, butterfly, diary_trees, finish, hop, laps_on, noon_news, open_entry,
+  NoneKept, berries, bromeliad, butterfly, diary_trees, finish, hop, laps_on, noon_news, open_entry,
   open_inga, open_lens, open_noon, open_quiet_tab, open_tree, short_morning, snail, store_entries,
   tally,
 }
+import ../kept_page { KeptPages }
 import ../rules/morning { Morning }
 import ../rules/samples { sample_entry }
 
-with test_tabs
+with test_tabs, KeptPages = NoneKept {}
 
 test "no key makes a hop while the diary is open, and they all work again once it's closed" {
   tab = open_inga()

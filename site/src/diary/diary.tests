@@ -1,10 +1,12 @@
 import json
 import test_tabs { BrowserTab, css, open_tab, wait }
 import ../helpers {
-  come_near_noon, finish, laps_on, make_last_hop, noon_news, open_quiet_tab, short_morning, tally,
+  NoneKept, come_near_noon, finish, laps_on, make_last_hop, noon_news, open_quiet_tab,
+  short_morning, tally,
 }
+import ../kept_page { KeptPages }
 
-with test_tabs
+with test_tabs, KeptPages = NoneKept {}
 
 const loss = "This morning couldn't be added to your diary."
 

@@ -1,12 +1,13 @@
 import json
 import test_tabs { css, open_tab, wait }
 import ../helpers {
-  come_near_noon, diary_rows, diary_trees, finish, laps_on, make_last_hop, noon_news, open_entry,
-  open_quiet_tab, short_morning, store_entries,
+  NoneKept, come_near_noon, diary_rows, diary_trees, finish, laps_on, make_last_hop, noon_news,
+  open_entry, open_quiet_tab, short_morning, store_entries,
 }
+import ../kept_page { KeptPages }
 import ../rules/samples { sample_entry }
 
-with test_tabs
+with test_tabs, KeptPages = NoneKept {}
 
 const how_to_fill = "Climb a tree until noon, and that morning is entered here."
 

@@ -1,10 +1,11 @@
 import test_tabs { BrowserTab, css }
 import ../helpers {
-  diary_rows, finish, laps_on, noon_news, open_quiet_tab, short_morning, store_entries,
+  NoneKept, diary_rows, finish, laps_on, noon_news, open_quiet_tab, short_morning, store_entries,
 }
+import ../kept_page { KeptPages }
 import ../rules/samples { sample_entry }
 
-with test_tabs
+with test_tabs, KeptPages = NoneKept {}
 
 // The count, the chart's figures, and then the rest of what the diary says of a species.
 fn trend(tab: BrowserTab, species: Str) -> List<Text> {

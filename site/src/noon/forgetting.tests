@@ -1,10 +1,11 @@
 import test_tabs { css }
-import ../helpers { open_lens, open_noon_after, open_review }
+import ../helpers { NoneKept, open_lens, open_noon_after, open_review }
+import ../kept_page { KeptPages }
 import ../rules/morning { Morning, TreeName }
 import ../rules/round { Hop }
 import ../rules/tree { Species }
 
-with test_tabs
+with test_tabs, KeptPages = NoneKept {}
 
 const baby_on_inga = "The baby, who remembers nothing, gets 3 hops on this tree by luck."
 

@@ -1,10 +1,11 @@
 import test_tabs { BrowserTab, css }
-import ../helpers { open_noon, open_review }
+import ../helpers { NoneKept, open_noon, open_review }
+import ../kept_page { KeptPages }
 import ../rules/morning { Morning, TreeName }
 import ../rules/rivals
 import ../rules/tree { grow }
 
-with test_tabs
+with test_tabs, KeptPages = NoneKept {}
 
 test "the table gives each hole's figures, and can be sorted" {
   tab = open_noon()

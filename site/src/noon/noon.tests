@@ -1,12 +1,14 @@
 import test_tabs { css }
 import ../helpers {
-  butterfly, hop, open_inga, open_lens, open_noon, open_review, play_until_noon, remark, tally,
+  NoneKept, butterfly, hop, open_inga, open_lens, open_noon, open_review, play_until_noon, remark,
+  tally,
 }
+import ../kept_page { KeptPages }
 import ../rules/morning { Morning, TreeName }
 import ../rules/round { Hop }
 import ../rules/tree { grow }
 
-with test_tabs
+with test_tabs, KeptPages = NoneKept {}
 
 test "at noon the last drink stays in view, and there are no more hops" {
   set_time_limit(120s)

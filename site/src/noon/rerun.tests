@@ -1,7 +1,8 @@
 import test_tabs { BrowserTab, css, wait }
-import ../helpers { open_lens, open_noon }
+import ../helpers { NoneKept, open_lens, open_noon }
+import ../kept_page { KeptPages }
 
-with test_tabs
+with test_tabs, KeptPages = NoneKept {}
 
 fn open_replay() -> BrowserTab {
   tab = open_noon()

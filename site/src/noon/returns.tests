@@ -1,7 +1,10 @@
 import test_tabs { BrowserTab, css, open_blank_tab }
-import ../helpers { berries, bromeliad, butterfly, hop, open_lens, open_noon_after, snail }
+import ../helpers {
+  NoneKept, berries, bromeliad, butterfly, hop, open_lens, open_noon_after, snail,
+}
+import ../kept_page { KeptPages }
 
-with test_tabs
+with test_tabs, KeptPages = NoneKept {}
 
 fn findings(tab: BrowserTab) -> List<Text> { tab.texts(css(".finding span")) }
 
