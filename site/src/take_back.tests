@@ -172,6 +172,49 @@ test "the diary and the replay have just the hops that stand" {
   }
 }
 
+test "a rate that only the hop taken back showed is excused, in words that are true" {
+  set_time_limit(120s)
+  tab = open_after("BAB")
+  expect remark(tab)[1] == "That took 2 hops, so it gains 1 drop a hop."
+  tab.press("u")
+  visit(tab, "HB")
+  circle_until_noon(tab)
+  expect tally(tab) == ["12:00", "56"]
+  tab.click("See the noon map")
+  expect_excused_at_b(tab)
+  tab.reload()
+  tab.click("See the noon map")
+  expect_excused_at_b(tab)
+  tab.click("Another Inga")
+  tab.click("Diary")
+  open_entry(tab, "Inga 1")
+  expect_excused_at_b(tab)
+}
+
+test "an entry that was made when that excuse had other words has today's" {
+  hops = `{"to_hole":1},{"to_hole":0},{"to_hole":7},{"to_hole":1}` + `,"circle_left"`.repeat(32)
+  rest = `],"date":"2027-01-07","order":1,"drops":56,"score":0}`
+  tab = open_inga()
+  tab.store_file("diary/old", (`{"tree":{"species":"inga","seed":1},"hops":[` + hops + rest).bytes)
+  tab.click("Diary")
+  open_entry(tab, "Inga 1")
+  expect_excused_at_b(tab)
+}
+
+fn circle_until_noon(tab: BrowserTab) {
+  while tab.is_visible("Circle left") {
+    tab.press("left")
+    wait(1s)
+  }
+}
+
+fn expect_excused_at_b(tab: BrowserTab) {
+  expect tab.is_visible("0 premature, 1 excused")
+  expect tab.texts(css(".finding span")) == [
+    "Excused at 6:40: 3 of 23 drops after 3 hops. No earlier visit on this map had shown you its rate.",
+  ]
+}
+
 test "U does nothing, and isn't spent, while the diary, the help or the chooser is open" {
   tab = open_after("B")
   tab.press(each("d", "?", "t"))
