@@ -1,3 +1,4 @@
+import random
 import test_tabs { BrowserTab, css, open_tab, wait }
 import ./helpers {
   NoneKept, butterfly, come_near_noon, diary_rows, laps_on, make_last_hop, open_entry, open_inga,
@@ -5,6 +6,8 @@ import ./helpers {
 }
 import ./kept_page { KeptPages }
 import ./rules/morning { Morning }
+import ./rules/round { Hop }
+import ./rules/samples { drinks_on_offer }
 import ./rules/tree { grow }
 
 with test_tabs, KeptPages = NoneKept {}
@@ -199,6 +202,50 @@ test "an entry that was made when that excuse had other words has today's" {
   tab.click("Diary")
   open_entry(tab, "Inga 1")
   expect_excused_at_b(tab)
+}
+
+// What the page showed at one drink, and whether that hop still stands.
+data Seen { letter: u8, time: Text, has_shown_rate: Bool, stands: Bool = true }
+
+// Each excuse is held to what its words say, given the drinks that the player saw before it.
+fn is_true(excuse: Str, judged: Seen, earlier: [Seen]) -> Bool {
+  lessons = earlier.filter(seen => seen.letter == judged.letter and seen.has_shown_rate)
+  match excuse {
+    "Nothing this morning had shown you its rate." => lessons.is_empty()
+    "No earlier visit on this map had shown you its rate." => not lessons.any(seen => seen.stands)
+    "Nothing in reach held more." => {
+      made = earlier.filter(seen => seen.stands).map(seen => Hop.to_hole(Int(seen.letter - 'A')))
+      offers = drinks_on_offer(grow(:inga, 1), made)
+      offers.all((_, drops) => drops <= offers[Int(judged.letter - 'A')])
+    }
+    else => panic("say what makes this excuse true: {excuse}")
+  }
+}
+
+// She keeps to the first two holes in reach, so that most of her returns are wasted.
+test "every excuse is true of what the page showed, whichever hop was taken back" {
+  set_time_limit(120s)
+  undone = each(0..8)
+  var rng = random.new(undone)
+  tab = open_inga()
+  var drinks = List<Seen>()
+  for made in 0..10 {
+    letter = in_reach(tab)[rng.below(2)]
+    visit(tab, "{Char(letter)}")
+    has_shown_rate = remark(tab)[1].contains("so it gains")
+    drinks.push(Seen { letter, time: tally(tab)[0], has_shown_rate, stands: made != undone })
+    if made == undone { tab.press("u") }
+  }
+
+  circle_until_noon(tab)
+  tab.click("See the noon map")
+  excused = tab.texts(css(".finding span")).filter(line => line.starts_with("Excused"))
+  expect not excused.is_empty()
+  for line in excused {
+    at = drinks.find_where(seen => seen.stands and line.starts_with("Excused at {seen.time}:"))
+      else panic("she had no drink then: {line}")
+    expect is_true(line.cut_text(". ").1 else "", drinks[at], drinks[..at])
+  }
 }
 
 fn circle_until_noon(tab: BrowserTab) {
