@@ -23,7 +23,7 @@ From SPEC.md:
 From the owner:
 
 - A wasted return is **premature** just if its rate was known before it, and another hole in reach held more. That compares what she would have drunk at each hole that she could have hopped to instead, and a tie lets her off.
-- Any other wasted return is **excused**, and the reason that's given is true. It's "Nothing this morning had shown you its rate." if that applies, and otherwise "Nothing in reach held more."
+- Any other wasted return is **excused**, and the reason that's given is true, even after a hop is taken back. It's "No earlier visit on this map had shown you its rate." if that applies, and otherwise "Nothing in reach held more."
 - A hop tests memory at just those holes where a return would be premature, so only a premature return is a slip. A hole that held the most in reach isn't tested at that hop, whether she goes there or not.
 - The memory figure isn't corrected for chance. The baby's is shown under it, from one curve of all the tests in the twenty mornings that give his total. "You did no better than luck." is added just if the player's is "about" a number that's no greater than his.
 - Each morning is judged by itself, even on a tree whose map was seen before. One that was saved earlier is reviewed by today's rules.
@@ -104,7 +104,7 @@ These are proved of the rules, in site/src/rules, unless the code stops with an 
 - The time at which a rate was learned is that of the first return that found the hole short of full.
 - Just those returns that find a hole under half full are wasted, and one is premature just if it comes after that time, and another hole that she could have hopped to would have given her more drops.
 - She's only blamed when she could have known: no rate but the true one fits her earlier drinks at that hole. If she's excused although another hole held more, a faster rate fits them too. A first drink counts as fitting any rate.
-- Each excuse is true. It's "the rate wasn't known" just if every earlier return had found the hole full, and "nothing in reach held more" only if nothing did.
+- Each excuse is true of the hops that stand. It's "the rate wasn't known" just if every earlier return had found the hole full, and "nothing in reach held more" only if nothing did.
 - The list of wasted returns has all of them and nothing else, and agrees with the counts of each kind. The premature ones come first, and each kind is in time order.
 - The list of neglected holes has just those that the rule above names, with the largest spill first. A hole that she came to, and that spilled nothing, is never on it.
 
@@ -129,6 +129,7 @@ These are proved of the rules, in site/src/rules, unless the code stops with an 
 ## What's only tested
 
 - The review's drinks, verdicts and excuses, and the ages of the visits that slipped or were remembered, are compared with plain models on generated mornings. On generated trees, a player who always takes the fullest hole in reach is never blamed.
+- On drawn mornings with a hop taken back, the words of each excuse are true of what the page had shown.
 - Page tests compare the maps, lists, charts, table and replay with mornings that were worked out by hand. They also read back the baby's figure and the Memory key, climb a tree twice, and open a morning that was saved under the earlier rules.
 - Holes look identical. test/holes-alike.mjs plays a morning on each species in Chromium, and compares every attribute and computed style of every hole, at rest and in mid-hop. At every eleventh hop it also compares those in reach while they're hovered, focused and numbered. A page test checks where each hole is drawn, and that only those in sight are.
 - Each number keeps its tree. All 99,999 trees of each species are compared with a recorded fingerprint, and the page opens a link and a saved morning for one of each.

@@ -211,7 +211,6 @@ data Seen { letter: u8, time: Text, has_shown_rate: Bool, stands: Bool = true }
 fn is_true(excuse: Str, judged: Seen, earlier: [Seen]) -> Bool {
   lessons = earlier.filter(seen => seen.letter == judged.letter and seen.has_shown_rate)
   match excuse {
-    "Nothing this morning had shown you its rate." => lessons.is_empty()
     "No earlier visit on this map had shown you its rate." => not lessons.any(seen => seen.stands)
     "Nothing in reach held more." => {
       made = earlier.filter(seen => seen.stands).map(seen => Hop.to_hole(Int(seen.letter - 'A')))

@@ -37,8 +37,8 @@ test "wasted returns are listed and mapped, and only the informed ones are prema
   expect tab.texts(css(".finding b")) == ["A", "A", "G"]
   expect tab.texts(css(".finding span")) == [
     "Premature at 7:00: 3 of 25 drops after 3 hops. You saw its rate at 6:30.",
-    "Excused at 6:30: 2 of 25 drops after 2 hops. Nothing this morning had shown you its rate.",
-    "Excused at 7:50: 10 of 23 drops after 2 hops. Nothing this morning had shown you its rate.",
+    "Excused at 6:30: 2 of 25 drops after 2 hops. No earlier visit on this map had shown you its rate.",
+    "Excused at 7:50: 10 of 23 drops after 2 hops. No earlier visit on this map had shown you its rate.",
   ]
   expect tab.texts(css("[data-hole='0'] text")) == ["2 wasted", "A", "+1 a hop"]
   expect tab.texts(css("[data-hole='6'] text")) == ["1 wasted", "G", "+5 a hop"]

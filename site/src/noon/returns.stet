@@ -30,7 +30,7 @@ pub view Returns(tree: Tree, review: Review) {
 }
 
 table in_words(excuse: Excuse) -> Str {
-  :rate_unknown   => "Nothing this morning had shown you its rate."
+  :rate_unknown   => "No earlier visit on this map had shown you its rate."
   :nothing_better => "Nothing in reach held more."
 }
 

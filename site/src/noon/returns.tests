@@ -20,7 +20,7 @@ test "the best drink in reach is counted, listed and drawn as excused, and isn't
   expect tab.is_visible("0 premature, 2 excused")
   expect tab.texts(css(".finding b")) == ["G", "G"]
   expect findings(tab) == [
-    "Excused at 6:50: 10 of 23 drops after 2 hops. Nothing this morning had shown you its rate.",
+    "Excused at 6:50: 10 of 23 drops after 2 hops. No earlier visit on this map had shown you its rate.",
     "Excused at 7:10: 10 of 23 drops after 2 hops. Nothing in reach held more.",
   ]
   expect tab.texts(css("[role=tab] strong"))[0] == "2"
@@ -72,7 +72,7 @@ test "each morning is judged by itself, even on a tree whose map was seen before
   set_time_limit(120s)
   tab = open_noon_after("BAGHG")
   expect findings(tab) == [
-    "Excused at 6:50: 10 of 23 drops after 2 hops. Nothing this morning had shown you its rate.",
+    "Excused at 6:50: 10 of 23 drops after 2 hops. No earlier visit on this map had shown you its rate.",
   ]
   first_review = tab.texts(css(".noon"))
   tab.set_frame_rate(8)
