@@ -1,0 +1,91 @@
+#!/usr/bin/env node
+// Lays the page out with the browser's font size from 16 to 24.
+// It's a script because a page test can't change that setting.
+import assert from "node:assert/strict";
+import { test } from "node:test";
+import { withChromium } from "./support/chromium.mjs";
+import { openPlayer } from "./support/player.mjs";
+
+// This runs in the page. A phone zooms out to fit what's too wide, so it's told the screen's size.
+function findFaults(width, height, mustFit) {
+  const faults = [];
+  const boxOf = (element) => element.getBoundingClientRect();
+  const overlap = (a, b) => a.left < b.right && b.left < a.right && a.top < b.bottom && b.top < a.bottom;
+  const isAcross = (box) => box.left >= 0 && box.right <= width;
+  const isOnScreen = (box) => isAcross(box) && box.top >= 0 && box.bottom <= height;
+
+  // For each word that shows, a box for each line that it's on.
+  function wordsIn(element) {
+    const words = [];
+    const walker = document.createTreeWalker(element, NodeFilter.SHOW_TEXT);
+    for (let node; (node = walker.nextNode()); ) {
+      for (const { 0: word, index } of node.data.matchAll(/\S+/g)) {
+        const range = new Range();
+        range.setStart(node, index);
+        range.setEnd(node, index + word.length);
+        words.push([...range.getClientRects()]);
+      }
+    }
+
+    return words.filter((boxes) => boxes.length > 0);
+  }
+
+  const title = wordsIn(all("h1")[0]);
+  const lines = new Set(title.flat().map((box) => box.top)).size;
+  if (lines > 2) faults.push(`the title has ${lines} lines`);
+  if (title.some((boxes) => boxes.length > 1)) faults.push("the title breaks a word");
+
+  const buttons = all(".app > header button");
+  const boxes = buttons.map(boxOf);
+  if (buttons.length !== 4 || !boxes.every((box) => box.width > 0 && isOnScreen(box))) {
+    faults.push("a button of the header is off the screen");
+  }
+
+  if (boxes.some((box, i) => [...title.flat(), ...boxes.slice(0, i)].some((other) => overlap(box, other)))) {
+    faults.push("parts of the header overlap");
+  }
+
+  if (buttons.some((button) => button.scrollWidth > button.clientWidth)) faults.push("a button is too narrow");
+  if (document.documentElement.scrollWidth > width) faults.push("the page scrolls sideways");
+
+  const game = all(".hole [r='24'], .tally p > *, .tally button, .controls button, .remark > *").map(boxOf);
+  if (!game.every(isAcross)) faults.push("part of the game is cut off at the side");
+  if (mustFit && (!game.every(isOnScreen) || document.documentElement.scrollHeight > height)) {
+    faults.push("the game has to be scrolled");
+  }
+
+  return faults;
+}
+
+// README.md gives these limits.
+const hasRoom = (size, width, height) =>
+  (size <= 16 && height >= 480) ||
+  (size <= 20 && width >= 360 && height >= 640) ||
+  (width >= 390 && height >= 800);
+
+// Each screen is a font size, a width and a height.
+async function faultsOn(tab, screens) {
+  const found = [];
+  for (const [size, width, height] of screens) {
+    await tab.call("Page.setFontSizes", { fontSizes: { standard: size } });
+    await tab.resize(width, height);
+    const faults = await tab.run(findFaults, width, height, hasRoom(size, width, height));
+    found.push(...faults.map((fault) => `size ${size}, ${width} by ${height}: ${fault}`));
+  }
+
+  return found;
+}
+
+function onTree(title, code, isTouch, steps) {
+  test(title, () => withChromium(async (openTab) => {
+    const tab = await openPlayer(openTab, { width: 360, height: 640, isTouch });
+    await tab.visit(`/?tree=${code}`);
+    await steps(tab);
+  }));
+}
+
+const phones = [20, 24].flatMap((size) => [[size, 320, 480], [size, 360, 640], [size, 390, 800]]);
+
+onTree("the longest name of a tree fits three phones, at sizes 20 and 24", "kapok-99999", true, async (tab) => {
+  assert.deepEqual(await faultsOn(tab, phones), []);
+});
