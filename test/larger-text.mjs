@@ -50,7 +50,7 @@ function findFaults(width, height, mustFit) {
 
   const game = all(".hole [r='24'], .tally p > *, .tally button, .controls button, .remark > *").map(boxOf);
   if (!game.every(isAcross)) faults.push("part of the game is cut off at the side");
-  if (mustFit && (!game.every(isOnScreen) || document.documentElement.scrollHeight > height)) {
+  if (mustFit && game.length > 0 && (!game.every(isOnScreen) || document.documentElement.scrollHeight > height)) {
     faults.push("the game has to be scrolled");
   }
 
@@ -87,5 +87,30 @@ function onTree(title, code, isTouch, steps) {
 const phones = [20, 24].flatMap((size) => [[size, 320, 480], [size, 360, 640], [size, 390, 800]]);
 
 onTree("the longest name of a tree fits three phones, at sizes 20 and 24", "kapok-99999", true, async (tab) => {
+  assert.deepEqual(await faultsOn(tab, phones), []);
+});
+
+const widths = [320, 330, 344, 360, 375, 390, 412, 430, 480, 481, 540, 600, 601, 720, 721, 1024, 1600];
+
+for (const [code, isTouch] of [["inga-1", true], ["cedro-777", false], ["kapok-99999", true]]) {
+  onTree(`${code} fits every width, at each size from 16 to 24`, code, isTouch, async (tab) => {
+    for (let size = 16; size <= 24; size++) {
+      const screens = widths.map((width) => [size, width, size <= 20 ? 640 : 800]);
+      assert.deepEqual(await faultsOn(tab, screens), []);
+    }
+  });
+}
+
+// The remarks and the figures change in length, so the limits are tried after every hop.
+onTree("a whole morning and its review fit, with larger text", "kapok-99999", true, async (tab) => {
+  const limits = [[20, 360, 640], [24, 390, 800], [24, 320, 480]];
+  for (let made = 0; (await tab.texts(".clock strong"))[0] !== "12:00"; made++) {
+    const holes = await tab.run(() => all(".hole:not([aria-disabled=true])").map((hole) => hole.ariaLabel));
+    await tab.hop([made % 6 === 5 ? ">" : holes[(made * made) % holes.length]]);
+    if (made === 30) await tab.press("u");
+    assert.deepEqual(await faultsOn(tab, limits), []);
+  }
+
+  await tab.click("See the noon map");
   assert.deepEqual(await faultsOn(tab, phones), []);
 });

@@ -91,11 +91,11 @@ export async function openPlayer(openTab, screen = { width: 360, height: 640 }) 
       for (const type of ["keyDown", "keyUp"]) await tab.call("Input.dispatchKeyEvent", { type, key });
     },
 
-    // Each hop is a hole's letter, or "<" or ">" for circling.
+    // Each hop is a hole's letter or label, or "<" or ">" for circling.
     async hop(hops) {
       for (const hop of hops) {
         const before = await tab.run(() => texts(".clock")[0]);
-        await click(labels[hop]);
+        await click(labels[hop] ?? hop);
         await until((before) => texts(".clock")[0] !== before, before);
       }
     },
