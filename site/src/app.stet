@@ -69,7 +69,9 @@ view Page() {
 view Game() {
   <div class="app dark" on.keydown={press(event)} on.pointerdown={@is_using_keys = false}>
     <header>
-      <h1><span>"The Marmoset's "</span>"Morning Round"</h1>
+      <h1 aria-label="The Marmoset's Morning Round">
+        <span><span>"The Marmoset's "</span>"Morning Round"</span>
+      </h1>
       <button aria-label="{game.name.title()}: choose a tree" on.click={@overlay = :chooser}>
         <Icon name={icons.trees}/>{game.name.title()}
       </button>

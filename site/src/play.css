@@ -1,7 +1,7 @@
 .play {
   position: relative;
   display: grid;
-  grid-template: "tally" auto "stage" minmax(15rem, 1fr) "controls" auto / minmax(0, 1fr);
+  grid-template: "tally" auto "stage" minmax(240px, 1fr) "controls" auto / minmax(0, 1fr);
   flex: 1;
   overflow: clip;
 }
@@ -55,6 +55,13 @@ strong { font-family: var(--font-heading); line-height: 1.15; }
 .remark { flex: 1; align-content: center; min-height: 4.2rem; text-align: center; line-height: 1.3; }
 .remark strong { font-size: clamp(1rem, 4.2vw, 1.45rem); }
 .remark span { font-size: clamp(0.82rem, 3.4vw, 1rem); }
+
+/* With larger text on a phone, the words need the room that the spaces round them would take. */
+@media (width < 20rem) {
+  .tally { margin: 8px 8px 0; padding-inline: 12px; }
+  .controls { gap: 6px; width: calc(100% - 16px); padding: 8px; }
+  .tally button, .controls button { padding-inline: 8px; }
+}
 
 /* A wide window has room for the rules and the tally beside the trunk. */
 @media (min-width: 66rem) {
