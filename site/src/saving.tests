@@ -1,0 +1,67 @@
+import test_tabs { BrowserTab, css, wait }
+import ./helpers {
+  NoneKept, butterfly, come_near_noon, hop, laps_on, make_last_hop, open_quiet_tab, remark, snail,
+  tally,
+}
+import ./kept_page { KeptPages }
+
+with test_tabs, KeptPages = NoneKept {}
+
+const unsaved = "Your changes couldn't be saved on this device."
+const lost_inga = "Your finished morning on Inga 1 couldn't be added to your diary."
+
+fn open_phone() -> BrowserTab {
+  tab = open_quiet_tab()
+  tab.add_touch_screen()
+  tab.resize(360, 640)
+  tab
+}
+
+fn finish_unsaved(tab: BrowserTab) {
+  come_near_noon(tab, laps_on(:inga, 1))
+  tab.set_storage_full(true)
+  make_last_hop(tab, laps_on(:inga, 1))
+}
+
+fn start(tab: BrowserTab, species: Str, number: Str) {
+  tab.press("t")
+  tab.click(css(".kind strong", text: species))
+  tab.type("Tree number", number)
+  tab.click("Climb it")
+}
+
+test "on a phone that can't save, she can read the rate and press everything" {
+  set_time_limit(120s)
+  tab = open_phone()
+  tab.set_storage_full(true)
+  tab.visit("/?tree=inga-1")
+  hop(tab, [snail, butterfly, snail])
+  expect tab.is_visible(unsaved) and remark(tab)[1] == "That took 2 hops, so it gains 1 drop a hop."
+  expect not tab.bounding_box(css("[role=alert]", showing: unsaved))
+    .overlaps(tab.bounding_box(css(".remark span")))
+  (target, time) = each(
+    ("Circle left", "6:40"),
+    ("Circle right", "6:40"),
+    ("Take back", "6:20"),
+    (butterfly, "6:40"),
+    ("Hole above the frog", "6:40"),
+    ("Hole below the berries", "6:40"),
+  )
+  tab.tap(target)
+  wait(1s)
+  expect tally(tab)[0] == time and tab.is_visible(unsaved)
+}
+
+test "the report of a refused entry names its tree, and leaves the next morning in sight" {
+  set_time_limit(120s)
+  tab = open_phone()
+  finish_unsaved(tab)
+  expect tab.is_visible(lost_inga)
+  start(tab, "Cedro", "7")
+  hop(tab, ["Circle left"])
+  expect tab.is_visible(lost_inga) and tally(tab) == ["6:08", "0"]
+  expect not tab.bounding_box(css("[role=alert]", showing: lost_inga))
+    .overlaps(tab.bounding_box(css(".tally")))
+  tab.tap("Take back")
+  expect tally(tab) == ["6:00", "0"]
+}
