@@ -65,3 +65,43 @@ test "the report of a refused entry names its tree, and leaves the next morning 
   tab.tap("Take back")
   expect tally(tab) == ["6:00", "0"]
 }
+
+const controls = "button:not([role=alert] *, .toast *), input"
+
+fn expect_clear(tab: BrowserTab, notice_count: Int, parts: Str) {
+  for (width, height) in [
+    (360, 640), (640, 360), (390, 800), (768, 1024), (1056, 640), (1920, 1080),
+  ] {
+    tab.resize(width, height)
+    shown = tab.bounding_boxes(css("[role=alert], .toast"))
+    others = tab.bounding_boxes(css(parts))
+    expect shown.size == notice_count and others.size >= 4
+    expect not shown.any(notice => others.any(other => other.overlaps(notice)))
+    for box in shown + if height >= 640 and tab.is_visible(css(".play")) { others } else { [] } {
+      expect box.x >= 0.0 and box.x + box.width <= F64(width)
+      expect box.y >= 0.0 and box.y + box.height <= F64(height)
+    }
+  }
+}
+
+// Kapok 42 begins with holes in sight at the top level and at the bottom one.
+test "on any screen, at any point in a morning, the notices about saving cover nothing" {
+  set_time_limit(120s)
+  game = "{controls}, .hole .target, .tally p, .remark"
+  tab = open_phone()
+  finish_unsaved(tab)
+  expect_clear(tab, 2, game)
+  tab.press_in("See the noon map", "enter")
+  expect_clear(tab, 2, controls)
+  tab.press_in("This tree again", "enter")
+  for _ in 0..36 {
+    tab.press("left")
+    wait(1s)
+  }
+
+  wait(3s)
+  start(tab, "Kapok", "42")
+  expect_clear(tab, 3, game)
+  hop(tab, ["Circle left"])
+  expect_clear(tab, 3, game)
+}
