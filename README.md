@@ -58,6 +58,7 @@ From the owner, about the screen:
 
 - At the browser's font sizes from 16 to 24, and from 320 pixels wide, the title has two lines at most and breaks no word. It's hidden where there's no room. Nothing in the header overlaps, or scrolls the page sideways.
 - The game needs no scrolling from 320 by 480 at size 16, from 360 by 640 up to size 20, and from 390 by 800 up to size 24. With less room than that, it may have to be scrolled down.
+- From 360 by 640 up, at size 16, no notice about saving covers a hole, a control, the clock, the total or the line that gives a rate. The one for a morning that couldn't be added to the diary names its tree, and stays until it's dismissed.
 
 Decided here, where both are silent:
 
@@ -78,6 +79,7 @@ Decided here, where both are silent:
 - Tabs still play separately, so a hop that's taken back in one stays in another that already has it, even after a reload, and that tab keeps its own take-back. A tab that has taken a hop back only takes up a morning that had one taken back at the same point.
 - A morning whose only hop was taken back outlasts a reload, and a link to its own tree. It has no hops to lose, so nothing asks or warns before it's replaced, and its tree's entries open.
 - Back and Forward do reload the page. So they need the site to be in reach, close whatever was open, and lose a hop that was in the air or couldn't be saved.
+- Notices about saving go under the header, and at the top of the diary, and the trunk shrinks to make room. Three fit at 360 by 640. With more of them, or less room, the game may have to be scrolled until they're dismissed. A reload clears them, apart from one for the morning that it takes up.
 - What a hop showed is forgotten by the review once it's taken back, so a rate that only that hop showed isn't known.
 
 ## What's proved
@@ -144,6 +146,7 @@ These are proved of the rules, in site/src/rules, unless the code stops with an 
 - That a take-back does nothing in mid-hop or under a dialog, that each new morning and each old saved one has its own, and that the diary and the replay have just the hops that stand. On 41 sizes of screen, the button covers no hole or control, and is at least 48 pixels from "Circle".
 - The title has two lines at most on 12 widths of screen, and is shortened to "Morning Round" where it needs to be. A diary row's letters are clear of its outline on 9.
 - test/larger-text.mjs tries the header and the game on 17 widths at each font size from 16 to 24, and a whole morning at the limits above.
+- On 6 screens, up to three notices about saving cover nothing, in the game or the review.
 - On Kapok 1, every hole's figures and whole chart fit 11 widths of screen, from 320 to 1280 pixels.
 - That every finished morning is entered once or reported, and that looking through the diary neither changes the morning nor shows its tree. Page tests read back the diary and the reviews, with tabs that finish together, damaged entries, full storage and a hop in the air. A species' figures are compared with a plain model on generated diaries.
 - The header, the diary and an entry's review fit 9 widths of screen, from 320 to 1280 pixels.
@@ -159,8 +162,9 @@ Indexes, overflow and the ranges of numbers are checked at run time, wherever th
 | rules/ | Holes, trees, the round, what else was in reach, verdicts, memory, the rivals, and the diary's entries and figures, with no vars or views |
 | game.stet | The morning that's being played, and saving it |
 | kept_page.stet | What Back and Forward do to a page that the browser has kept |
+| saving.stet | The notices of what couldn't be saved |
 | play.stet, scene/ | The trunk, the forest and the marmoset |
 | noon/ | The review |
 | diary/ | Storing entries, and the diary's pages |
 
-It uses Stet's look, icons, dialog, tabs, toasts, shortcuts and data_table. It leaves out extra/zoomable, since the map folds into two halves that a phone can read as they are, and tooltips, since the map prints each figure where a finger can't hover.
+It uses Stet's look, icons, dialog, tabs, toasts, shortcuts and data_table. It leaves out extra/zoomable, since the map folds into two halves that a phone can read as they are, and tooltips, since the map prints each figure where a finger can't hover. The notices about saving aren't toasts, or Stet's own notice, since those lie over the page.

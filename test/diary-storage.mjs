@@ -118,7 +118,7 @@ async function fillAndTime() {
     const working = page[type].prototype[method];
     page[type].prototype[method] = failing;
     await playUntilNoon();
-    await until(() => all(".toast").length > 0);
+    await until(() => all(".notice").length > 0);
     const addedMeanwhile = (await countStored()) - before;
     page[type].prototype[method] = working;
     press("See the noon map");
@@ -127,7 +127,7 @@ async function fillAndTime() {
     await until(() => all(".hole").length > 0);
     await playUntilNoon();
     await pause(2500);
-    afterRefusals.push([addedMeanwhile, (await countStored()) - before, all(".toast").length]);
+    afterRefusals.push([addedMeanwhile, (await countStored()) - before, all(".notice").length]);
   }
 
   return { hopsBefore, hopsAfter, openings, shown, afterRefusals };

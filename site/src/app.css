@@ -35,6 +35,3 @@ h1 { flex: 1; margin: 0; font-size: clamp(0.95rem, 3.6vw, 1.3rem); line-height: 
 @media (width < 15rem) {
   header button { font-size: 6.25vw; }
 }
-
-/* An error stays up, so it keeps clear of the controls, and of the notice that storage is full. */
-.app :global(.toasts:has([data-kind="error"])) { --toasts-inset: 4.6rem 1rem auto auto; }

@@ -12,6 +12,7 @@ import ./keys
 import ./noon/noon { Noon }
 import ./play { Play }
 import ./rules/morning { TreeName }
+import ./saving { SavingNotices }
 import ./sound
 
 with KeptPages = OverChannel {}
@@ -90,6 +91,7 @@ view Game() {
         <Icon name={icons.circle_question_mark}/>
       </button>
     </header>
+    <SavingNotices/>
     if game.is_reviewing {
       <Noon
         name={game.name}

@@ -18,8 +18,9 @@ const leap_milliseconds = 480.0
 
 // Each tab keeps its own morning for a reload, and the latest of them all is kept for a new tab.
 var first_morning = Morning { tree: TreeName { species: :inga, seed: todays_seed() } }
-live own = storage.slot("tab-morning", @first_morning, area: :session)
-live latest = storage.slot("morning", @first_morning)
+live own = storage.slot("tab-morning", @first_morning, area: :session, shows_notice: false)
+live latest = storage.slot("morning", @first_morning, shows_notice: false)
+pub live has_failed_to_save = @own.has_failed or @latest.has_failed
 
 var playing = resumed(@own.value, @latest.value)
 pub var is_reviewing = false
@@ -76,7 +77,7 @@ task keep_resumed_morning {
 }
 
 task check_resumed_entry {
-  if @entry_id is some(id) { diary.check_for(id) }
+  if @entry_id is some(id) { diary.check_for(id, @name) }
 }
 
 // Grandmother takes a moment to work out, and the last hop's score shouldn't have to wait for her.

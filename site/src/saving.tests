@@ -1,9 +1,10 @@
 import test_tabs { BrowserTab, css, wait }
 import ./helpers {
-  NoneKept, butterfly, come_near_noon, hop, laps_on, make_last_hop, open_quiet_tab, remark, snail,
-  tally,
+  NoneKept, butterfly, come_near_noon, hop, laps_on, make_last_hop, open_inga, open_quiet_tab,
+  open_review, remark, snail, tally,
 }
 import ./kept_page { KeptPages }
+import ./rules/morning { Morning }
 
 with test_tabs, KeptPages = NoneKept {}
 
@@ -66,7 +67,44 @@ test "the report of a refused entry names its tree, and leaves the next morning 
   expect tally(tab) == ["6:00", "0"]
 }
 
-const controls = "button:not([role=alert] *, .toast *), input"
+test "each notice stays until it's dismissed, and the keys then still work" {
+  set_time_limit(120s)
+  tab = open_phone()
+  finish_unsaved(tab)
+  start(tab, "Cedro", "7")
+  wait(1m)
+  expect tab.texts(css(".notice span")) == [unsaved, lost_inga]
+  tab.tap(css(".notice + .notice button"))
+  expect tab.texts(css(".notice span")) == [unsaved]
+  tab.tap("Dismiss")
+  tab.press("left")
+  wait(1s)
+  expect tally(tab)[0] == "6:08" and tab.count(css(".notice")) == 0
+}
+
+test "a failure to save is reported until saving works, and again if it then fails" {
+  tab = open_inga()
+  setting = each("Circle left", "Sound")
+  for is_dismissed in [false, true, false] {
+    tab.set_storage_full(true)
+    hop(tab, [setting])
+    expect tab.is_visible(unsaved)
+    if is_dismissed { tab.click("Dismiss") }
+    tab.set_storage_full(false)
+    hop(tab, [setting])
+    expect not tab.is_visible(unsaved)
+  }
+}
+
+test "an entry that's found to be missing is reported in sight, under its own tree's name" {
+  set_time_limit(120s)
+  tab = open_review(Morning { ..laps_on(:inga, 1), entry_id: "missing" })
+  if each(true, false) { tab.scroll_by(css(".map"), 0.0, 600.0) } else { start(tab, "Cedro", "7") }
+  wait(3s)
+  expect tab.texts(css(".notice span")) == [lost_inga] and tab.bounding_box(css(".notice")).y > -1.0
+}
+
+const controls = "button:not([role=alert] *), input"
 
 fn expect_clear(tab: BrowserTab, notice_count: Int, parts: Str) {
   for (width, height) in [

@@ -5,8 +5,9 @@ import ./rules/hole { Sip }
 
 const scale: List<F64> = [262.0, 392.0, 523.0, 587.0, 659.0, 784.0, 1047.0]
 
-live setting = storage.slot("sound", true)
+live setting = storage.slot("sound", true, shows_notice: false)
 pub live is_on = @setting.value
+pub live has_failed_to_save = @setting.has_failed
 
 // A browser allows sound only after a click or a key press, so this is made for the first drink.
 var audio: AudioContext? = none

@@ -6,6 +6,7 @@ import ../game
 import ../noon/noon { Noon }
 import ../rules/entry { Entry }
 import ../rules/morning { TreeName }
+import ../saving { SavingNotices }
 import ./diary
 import ./listing { Listing }
 import ./trends { Trends }
@@ -18,6 +19,7 @@ pub view Book(on.close, on.climb: TreeName) {
       <h2 tabindex="-1" autofocus>"Your diary"</h2>
       <Close on.close={on.close()}/>
     </div>
+    <SavingNotices/>
     <div class="pages">
       if diary.is_unavailable {
         <p class="alert warning">"This browser wouldn't let your diary be read."</p>

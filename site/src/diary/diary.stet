@@ -2,9 +2,8 @@
 import locale
 import storage
 import time
-import widgets/toasts
 import ../rules/entry { Diary, Entry, next_order }
-import ../rules/morning { Morning }
+import ../rules/morning { Morning, TreeName }
 import ../rules/rivals { Standing }
 
 const time_to_store = 2s
@@ -16,6 +15,12 @@ pub live contents = Diary(@stored.all)
 pub live damaged_count = @stored.unreadable.size + @stored.all.size - @contents.ids.size
 pub live is_loading = @stored.is_loading
 pub live is_unavailable = @stored.is_unavailable
+
+// A finished morning that couldn't be added. It's reported until the player dismisses it.
+pub data Loss { key id: Text, tree: TreeName }
+pub var losses = List<Loss>()
+
+pub fn dismiss(id: Str) { @losses.retain(loss => loss.id != id) }
 
 pub fn entry(id: Str) -> Entry? { @contents.entries[try @contents.ids.find(id)] }
 
@@ -39,11 +44,11 @@ pub action add(id: Text, finished: Morning, standing: Standing, now: Moment) {
 
   // Left there, it would look as if it had been kept, and be gone after a reload.
   @stored.remove(id)
-  report_loss()
+  @losses.push(Loss { id, tree: finished.tree })
 }
 
 // The page may have been left before its entry reached the disk.
-pub action check_for(id: Text) {
+pub action check_for(id: Text, tree: TreeName) {
   skip if running
 
   await until not @stored.is_loading
@@ -51,9 +56,5 @@ pub action check_for(id: Text) {
   // The tab that finished the morning may still be storing it.
   await sleep(time_to_store)
   is_there = @stored.all.has(id) or @stored.unreadable.has(id)
-  if not is_there and not @stored.is_unavailable { report_loss() }
-}
-
-fn report_loss() {
-  toasts.show("This morning couldn't be added to your diary.", kind: :error, duration: 0s)
+  if not is_there and not @stored.is_unavailable { @losses.push(Loss { id, tree }) }
 }

@@ -8,7 +8,7 @@ import ../kept_page { KeptPages }
 
 with test_tabs, KeptPages = NoneKept {}
 
-const loss = "This morning couldn't be added to your diary."
+const loss = "Your finished morning on Inga 1 couldn't be added to your diary."
 
 // The key of the entry for the morning that the tab has finished.
 fn entry_key(tab: BrowserTab) -> Text {
@@ -104,8 +104,9 @@ test "the report of a refused entry is hidden by nothing, and doesn't cover the 
   make_last_hop(tab, laps_on(:inga, 1))
   for (width, height) in [(320, 480), (568, 320), (1280, 800)] {
     tab.resize(width, height)
-    report = tab.bounding_box(css(".toast"))
-    others = tab.bounding_boxes(css("header button, .controls button, [role=alert]:not(.toasts *)"))
+    report = tab.bounding_box(css(".notice", showing: loss))
+    others = tab.bounding_boxes(css("header button, .controls button"))
+      + [tab.bounding_box(css(".notice", showing: "couldn't be saved"))]
     expect report.x >= 0.0 and report.x + report.width <= F64(width)
     expect others.size == 6 and not others.any(other => other.overlaps(report))
   }

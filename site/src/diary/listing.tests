@@ -45,7 +45,7 @@ test "a morning that was finished before there was a diary has its review, and n
   expect noon_news(tab).is_empty() and tab.is_visible("9 premature, 6 excused")
   wait(5s)
   tab.click("Diary")
-  expect tab.is_visible(how_to_fill) and tab.count(css(".toast")) == 0
+  expect tab.is_visible(how_to_fill) and tab.count(css(".toast, .notice")) == 0
 }
 
 test "the last made is first, and repeats are marked" {
@@ -141,7 +141,8 @@ test "a refused entry is never listed, and costs neither earlier nor later ones"
 
   tab.press("d")
   expect diary_trees(tab) == ["Inga 2", "Inga 1"] and tab.count(css(".mornings .badge")) == 0
-  expect tab.count(css(".toast")) == 1
+  expect tab.texts(css(".leaf .notice span"))
+    == ["Your finished morning on Inga 2 couldn't be added to your diary."]
 }
 
 test "a long diary is in pages, and a repeat is marked on any of them" {
