@@ -140,6 +140,28 @@ test "a reloaded tab follows another that went on from its hops and took one bac
   expect_nothing_to_take_back(first)
 }
 
+test "a reloaded tab keeps its take-back, if the same hops were made in a separate morning" {
+  (first, second) = (open_inga(), open_inga())
+  visit(first, "A")
+  visit(second, "AB")
+  second.press("u")
+  visit(second, each("", "H"))
+  first.reload()
+  expect remark(first)[0] == "22 of 25 drops" and tally(first) == ["6:10", "22"]
+  first.click(button)
+  expect tally(first) == ["6:00", "0"]
+}
+
+test "it's spent if a new tab took up that very morning, and took a hop back" {
+  first = open_after("A")
+  second = open_tab("/")
+  visit(second, "B")
+  second.press("u")
+  first.reload()
+  expect tally(first) == ["6:10", "22"]
+  expect_nothing_to_take_back(first)
+}
+
 test "a morning whose only hop was taken back outlasts another tab's, and a link to its tree" {
   first = open_after("A")
   first.press("u")
