@@ -17,7 +17,7 @@ import ./sound
 const leap_milliseconds = 480.0
 
 // Each tab keeps its own morning for a reload, and the latest of them all is kept for a new tab.
-var first_morning = Morning { tree: TreeName { species: :inga, seed: todays_seed() } }
+var first_morning = new_morning(TreeName { species: :inga, seed: todays_seed() })
 live own = storage.slot("tab-morning", @first_morning, area: :session, shows_notice: false)
 live latest = storage.slot("morning", @first_morning, shows_notice: false)
 pub live has_failed_to_save = @own.has_failed or @latest.has_failed
@@ -50,11 +50,13 @@ pub fn todays_seed() -> Seed {
   seed_of_day(today)
 }
 
+fn new_morning(take chosen: TreeName) -> Morning { Morning { tree: chosen, id: page.uuid() } }
+
 pub fn start(take chosen: TreeName) {
   make.stop()
   @leap = none
   @is_reviewing = false
-  play_and_save(Morning { tree: chosen })
+  play_and_save(new_morning(chosen))
 }
 
 fn play_and_save(take changed: Morning) {

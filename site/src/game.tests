@@ -65,9 +65,11 @@ test "whatever three tabs do, a reload takes back no hop, and a new tab has the 
   set_time_limit(120s)
   var rng = random.new(each(0..6))
   var tabs = List.filled_by(3, _ => open_inga())
-  var last_played = Morning { tree: TreeName { species: :inga, seed: 1 } }
-  var mornings = List.filled(3, last_played)
-  for _ in 0..42 {
+  var mornings =
+    List.filled_by(3, i => Morning { tree: TreeName { species: :inga, seed: 1 }, id: "link {i}" })
+
+  var last_played = copy mornings[2]
+  for step in 0..42 {
     i = rng.below(3)
     var shown = copy mornings[i]
     match rng.below(12) {
@@ -81,14 +83,15 @@ test "whatever three tabs do, a reload takes back no hop, and a new tab has the 
       }
       4..=7 => {
         tabs[i].reload()
-        has_gone_on = last_played.tree == shown.tree and last_played.hops.starts_with(shown.hops)
+        has_gone_on = last_played.id == shown.id and last_played.hops.starts_with(shown.hops)
         is_spent = shown.taken_back_at is not none
         stays_spent = not is_spent or last_played.taken_back_at == shown.taken_back_at
         is_fresh = shown.hops.is_empty() and not is_spent
         if (has_gone_on and stays_spent) or is_fresh { mornings[i] = last_played }
       }
       8 => {
-        last_played = Morning { tree: TreeName { species: :inga, seed: 1 + rng.below(2) } }
+        chosen = TreeName { species: :inga, seed: 1 + rng.below(2) }
+        last_played = Morning { tree: chosen, id: "step {step}" }
         tabs[i].press("t")
         tabs[i].type("Tree number", "{last_played.tree.seed}")
         tabs[i].press("enter")

@@ -10,11 +10,14 @@ pub TreeName is Json
 // Everything else about a morning follows from these, so a saved one can't break the rules.
 // Its last hop gives it an `entry_id`, which is its key in the diary.
 // Once a hop has been taken back, `taken_back_at` is the number of hops that were left standing.
+// It's given an `id` as it's started, so tabs with the same one share a morning. Mornings that were
+// saved before there were ids have none, and only their hops tell them apart.
 pub data Morning {
   tree: TreeName,
   hops: List<Hop> = [],
   entry_id: Text? = none,
   taken_back_at: Int? = none,
+  id: Text? = none,
 }
 
 pub Morning is Json
@@ -23,7 +26,7 @@ pub Morning is Json
 // damaged morning has more than could be played.
 pub fn Morning.with_hop(self, round: Round, hop: Hop) -> Morning {
   claim result.tree == @tree and result.hops == round.hops + [hop]
-  claim result.taken_back_at == @taken_back_at
+  claim result.taken_back_at == @taken_back_at and result.id == @id
 
   Morning { ..self, hops: round.hops + [hop] }
 }
@@ -37,6 +40,7 @@ pub fn Morning.with_hop_taken_back(self, round: Round) -> Morning? {
   claim (result is not none) == @can_take_back(round)
   claim if result is some(earlier) {
     earlier.tree == @tree
+      and earlier.id == @id
       and earlier.hops == round.hops[..round.hops.size - 1]
       and earlier.taken_back_at == earlier.hops.size
   }
@@ -74,6 +78,18 @@ pub fn resumed(own: Morning, latest: Morning) -> Morning {
   // Nor does it get another hop to take back.
   claim if own.taken_back_at is not none {
     result.tree == own.tree and result.taken_back_at == own.taken_back_at
+  }
+
+  // A tab that has played is left just as it was by a morning that was started separately.
+  claim if latest.id != own.id and (own.hops.size > 0 or own.taken_back_at is not none) {
+    result == own
+  }
+
+  // One that shares the morning catches up with its later hops.
+  claim if latest.id == own.id and latest.tree == own.tree and latest.hops.size > own.hops.size {
+    keeps_hops = every i, hop in own.hops { latest.hops[i] == hop }
+    stays_spent = own.taken_back_at is none or own.taken_back_at == latest.taken_back_at
+    if keeps_hops and stays_spent { result == latest }
   }
 
   // A finished morning keeps its own entry, even if another tab has made the very same hops. An
