@@ -2,7 +2,7 @@
 
 A memory game. A pygmy marmoset hops round a trunk, drinking from sap holes that all look alike and refill at different rates. You see how full a hole was only once you've emptied it, and half of them are always out of sight. At noon, a map of the unrolled trunk shows your wasted returns, the holes that you neglected, and how many hops a visit stayed in your memory. You can also replay the morning with the sap on show, or watch Grandmother do it better. A diary keeps every morning that you finish, shows whether you're getting better, and opens the old maps again.
 
-Press a hole to hop there and drink. Once in a morning, you can take a hop back. On a keyboard, the numbers pick a hole from the left, the arrows circle the trunk, U takes a hop back, T chooses a tree, D opens the diary, and ? gives help. There are three sizes of tree, and each has a number, so a friend can climb the same one. Tabs play separately, and each one's morning outlasts a reload. A new tab takes up the morning that was played last, and so does a reloaded one if that loses none of its hops and gives it no second hop to take back. Back and Forward give what a reload would. A crash of the browser may lose the latest hops.
+Press a hole to hop there and drink. Once in a morning, you can take a hop back. On a keyboard, the numbers pick a hole from the left, the arrows circle the trunk, U takes a hop back, T chooses a tree, D opens the diary, and ? gives help. There are three sizes of tree, and each has a number, so a friend can climb the same one. Tabs play separately, and each one's morning outlasts a reload. A new tab takes up the morning that was played last, and so does a reloaded one if it has no hops, or if it shares that morning, loses none of its hops and gets no second hop to take back. Back and Forward give what a reload would. A crash of the browser may lose the latest hops.
 
 The page is written in Stet, whose pages are experimental. It has been tried only in Chromium.
 
@@ -53,6 +53,7 @@ From the owner, about coming back to a morning:
 
 - Whenever Back or Forward shows the page, it has the morning that a reload would have given just before.
 - Back, Forward and reloading never lose a saved hop, give a morning a second take-back, or enter it twice.
+- A tab that has hops never takes up a morning that was started separately, and one that shares a morning catches up. Two mornings that were both saved before there were ids are told apart only by their trees and hops.
 
 From the owner, about the screen:
 
@@ -78,6 +79,7 @@ Decided here, where both are silent:
 - The diary lies over the page, even over the help or the chooser, and its list is in pages. Escape goes back one step. A hop that's in the air when it opens still lands, and if that's the first on a tree whose entry is open, the entry shuts.
 - Tabs still play separately, so a hop that's taken back in one stays in another that already has it, even after a reload, and that tab keeps its own take-back. A tab that has taken a hop back only takes up a morning that had one taken back at the same point.
 - A morning whose only hop was taken back outlasts a reload, and a link to its own tree. It has no hops to lose, so nothing asks or warns before it's replaced, and its tree's entries open.
+- A morning is **started** by a link, by the chooser, from a review or by a first visit, and a tab **shares** it by taking it up, even at dawn. A link to the tree of a morning that's under way takes that one up. A tab that's reloaded at dawn keeps the morning that it started, if the latest is only the same tree at dawn.
 - Back and Forward do reload the page. So they need the site to be in reach, close whatever was open, and lose a hop that was in the air or couldn't be saved.
 - Notices about saving go under the header, and at the top of the diary, and the trunk shrinks to make room. Three fit at 360 by 640. With more of them, or less room, the game may have to be scrolled until they're dismissed. A reload clears them, apart from one for the morning that it takes up.
 - What a hop showed is forgotten by the review once it's taken back, so a rate that only that hop showed isn't known.
@@ -95,7 +97,8 @@ These are proved of the rules, in site/src/rules, unless the code stops with an 
 - She begins at the first landmark. Her place, and the route that the replay is given, follow from her hops. The list that the number keys go by has just the holes in sight. That it runs from left to right is only tested.
 - A saved morning is replayed up to its first impossible hop, if it has one.
 - A reload loses none of the hops that the tab had saved. It takes up either the tab's own morning or the one that was played last.
-- A tab that has hops keeps its own morning, and its own diary entry, unless the other morning is longer. The one exception is an unfinished morning that still has its take-back: it gives way to the very same hops with the take-back spent. That a tab catches up with a longer morning is only tested.
+- A tab that has hops keeps its own morning, and its own diary entry, unless the other morning is longer. The one exception is an unfinished morning that still has its take-back: it gives way to the very same morning with the take-back spent.
+- A tab that has played keeps its morning, and its take-back, if the latest has another id. It catches up with a longer one that has the same id and tree and begins with its hops, unless it has taken a hop back and the other hasn't at the same point. A hop or a take-back never changes the id. That each new morning gets an id of its own is only tested.
 - A hole has one drink for each hop that landed there. Every drink but the first is a return, and its wait is the number of hops since the drink before.
 - A rate is worked out at just those returns that find the hole short of full, and it's the true rate.
 

@@ -22,7 +22,7 @@ live own = storage.slot("tab-morning", @first_morning, area: :session, shows_not
 live latest = storage.slot("morning", @first_morning, shows_notice: false)
 pub live has_failed_to_save = @own.has_failed or @latest.has_failed
 
-var playing = resumed(@own.value, @latest.value)
+var playing = resumed(@own.found else @latest.value, @latest.value)
 pub var is_reviewing = false
 pub var leap: Leap? = none
 

@@ -60,7 +60,7 @@ fn expect_showing(tab: BrowserTab, expected: Morning) {
   expect tab.is_visible("Hop taken back.") == (expected.taken_back_at == expected.hops.size)
 }
 
-// The model is the morning that each tab shows, and the one that was played last.
+// The model is the morning that each tab shows, the one that it started, and the one played last.
 test "whatever three tabs do, a reload takes back no hop, and a new tab has the latest morning" {
   set_time_limit(120s)
   var rng = random.new(each(0..6))
@@ -69,6 +69,7 @@ test "whatever three tabs do, a reload takes back no hop, and a new tab has the 
     List.filled_by(3, i => Morning { tree: TreeName { species: :inga, seed: 1 }, id: "link {i}" })
 
   var last_played = copy mornings[2]
+  var started = mornings.map(morning => some(morning))
   for step in 0..42 {
     i = rng.below(3)
     var shown = copy mornings[i]
@@ -88,6 +89,11 @@ test "whatever three tabs do, a reload takes back no hop, and a new tab has the 
         stays_spent = not is_spent or last_played.taken_back_at == shown.taken_back_at
         is_fresh = shown.hops.is_empty() and not is_spent
         if (has_gone_on and stays_spent) or is_fresh { mornings[i] = last_played }
+        if is_fresh
+            and started[i] is some(dawn)
+            and dawn == Morning { ..last_played, id: dawn.id } {
+          mornings[i] = dawn
+        }
       }
       8 => {
         chosen = TreeName { species: :inga, seed: 1 + rng.below(2) }
@@ -95,6 +101,7 @@ test "whatever three tabs do, a reload takes back no hop, and a new tab has the 
         tabs[i].press("t")
         tabs[i].type("Tree number", "{last_played.tree.seed}")
         tabs[i].press("enter")
+        started[i] = last_played
         mornings[i] = last_played
       }
       9..=10 => {
@@ -108,6 +115,7 @@ test "whatever three tabs do, a reload takes back no hop, and a new tab has the 
         tabs[i].close()
         tabs[i] = open_tab("/")
         tabs[i].set_frame_rate(8)
+        started[i] = none
         mornings[i] = last_played
       }
     }

@@ -152,6 +152,21 @@ test "a reloaded tab keeps its take-back, if the same hops were made in a separa
   expect tally(first) == ["6:00", "0"]
 }
 
+test "two tabs that began before any hop share a morning just if one took up the other's" {
+  way = each("first visits", "links and a reload", "a link and a new tab")
+  first = open_tab(if way == "first visits" { "/" } else { "/?tree=inga-1" })
+  second = open_tab(if way == "links and a reload" { "/?tree=inga-1" } else { "/" })
+  first.reload()
+  for tab in [first, second, second] {
+    tab.press("left")
+    wait(1s)
+  }
+
+  second.press("u")
+  first.reload()
+  expect tally(first)[0] == "6:10" and first.is_disabled(button) == (way == "a link and a new tab")
+}
+
 test "it's spent if a new tab took up that very morning, and took a hop back" {
   first = open_after("A")
   second = open_tab("/")

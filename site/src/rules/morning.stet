@@ -73,7 +73,13 @@ pub fn Morning.has_begun(self) -> Bool { not @hops.is_empty() or @taken_back_at 
 pub fn resumed(own: Morning, latest: Morning) -> Morning {
   // Whatever other tabs have done, none of this tab's hops is lost.
   claim every i, hop in own.hops { result.tree == own.tree and result.hops.get(i) == hop }
-  claim result == latest or (result == own and (own.hops.size > 0 or own.taken_back_at is not none))
+  claim result == latest or result == own
+
+  // A tab that hasn't played takes up the latest morning, unless that's only its own tree at dawn.
+  claim if own.hops.size == 0 and own.taken_back_at is none {
+    is_alike = latest.tree == own.tree and latest.hops.size == 0 and latest.taken_back_at is none
+    result == if is_alike { own } else { latest }
+  }
 
   // Nor does it get another hop to take back.
   claim if own.taken_back_at is not none {
@@ -95,12 +101,18 @@ pub fn resumed(own: Morning, latest: Morning) -> Morning {
   // A finished morning keeps its own entry, even if another tab has made the very same hops. An
   // unfinished one gives way to the same hops just if they've had one taken back, and it hasn't.
   claim if own.hops.size > 0 and own.hops.size >= latest.hops.size {
-    is_twin = own.entry_id is none and latest.tree == own.tree and latest.hops == own.hops
+    is_shared = latest.id == own.id and latest.tree == own.tree
+    is_twin = own.entry_id is none and is_shared and latest.hops == own.hops
     is_behind = is_twin and own.taken_back_at is none and latest.taken_back_at is not none
     result == if is_behind { latest } else { own }
   }
 
-  if not own.has_begun() { return latest }
+  if not own.has_begun() {
+    // Two tabs that each started this tree stay separate, even if one is reloaded before any hop.
+    return if latest.tree == own.tree and not latest.has_begun() { own } else { latest }
+  }
+
+  if latest.id != own.id { return own }
   is_longer = latest.hops.size > own.hops.size
   is_further = match (own.taken_back_at, latest.taken_back_at) {
     (none, some(_)) => is_longer or own.entry_id is none
