@@ -148,7 +148,7 @@ These are proved of the rules, in site/src/rules, unless the code stops with an 
 - The holes and controls fit 36 sizes of phone, down to 320 by 480 either way up. A smaller window may have to be scrolled.
 - That a take-back does nothing in mid-hop or under a dialog, that each new morning and each old saved one has its own, and that the diary and the replay have just the hops that stand. On 41 sizes of screen, the button covers no hole or control, and is at least 48 pixels from "Circle".
 - The title has two lines at most on 12 widths of screen, and is shortened to "Morning Round" where it needs to be. A diary row's letters are clear of its outline on 9.
-- test/larger-text.mjs tries the header and the game on 17 widths at each font size from 16 to 24, and a whole morning at the limits above.
+- test/larger-text.mjs tries the header and the game on 17 widths at each font size from 16 to 24, a whole morning at the limits above, and the diary on three phones.
 - On 6 screens, up to three notices about saving cover nothing, in the game or the review.
 - On Kapok 1, every hole's figures and whole chart fit 11 widths of screen, from 320 to 1280 pixels.
 - That every finished morning is entered once or reported, and that looking through the diary neither changes the morning nor shows its tree. Page tests read back the diary and the reviews, with tabs that finish together, damaged entries, full storage and a hop in the air. A species' figures are compared with a plain model on generated diaries.

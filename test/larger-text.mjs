@@ -48,6 +48,10 @@ function findFaults(width, height, mustFit) {
   if (buttons.some((button) => button.scrollWidth > button.clientWidth)) faults.push("a button is too narrow");
   if (document.documentElement.scrollWidth > width) faults.push("the page scrolls sideways");
 
+  for (const panel of all(".tally, .controls, .leaf")) {
+    if (panel.scrollWidth > panel.clientWidth) faults.push(`.${panel.className} is too narrow for what's in it`);
+  }
+
   const game = all(".hole [r='24'], .tally p > *, .tally button, .controls button, .remark > *").map(boxOf);
   if (!game.every(isAcross)) faults.push("part of the game is cut off at the side");
   if (mustFit && game.length > 0 && (!game.every(isOnScreen) || document.documentElement.scrollHeight > height)) {
@@ -87,6 +91,16 @@ function onTree(title, code, isTouch, steps) {
 const phones = [20, 24].flatMap((size) => [[size, 320, 480], [size, 360, 640], [size, 390, 800]]);
 
 onTree("the longest name of a tree fits three phones, at sizes 20 and 24", "kapok-99999", true, async (tab) => {
+  assert.deepEqual(await faultsOn(tab, phones), []);
+});
+
+onTree("so do the controls at noon, the diary and an entry", "kapok-99999", true, async (tab) => {
+  await tab.hop("<".repeat(60));
+  assert.deepEqual(await faultsOn(tab, phones), []);
+  await tab.click("Diary");
+  await tab.until(() => all(".mornings tbody button").length > 0);
+  assert.deepEqual(await faultsOn(tab, phones), []);
+  await tab.run(() => all(".mornings tbody button")[0].click());
   assert.deepEqual(await faultsOn(tab, phones), []);
 });
 

@@ -61,6 +61,7 @@ strong { font-family: var(--font-heading); line-height: 1.15; }
   .tally { margin: 8px 8px 0; padding-inline: 12px; }
   .controls { gap: 6px; width: calc(100% - 16px); padding: 8px; }
   .tally button, .controls button { padding-inline: 8px; }
+  .controls .primary { max-width: 45%; white-space: normal; }
 }
 
 /* A wide window has room for the rules and the tally beside the trunk. */

@@ -44,3 +44,10 @@ h2 { margin: 0; font-size: 1.3rem; outline: none; }
 }
 
 .alert { margin: 0; }
+
+/* With larger text, an entry's bar has no room for both the picture and the words on a button. */
+@media (width < 20rem) {
+  .bar { gap: 6px; padding-inline: 9.6px; }
+  .bar button { padding-inline: 8px; }
+  .bar button :global(svg) { display: none; }
+}

@@ -27,3 +27,8 @@ circle { fill: var(--sap); stroke: var(--ink); stroke-width: 1.5; }
 dl { display: flex; justify-content: space-between; gap: 0.6rem; }
 dt, dd + dd { font-size: 0.85rem; font-weight: 400; }
 dt + dd { color: var(--sap); font: 700 1.5rem / 1.2 var(--font-heading); white-space: nowrap; }
+
+/* With larger text on a phone, these may not fit side by side. */
+@media (width < 20rem) {
+  .title, dl { flex-wrap: wrap; }
+}
