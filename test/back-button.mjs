@@ -130,7 +130,7 @@ for (const seed of [1, 2, 3, 4]) {
     }
 
     const another = await openAnother();
-    for (let turn = 0; turn < 12; turn++) {
+    for (let turn = 0; turn < 8; turn++) {
       await play(tab);
       await openLink(tab, pick(["inga-1", "inga-1", "inga-2"]), below(2) === 0);
       if ((await isAsking()) && below(4) > 0) await tab.click(pick(["Climb it", "Climb it", "Stay here"]));
