@@ -53,7 +53,7 @@ From the owner, about coming back to a morning:
 
 - Whenever Back or Forward shows the page, it has the morning that a reload would have given just before.
 - Back, Forward and reloading never lose a saved hop, give a morning a second take-back, or enter it twice.
-- A tab that has hops never takes up a morning that was started separately, and one that shares a morning catches up. Two mornings that were both saved before there were ids are told apart only by their trees and hops.
+- A tab that has hops never takes up a morning that was started separately, and one that shares a morning catches up. Each morning has an id for that. Two that were both saved before there were ids are told apart only by their trees and hops.
 
 From the owner, about the screen:
 

@@ -75,15 +75,15 @@ pub fn resumed(own: Morning, latest: Morning) -> Morning {
   claim every i, hop in own.hops { result.tree == own.tree and result.hops.get(i) == hop }
   claim result == latest or result == own
 
+  // Nor does it get another hop to take back.
+  claim if own.taken_back_at is not none {
+    result.tree == own.tree and result.taken_back_at == own.taken_back_at
+  }
+
   // A tab that hasn't played takes up the latest morning, unless that's only its own tree at dawn.
   claim if own.hops.size == 0 and own.taken_back_at is none {
     is_alike = latest.tree == own.tree and latest.hops.size == 0 and latest.taken_back_at is none
     result == if is_alike { own } else { latest }
-  }
-
-  // Nor does it get another hop to take back.
-  claim if own.taken_back_at is not none {
-    result.tree == own.tree and result.taken_back_at == own.taken_back_at
   }
 
   // A tab that has played is left just as it was by a morning that was started separately.
