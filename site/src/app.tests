@@ -1,5 +1,7 @@
 import test_tabs { BrowserTab, css, open_tab, wait }
-import ./helpers { NoneKept, berries, hop, open_inga, open_noon, open_tree, remark, tally }
+import ./helpers {
+  NoneKept, hole, hop, open_inga, open_review, open_tree, remark, tally, worked_morning,
+}
 
 with test_tabs, KeptPages = NoneKept {}
 
@@ -25,8 +27,8 @@ test "holes are numbered only for someone who's using the keyboard" {
   tab = open_inga()
   expect tab.count(css(".key")) == 0
   press_each(tab, ["left"])
-  expect tab.texts(css("[aria-label='{berries}'] .key")) == ["3"]
-  hop(tab, [berries])
+  expect tab.texts(css("[aria-label='{hole('H')}'] .key")) == ["3"]
+  hop(tab, "H", by: :click)
   expect tab.count(css(".key")) == 0
 }
 
@@ -39,7 +41,7 @@ test "keys don't move her while a dialog is open" {
 }
 
 test "the keys work on the next tree after a review" {
-  tab = open_noon()
+  tab = open_review(worked_morning)
   tab.click("This tree again")
   press_each(tab, ["2"])
   expect tally(tab) == ["6:10", "20"]
@@ -47,14 +49,14 @@ test "the keys work on the next tree after a review" {
 
 test "nothing breaks under random use" {
   set_time_limit(120s)
-  tab = if each(true, false) { open_inga() } else { open_noon() }
+  tab = if each(true, false) { open_inga() } else { open_review(worked_morning) }
   tab.run_random_steps(40)
 }
 
 test "she can drink with the sound on, and it stays off once it's been turned off" {
   set_time_limit(120s)
   tab = open_tab("/?tree=inga-1")
-  hop(tab, [berries])
+  hop(tab, "H", by: :click)
   expect tally(tab) == ["6:10", "20"]
   expect tab.attribute("Sound", "aria-pressed") == "true"
   tab.click("Sound")
@@ -64,7 +66,7 @@ test "she can drink with the sound on, and it stays off once it's been turned of
 
 test "the morning and its review both fit a small phone" {
   set_time_limit(120s)
-  tab = if each(true, false) { open_inga() } else { open_noon() }
+  tab = if each(true, false) { open_inga() } else { open_review(worked_morning) }
   tab.resize(340, 640)
   expect not tab.overflows_horizontally(css("html"))
 }

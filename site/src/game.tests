@@ -2,7 +2,8 @@ import json
 import random
 import test_tabs { BrowserTab, css, open_blank_tab, open_tab, wait }
 import ./helpers {
-  NoneKept, berries, hop, open_inga, open_noon, open_tree, play_until_noon, remark, snail, tally,
+  NoneKept, hole, hop, hops_of, inga_1, open_inga, open_review, open_tree, remark, route_of, tally,
+  worked_morning,
 }
 import ./narration { time_of_day }
 import ./rules/samples { wandering }
@@ -18,7 +19,7 @@ fn choose(tab: BrowserTab, species: Str, number: Str) {
 
 test "a morning survives a reload" {
   tab = open_inga()
-  hop(tab, [berries, snail])
+  hop(tab, "HB", by: :click)
   tab.reload()
   expect tally(tab) == ["6:20", "31"]
 }
@@ -26,8 +27,8 @@ test "a morning survives a reload" {
 test "two tabs play separately, and a new tab takes up the one that moved last" {
   first = open_inga()
   second = open_tab("/")
-  first.click(berries)
-  second.click(snail)
+  first.click(hole('H'))
+  second.click(hole('B'))
   wait(1s)
   expect tally(first) == ["6:10", "20"] and tally(second) == ["6:10", "10"]
 
@@ -37,7 +38,7 @@ test "two tabs play separately, and a new tab takes up the one that moved last" 
     (second, first, "10")
   }
 
-  hop(mover, ["Circle left"])
+  hop(mover, "<")
   expect tally(other)[0] == "6:10"
   expect tally(open_tab("/")) == ["6:20", drunk]
 }
@@ -45,8 +46,8 @@ test "two tabs play separately, and a new tab takes up the one that moved last" 
 test "a morning survives a reload after a hop in another tab" {
   first = open_inga()
   second = open_tree("cedro-7")
-  hop(first, [berries, snail])
-  hop(second, ["Circle left"])
+  hop(first, "HB")
+  hop(second, "<")
   first.reload()
   expect tally(first) == ["6:20", "31"]
 }
@@ -65,8 +66,7 @@ test "whatever three tabs do, a reload takes back no hop, and a new tab has the 
   set_time_limit(120s)
   var rng = random.new(each(0..6))
   var tabs = List.filled_by(3, _ => open_inga())
-  var mornings =
-    List.filled_by(3, i => Morning { tree: TreeName { species: :inga, seed: 1 }, id: "link {i}" })
+  var mornings = List.filled_by(3, i => Morning { tree: inga_1, id: "link {i}" })
 
   var last_played = copy mornings[2]
   var started = mornings.map(morning => some(morning))
@@ -76,10 +76,9 @@ test "whatever three tabs do, a reload takes back no hop, and a new tab has the 
     match rng.below(12) {
       0..=3 => {
         played = replay(grow(shown.tree.species, shown.tree.seed), shown.hops)
-        hole = played.holes_in_reach()[rng.below(2)]
-        tabs[i].press_in("Hole {played.tree.place_of(hole)}", "enter")
-        wait(1s)
-        last_played = Morning { ..shown, hops: shown.hops + [:to_hole(hole)] }
+        next = Hop.to_hole(played.holes_in_reach()[rng.below(2)])
+        hop(tabs[i], route_of([next]), tree: shown.tree)
+        last_played = Morning { ..shown, hops: shown.hops + [next] }
         mornings[i] = last_played
       }
       4..=7 => {
@@ -153,20 +152,15 @@ test "an old saved morning still comes to the same total" {
 test "the game goes on when nothing can be saved" {
   tab = open_inga()
   tab.set_storage_full(true)
-  hop(tab, [berries, snail])
+  hop(tab, "HB")
   expect tally(tab) == ["6:20", "31"]
 }
 
 test "a saved morning with an impossible hop carries on from just before it" {
   tab = open_inga()
-  damaged: List<Hop> = [:to_hole(7), :to_hole(99), :circle_left]
-  tab.store(:local, "morning", json.encode(Morning {
-    tree: TreeName { species: :inga, seed: 1 },
-    hops: damaged,
-  }))
-
+  tab.store(:local, "morning", json.encode(Morning { tree: inga_1, hops: hops_of("HZ<") }))
   tab.reload()
-  hop(tab, [snail])
+  hop(tab, "B")
   expect tally(tab) == ["6:20", "31"]
 }
 
@@ -183,7 +177,7 @@ test "choosing a tree in the middle of a hop starts it from dawn, and outlasts t
 
 test "a bad number can't be climbed, and canceling keeps the morning" {
   tab = open_inga()
-  hop(tab, [berries])
+  hop(tab, "H")
   choose(tab, "Cedro", each("", "0", "100000", "oak"))
   expect tab.is_disabled("Climb it")
     and tab.is_visible("This ends the morning that you're playing.")
@@ -201,7 +195,7 @@ test "a first visit is on today's tree" {
 
 test "a link to another tree asks before it ends a morning" {
   tab = open_inga()
-  hop(tab, [berries])
+  hop(tab, "H")
   tab.visit("/?tree=cedro-7")
   tab.click("Stay here")
   expect tally(tab) == ["6:10", "20"]
@@ -212,7 +206,7 @@ test "a link to another tree asks before it ends a morning" {
 
 test "a link to the same tree, or to none, leaves the morning alone" {
   tab = open_inga()
-  hop(tab, [berries])
+  hop(tab, "H")
   tab.visit("/?tree=inga-1")
   expect tally(tab) == ["6:10", "20"] and not tab.is_visible("Stay here")
   tab.visit("/?tree=oak-1")
@@ -222,7 +216,7 @@ test "a link to the same tree, or to none, leaves the morning alone" {
 test "a link asks before it ends a morning whose noon map hasn't been seen" {
   set_time_limit(120s)
   tab = open_inga()
-  play_until_noon(tab)
+  hop(tab, route_of(worked_morning.hops))
   tab.visit("/?tree=cedro-7")
   expect tab.is_visible("Stay here")
   tab.click("Stay here")
@@ -272,13 +266,13 @@ test "the chooser warns from the first hop until the noon map is open" {
 }
 
 test "the chooser doesn't warn someone who's looking at the noon map" {
-  tab = open_noon()
+  tab = open_review(worked_morning)
   tab.press("t")
   expect tab.is_visible("Climb it") and not tab.is_visible(css(".warning"))
 }
 
 test "after noon, she can climb the same tree or another" {
-  tab = open_noon()
+  tab = open_review(worked_morning)
   is_same = each(true, false)
   tab.click(if is_same { "This tree again" } else { "Another Inga" })
   expect tally(tab) == ["6:00", "0"]
@@ -286,7 +280,7 @@ test "after noon, she can climb the same tree or another" {
 }
 
 test "a challenge has the total and a link to the tree" {
-  tab = open_noon()
+  tab = open_review(worked_morning)
   tab.click("Challenge a friend")
   copied = tab.copied() else ""
   expect copied.starts_with("I drank 187 drops on Inga 1.") and copied.ends_with("/?tree=inga-1")

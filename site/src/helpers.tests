@@ -9,19 +9,28 @@
 //     F     6     below the fern        1     26        8
 //     G     8     above the bromeliad   5     23        17
 //     H     9     below the berries     7     20        20
+//
+// A route has a sign for each hop: a hole's letter on the noon map, or "<" or ">" for circling.
 import json
 import test_tabs { BrowserTab, css, open_blank_tab, open_tab, wait }
 import ./kept_page { KeptPages }
 import ./rules/entry { Entry }
 import ./rules/morning { Morning, TreeName }
+import ./rules/review { letter_of }
 import ./rules/round { Hop }
 import ./rules/samples { laps }
 import ./rules/tree { Seed, Species, grow }
 
-pub const butterfly = "Hole below the butterfly"
-pub const snail = "Hole below the snail"
-pub const bromeliad = "Hole above the bromeliad"
-pub const berries = "Hole below the berries"
+pub const inga_1 = TreeName { species: :inga, seed: 1 }
+
+// A morning that was worked out by hand.
+//
+//     hop    1   2   3   4   5   6   7   8   9   10  11  12
+//     hole   A   H   A   G   H   A   B   H   G   H   G   H
+//     drops  22  20  2   23  20  3   16  20  23  14  10  14
+pub const worked_morning = whole_morning("AHAGHABHGHGH")
+
+pub const short_morning = whole_morning("BCDFDED", circling: '>')
 
 // A page test's Back always loads the page. test/back-button.mjs tries the ones that are kept.
 pub data NoneKept {}
@@ -42,43 +51,61 @@ pub fn open_tree(code: Str) -> BrowserTab {
   tab
 }
 
-pub fn hop(tab: BrowserTab, targets: [Str]) {
-  for target in targets {
-    tab.click(target)
+pub fn hops_of(route: Str) -> List<Hop> {
+  route.bytes.map(sign => match sign {
+    '<' => Hop.circle_left
+    '>' => Hop.circle_right
+    else => Hop.to_hole(Int(sign - 'A'))
+  })
+}
+
+pub fn route_of(hops: [Hop]) -> Text {
+  signs = hops.map(made => match made {
+    :circle_left => "<"
+    :circle_right => ">"
+    :to_hole(index) => letter_of(index)
+  })
+
+  signs.join("")
+}
+
+// She follows the route, and then circles until noon.
+pub fn whole_morning(route: Str, circling: u8 = '<', tree: TreeName = inga_1) -> Morning {
+  rest = "{Char(circling)}".repeat(tree.species.hops - route.size)
+  Morning { tree, hops: hops_of(route + rest) }
+}
+
+// The label of the hole with this letter.
+pub fn hole(letter: u8, tree: TreeName = inga_1) -> Text {
+  "Hole {grow(tree.species, tree.seed).place_of(Int(letter - 'A'))}"
+}
+
+// A click on a hole moves the test to Chromium, which is much slower than the simulated browser.
+pub type Press = enter | click
+
+pub fn hop(tab: BrowserTab, route: Str, tree: TreeName = inga_1, by: Press = :enter) {
+  for sign in route.bytes {
+    target = match sign {
+      '<' => "Circle left"
+      '>' => "Circle right"
+      else => hole(sign, tree: tree)
+    }
+
+    if by == :click { tab.click(target) } else { tab.press_in(target, "enter") }
     wait(1s)
   }
+}
+
+pub fn circle_until_noon(tab: BrowserTab, circling: u8 = '<') {
+  clock = tab.texts(css(".clock span"))[0]
+  left = clock.cut(' ').0.to_int() else panic("the clock says {clock}")
+  hop(tab, "{Char(circling)}".repeat(left))
 }
 
 // The time of day, and the drops drunk.
 pub fn tally(tab: BrowserTab) -> List<Text> { tab.texts(css(".tally strong")) }
 
 pub fn remark(tab: BrowserTab) -> List<Text> { tab.texts(css(".remark > *")) }
-
-// Plays a morning that was worked out by hand, and then circles until noon.
-//
-//     hop    1   2   3   4   5   6   7   8   9   10  11  12
-//     hole   A   H   A   G   H   A   B   H   G   H   G   H
-//     drops  22  20  2   23  20  3   16  20  23  14  10  14
-pub fn play_until_noon(tab: BrowserTab) {
-  hop(tab, [butterfly, berries, butterfly, bromeliad, berries, butterfly])
-  hop(tab, [snail, berries, bromeliad, berries, bromeliad, berries])
-  for _ in 12..36 { hop(tab, ["Circle left"]) }
-}
-
-// Opens the review of that same morning. It's loaded from storage, which is far quicker than play.
-pub fn open_noon() -> BrowserTab {
-  drinks = [0, 7, 0, 6, 7, 0, 1, 7, 6, 7, 6, 7].map(hole => Hop.to_hole(hole))
-  hops = drinks + List.filled(24, Hop.circle_left)
-  open_review(Morning { tree: TreeName { species: :inga, seed: 1 }, hops })
-}
-
-// Opens the review of a morning on Inga 1, in which she drinks at the holes with these letters and
-// then circles right until noon.
-pub fn open_noon_after(letters: Str) -> BrowserTab {
-  drinks = letters.bytes.map(letter => Hop.to_hole(Int(letter - 'A')))
-  hops = drinks + List.filled(36 - drinks.size, Hop.circle_right)
-  open_review(Morning { tree: TreeName { species: :inga, seed: 1 }, hops })
-}
 
 pub fn open_review(finished: Morning) -> BrowserTab {
   tab = open_blank_tab()
@@ -92,12 +119,6 @@ pub fn open_lens(tab: BrowserTab, title: Str) { tab.click(css("[role=tab] span",
 
 pub fn laps_on(species: Species, seed: Seed) -> Morning {
   Morning { tree: TreeName { species, seed }, hops: laps(species) }
-}
-
-// B, C, D, F, D, E, D on Inga 1, and then circling right until noon.
-pub fn short_morning() -> Morning {
-  drinks = [1, 2, 3, 5, 3, 4, 3].map(hole => Hop.to_hole(hole))
-  Morning { ..laps_on(:inga, 1), hops: drinks + List.filled(29, Hop.circle_right) }
 }
 
 pub fn open_quiet_tab() -> BrowserTab {
@@ -115,22 +136,9 @@ pub fn come_near_noon(tab: BrowserTab, finished: Morning) {
   tab.visit("/")
 }
 
-// Enter is used, since a click on a hole would need Chromium.
-pub fn make_last_hop(tab: BrowserTab, finished: Morning) {
-  tree = grow(finished.tree.species, finished.tree.seed)
-  target = match finished.hops[finished.hops.size - 1] {
-    :to_hole(hole) => "Hole {tree.place_of(hole)}"
-    :circle_left => "Circle left"
-    :circle_right => "Circle right"
-  }
-
-  tab.press_in(target, "enter")
-  wait(1s)
-}
-
 pub fn finish(tab: BrowserTab, finished: Morning) {
   come_near_noon(tab, finished)
-  make_last_hop(tab, finished)
+  hop(tab, route_of(finished.hops[finished.hops.size - 1..]), tree: finished.tree)
 }
 
 // Opens the noon map, and returns its score and what it says of the diary's earlier entries.

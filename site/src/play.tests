@@ -1,34 +1,44 @@
 import random
 import test_tabs { css, role, wait }
-import ./helpers {
-  NoneKept, berries, bromeliad, butterfly, hop, open_inga, open_tree, remark, snail, tally,
-}
+import ./helpers { NoneKept, hole, hop, open_inga, open_tree, remark, route_of, tally }
 import ./kept_page { KeptPages }
+import ./rules/morning { TreeName }
 import ./rules/samples { wandering }
 import ./rules/tree { Species, grow }
 
 with test_tabs, KeptPages = NoneKept {}
 
+test "each hole is labeled by its place" {
+  tab = open_inga()
+  labels = "ABCDEFGH".bytes.map(letter => hole(letter))
+  expect labels == [
+    "Hole below the butterfly", "Hole below the snail", "Hole above the frog",
+    "Hole below the orchid", "Hole below the cobweb", "Hole below the fern",
+    "Hole above the bromeliad", "Hole below the berries",
+  ]
+  expect labels.filter(label => tab.is_visible(label)) == labels[..2] + labels[6..]
+}
+
 test "a drink shows how full the hole was, and a return shows its rate unless it's full" {
   tab = open_inga()
   expect tally(tab) == ["6:00", "0"] and tab.is_visible("36 hops to noon")
-  hop(tab, [berries])
+  hop(tab, "H", by: :click)
   expect remark(tab) == ["20 of 20 drops", "A first taste. Come back to learn how fast it refills."]
-  hop(tab, [bromeliad, butterfly, bromeliad])
+  hop(tab, "GAG", by: :click)
   expect remark(tab) == ["10 of 23 drops", "That took 2 hops, so it gains 5 drops a hop."]
-  hop(tab, [berries])
+  hop(tab, "H", by: :click)
   expect remark(tab) == ["20 of 20 drops", "Full after 4 hops. It may have filled sooner."]
   expect tally(tab) == ["6:50", "{20 + 23 + 24 + 10 + 20}"] and tab.is_visible("31 hops to noon")
 }
 
 test "circling costs a hop, and always leaves half of the holes in sight" {
   tab = open_inga()
-  expect tab.is_visible(snail) and not tab.is_visible("Hole below the fern")
-  hop(tab, ["Circle left"])
-  expect not tab.is_visible(snail) and tab.is_visible("Hole below the fern")
+  expect tab.is_visible(hole('B')) and not tab.is_visible(hole('F'))
+  hop(tab, "<", by: :click)
+  expect not tab.is_visible(hole('B')) and tab.is_visible(hole('F'))
   expect tally(tab) == ["6:10", "0"]
   for landmark in ["butterfly", "fungus", "orchid", "fern", "bromeliad"] {
-    hop(tab, ["Circle right"])
+    hop(tab, ">", by: :click)
     expect remark(tab)[0] == "Round to the {landmark}"
     expect tab.count(css(".hole")) == 4
   }
@@ -36,16 +46,16 @@ test "circling costs a hop, and always leaves half of the holes in sight" {
 
 test "pressing the hole that she's at costs nothing" {
   tab = open_inga()
-  hop(tab, [berries])
-  expect tab.is_disabled(berries)
-  tab.press_in(berries, "enter")
+  hop(tab, "H", by: :click)
+  expect tab.is_disabled(hole('H'))
+  tab.press_in(hole('H'), "enter")
   wait(1s)
   expect tally(tab) == ["6:10", "20"]
 }
 
 test "a hole can be pressed from the keyboard" {
   tab = open_inga()
-  tab.press_in(snail, each("enter", "space"))
+  tab.press_in(hole('B'), each("enter", "space"))
   wait(1s)
   expect tally(tab) == ["6:10", "10"]
 }
@@ -53,46 +63,46 @@ test "a hole can be pressed from the keyboard" {
 test "landmarks go round with the trunk" {
   tab = open_inga()
   expect tab.is_visible(role(:img, "The snail")) and not tab.is_visible(role(:img, "The beetle"))
-  hop(tab, [berries])
+  hop(tab, "H", by: :click)
   expect tab.is_visible(role(:img, "The snail")) and tab.is_visible(role(:img, "The beetle"))
-  hop(tab, [bromeliad])
+  hop(tab, "G", by: :click)
   expect not tab.is_visible(role(:img, "The snail"))
 }
 
 test "a hole's sap shows only once she has landed, and only until she leaves" {
   tab = open_inga()
-  tab.click(snail)
+  tab.click(hole('B'))
   wait(200ms)
   expect tab.count(css(".gauge")) == 0 and tally(tab) == ["6:00", "0"]
   wait(1s)
   expect tab.count(css(".notch")) == 23 and tab.count(css(".notch.sap")) == 10
-  hop(tab, ["Circle left"])
-  expect tab.is_visible(snail) and tab.count(css(".gauge")) == 0
+  hop(tab, "<", by: :click)
+  expect tab.is_visible(hole('B')) and tab.count(css(".gauge")) == 0
 }
 
 test "a press while she's in the air is ignored" {
   tab = open_inga()
-  tab.click(berries)
+  tab.click(hole('H'))
   wait(100ms)
-  hop(tab, [butterfly])
+  hop(tab, "A", by: :click)
   wait(2s)
   expect tally(tab) == ["6:10", "20"]
 }
 
 test "the trunk turns the short way, until her hole is in the middle" {
   tab = open_inga()
-  always(() => tab.is_visible(butterfly), () => hop(tab, [berries]))
-  expect tab.attribute(berries, "transform") == "translate(0.0 600.0) scale(1.00 1)"
+  always(() => tab.is_visible(hole('A')), () => hop(tab, "H", by: :click))
+  expect tab.attribute(hole('H'), "transform") == "translate(0.0 600.0) scale(1.00 1)"
 }
 
 test "full, emptied and unvisited holes are all drawn alike" {
   tab = open_inga()
-  hop(tab, [berries, butterfly, "Circle left", "Circle right"])
+  hop(tab, "HA<>", by: :click)
   expect tab.count(css(".hole")) == 4 and tab.count(css("[class='hole'] > *")) == 4 * 7
   for part in 1..=7 {
     for name in ["class", "fill", "stroke", "r", "rx", "ry", "style"] {
-      drawn = [berries, butterfly, bromeliad, snail].map(hole => {
-        tab.attribute(css("[aria-label='{hole}'] > :nth-child({part})"), name)
+      drawn = "HAGB".bytes.map(letter => {
+        tab.attribute(css("[aria-label='{hole(letter)}'] > :nth-child({part})"), name)
       })
 
       expect drawn.all(it => it == drawn[0])
@@ -119,21 +129,15 @@ test "all morning, just the holes in sight are drawn, and they differ only by th
   tab = open_tree("{species.name}-42")
   tab.set_frame_rate(4)
   for made, move in round.hops {
-    hop(tab, [
-      match move {
-        :to_hole(hole) => "Hole {round.tree.place_of(hole)}"
-        :circle_left => "Circle left"
-        :circle_right => "Circle right"
-      },
-    ])
+    hop(tab, route_of([move]), tree: TreeName { species, seed: 42 }, by: :click)
     expect tab.count(css(".hole")) * 2 == round.holes.size
     facing = round.route()[made + 1].side
-    for hole, site in round.tree.sites {
+    for index, site in round.tree.sites {
       (x, squeeze) = drawn_at((site.spot.side - facing).floor_mod(10)) else continue
-      drawn = css("[aria-label='Hole {round.tree.place_of(hole)}']")
+      drawn = css("[aria-label='Hole {round.tree.place_of(index)}']")
       y = 600 - 67 * site.spot.level
       expect tab.attribute(drawn, "transform") == "translate({x} {y}.0) scale({squeeze} 1)"
-      expect tab.is_disabled(drawn) == (move == :to_hole(hole) or made + 1 == species.hops)
+      expect tab.is_disabled(drawn) == (move == :to_hole(index) or made + 1 == species.hops)
     }
   }
 }
@@ -142,7 +146,7 @@ test "the rate is spelled out within the screen of a small phone on its side" {
   set_time_limit(120s)
   tab = open_inga()
   tab.resize(568, 320)
-  hop(tab, [butterfly, berries, butterfly])
+  hop(tab, "AHA", by: :click)
   expect remark(tab)[1] == "That took 2 hops, so it gains 1 drop a hop."
   box = tab.bounding_box(css(".remark span"))
   expect box.y + box.height <= 320.0

@@ -1,7 +1,7 @@
 import test_tabs { BrowserTab, css, wait }
 import ./helpers {
-  NoneKept, butterfly, come_near_noon, hop, laps_on, make_last_hop, open_inga, open_quiet_tab,
-  open_review, remark, snail, tally,
+  NoneKept, circle_until_noon, come_near_noon, hole, hop, laps_on, open_inga, open_quiet_tab,
+  open_review, remark, tally,
 }
 import ./kept_page { KeptPages }
 import ./rules/morning { Morning }
@@ -21,7 +21,7 @@ fn open_phone() -> BrowserTab {
 fn finish_unsaved(tab: BrowserTab) {
   come_near_noon(tab, laps_on(:inga, 1))
   tab.set_storage_full(true)
-  make_last_hop(tab, laps_on(:inga, 1))
+  hop(tab, "D")
 }
 
 fn start(tab: BrowserTab, species: Str, number: Str) {
@@ -36,7 +36,7 @@ test "on a phone that can't save, she can read the rate and press everything" {
   tab = open_phone()
   tab.set_storage_full(true)
   tab.visit("/?tree=inga-1")
-  hop(tab, [snail, butterfly, snail])
+  hop(tab, "BAB", by: :click)
   expect tab.is_visible(unsaved) and remark(tab)[1] == "That took 2 hops, so it gains 1 drop a hop."
   expect not tab.bounding_box(css("[role=alert]", showing: unsaved))
     .overlaps(tab.bounding_box(css(".remark span")))
@@ -44,9 +44,9 @@ test "on a phone that can't save, she can read the rate and press everything" {
     ("Circle left", "6:40"),
     ("Circle right", "6:40"),
     ("Take back", "6:20"),
-    (butterfly, "6:40"),
-    ("Hole above the frog", "6:40"),
-    ("Hole below the berries", "6:40"),
+    (hole('A'), "6:40"),
+    (hole('C'), "6:40"),
+    (hole('H'), "6:40"),
   )
   tab.tap(target)
   wait(1s)
@@ -59,7 +59,7 @@ test "the report of a refused entry names its tree, and leaves the next morning 
   finish_unsaved(tab)
   expect tab.is_visible(lost_inga)
   start(tab, "Cedro", "7")
-  hop(tab, ["Circle left"])
+  hop(tab, "<")
   expect tab.is_visible(lost_inga) and tally(tab) == ["6:08", "0"]
   expect not tab.bounding_box(css("[role=alert]", showing: lost_inga))
     .overlaps(tab.bounding_box(css(".tally")))
@@ -87,11 +87,13 @@ test "a failure to save is reported until saving works, and again if it then fai
   setting = each("Circle left", "Sound")
   for is_dismissed in [false, true, false] {
     tab.set_storage_full(true)
-    hop(tab, [setting])
+    tab.click(setting)
+    wait(1s)
     expect tab.is_visible(unsaved)
     if is_dismissed { tab.click("Dismiss") }
     tab.set_storage_full(false)
-    hop(tab, [setting])
+    tab.click(setting)
+    wait(1s)
     expect not tab.is_visible(unsaved)
   }
 }
@@ -132,14 +134,10 @@ test "on any screen, at any point in a morning, the notices about saving cover n
   tab.press_in("See the noon map", "enter")
   expect_clear(tab, 2, controls)
   tab.press_in("This tree again", "enter")
-  for _ in 0..36 {
-    tab.press("left")
-    wait(1s)
-  }
-
+  circle_until_noon(tab)
   wait(3s)
   start(tab, "Kapok", "42")
   expect_clear(tab, 3, game)
-  hop(tab, ["Circle left"])
+  hop(tab, "<")
   expect_clear(tab, 3, game)
 }

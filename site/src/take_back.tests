@@ -1,8 +1,8 @@
 import random
 import test_tabs { BrowserTab, css, open_tab, wait }
 import ./helpers {
-  NoneKept, butterfly, come_near_noon, diary_rows, laps_on, make_last_hop, open_entry, open_inga,
-  open_lens, open_quiet_tab, open_tree, remark, snail, tally,
+  NoneKept, circle_until_noon, come_near_noon, diary_rows, hole, hop, hops_of, laps_on, open_entry,
+  open_inga, open_lens, open_quiet_tab, open_tree, remark, route_of, tally,
 }
 import ./kept_page { KeptPages }
 import ./rules/morning { Morning }
@@ -15,20 +15,9 @@ with test_tabs, KeptPages = NoneKept {}
 const button = "Take back"
 const taken_back: List<Text> = ["Hop taken back.", "That was your one for this morning."]
 
-// The hole with this letter on Inga 1's noon map.
-fn hole(letter: u8) -> Text { "Hole {grow(:inga, 1).place_of(Int(letter - 'A'))}" }
-
-// Enter is used, since a click on a hole would need Chromium.
-fn visit(tab: BrowserTab, letters: Str) {
-  for letter in letters.bytes {
-    tab.press_in(hole(letter), "enter")
-    wait(1s)
-  }
-}
-
 fn open_after(letters: Str) -> BrowserTab {
   tab = open_inga()
-  visit(tab, letters)
+  hop(tab, letters)
   tab
 }
 
@@ -48,11 +37,11 @@ test "the button or U takes back the latest hop, once" {
   expect tally(tab) == ["6:30", "56"]
   if each(true, false) { tab.click(button) } else { tab.press("u") }
   expect tally(tab) == ["6:20", "33"] and tab.is_visible("34 hops to noon")
-  expect tab.is_disabled(butterfly) and in_reach(tab) == "BGH".bytes
+  expect tab.is_disabled(hole('A')) and in_reach(tab) == "BGH".bytes
   wait(1m)
   expect remark(tab) == taken_back
   expect_nothing_to_take_back(tab)
-  visit(tab, "H")
+  hop(tab, "H")
   expect tally(tab) == ["6:30", "53"] and remark(tab)[0] == "20 of 20 drops"
   expect_nothing_to_take_back(tab)
 }
@@ -61,9 +50,9 @@ test "the sap goes back too" {
   tab = open_after("BC")
   expect tally(tab) == ["6:20", "19"]
   tab.click(button)
-  visit(tab, "A")
+  hop(tab, "A")
   expect remark(tab)[0] == "23 of 25 drops"
-  visit(tab, "B")
+  hop(tab, "B")
   expect remark(tab) == ["2 of 23 drops", "That took 2 hops, so it gains 1 drop a hop."]
   expect tally(tab)[1] == "35" and tab.is_visible("33 hops to noon")
 }
@@ -71,20 +60,20 @@ test "the sap goes back too" {
 test "the hole that she drank from is as if she had never come" {
   tab = open_after("BC")
   tab.click(button)
-  visit(tab, "C")
+  hop(tab, "C")
   expect remark(tab) == ["9 of 20 drops", "A first taste. Come back to learn how fast it refills."]
 }
 
 test "there's nothing to take back at dawn, and taking back the first hop spends it" {
   tab = open_inga()
   expect_nothing_to_take_back(tab)
-  visit(tab, "A")
+  hop(tab, "A")
   expect tally(tab) == ["6:10", "22"]
   tab.click(button)
   expect tally(tab) == ["6:00", "0"] and tab.is_visible("36 hops to noon")
   tab.reload()
   expect remark(tab) == taken_back
-  visit(tab, "B")
+  hop(tab, "B")
   expect tally(tab) == ["6:10", "10"]
   expect_nothing_to_take_back(tab)
 }
@@ -95,7 +84,7 @@ test "it stays taken back after a reload and in a new tab, but a new morning has
   first.reload()
   second = open_tab("/")
   for tab in [first, second] {
-    expect tally(tab) == ["6:20", "33"] and tab.is_disabled(butterfly) and remark(tab) == taken_back
+    expect tally(tab) == ["6:20", "33"] and tab.is_disabled(hole('A')) and remark(tab) == taken_back
     expect_nothing_to_take_back(tab)
   }
 
@@ -103,7 +92,7 @@ test "it stays taken back after a reload and in a new tab, but a new morning has
   afresh.press("t")
   afresh.type("Tree number", "1")
   afresh.click("Climb it")
-  visit(afresh, "B")
+  hop(afresh, "B")
   afresh.click(button)
   expect tally(afresh) == ["6:00", "0"] and remark(afresh) == taken_back
 }
@@ -112,7 +101,7 @@ test "a tab that took a hop back doesn't get it again from one that played on" {
   first = open_after("BAG")
   second = open_tab("/")
   first.press("u")
-  visit(second, "H")
+  hop(second, "H")
   if each(false, true) { second.press("u") }
   first.reload()
   expect tally(first) == ["6:20", "33"] and remark(first) == taken_back
@@ -130,11 +119,11 @@ test "a hop that's taken back in one tab isn't taken from another that has it" {
 test "a reloaded tab follows another that went on from its hops and took one back" {
   first = open_after("BA")
   second = open_tab("/")
-  visit(second, "G")
+  hop(second, "G")
   second.press("u")
   first.reload()
   expect tally(first) == ["6:20", "33"] and remark(first) == taken_back
-  visit(second, "H")
+  hop(second, "H")
   first.reload()
   expect tally(first) == ["6:30", "53"]
   expect_nothing_to_take_back(first)
@@ -142,10 +131,10 @@ test "a reloaded tab follows another that went on from its hops and took one bac
 
 test "a reloaded tab keeps its take-back, if the same hops were made in a separate morning" {
   (first, second) = (open_inga(), open_inga())
-  visit(first, "A")
-  visit(second, "AB")
+  hop(first, "A")
+  hop(second, "AB")
   second.press("u")
-  visit(second, each("", "H"))
+  hop(second, each("", "H"))
   first.reload()
   expect remark(first)[0] == "22 of 25 drops" and tally(first) == ["6:10", "22"]
   first.click(button)
@@ -157,11 +146,8 @@ test "two tabs that began before any hop share a morning just if one took up the
   first = open_tab(if way == "first visits" { "/" } else { "/?tree=inga-1" })
   second = open_tab(if way == "links and a reload" { "/?tree=inga-1" } else { "/" })
   first.reload()
-  for tab in [first, second, second] {
-    tab.press("left")
-    wait(1s)
-  }
-
+  hop(first, "<")
+  hop(second, "<<")
   second.press("u")
   first.reload()
   expect tally(first)[0] == "6:10" and first.is_disabled(button) == (way == "a link and a new tab")
@@ -170,7 +156,7 @@ test "two tabs that began before any hop share a morning just if one took up the
 test "it's spent if a new tab took up that very morning, and took a hop back" {
   first = open_after("A")
   second = open_tab("/")
-  visit(second, "B")
+  hop(second, "B")
   second.press("u")
   first.reload()
   expect tally(first) == ["6:10", "22"]
@@ -196,11 +182,10 @@ test "a morning whose only hop was taken back outlasts another tab's, and a link
 test "the diary and the replay have just the hops that stand" {
   set_time_limit(120s)
   tab = open_after("ABCDEFGHAB")
-  tab.click("Circle left")
-  wait(1s)
+  hop(tab, "<")
   tab.click(button)
-  expect tab.is_disabled(snail) and tally(tab)[0] == "7:40"
-  visit(tab, "CDEFGH" + "ABCDEFGH".repeat(2) + "ABCD")
+  expect tab.is_disabled(hole('B')) and tally(tab)[0] == "7:40"
+  hop(tab, "CDEFGH" + "ABCDEFGH".repeat(2) + "ABCD")
   tab.click("Diary")
   expect diary_rows(tab) == ["Inga 1 | Mar 1, 2027 | 524 | 53 | 9 | 7 hops"]
   open_entry(tab, "Inga 1")
@@ -217,7 +202,7 @@ test "a rate that only the hop taken back showed is excused, in words that are t
   tab = open_after("BAB")
   expect remark(tab)[1] == "That took 2 hops, so it gains 1 drop a hop."
   tab.press("u")
-  visit(tab, "HB")
+  hop(tab, "HB")
   circle_until_noon(tab)
   expect tally(tab) == ["12:00", "56"]
   tab.click("See the noon map")
@@ -250,7 +235,7 @@ fn is_true(excuse: Str, judged: Seen, earlier: [Seen]) -> Bool {
   match excuse {
     "No earlier visit on this map had shown you its rate." => not lessons.any(seen => seen.stands)
     "Nothing in reach held more." => {
-      made = earlier.filter(seen => seen.stands).map(seen => Hop.to_hole(Int(seen.letter - 'A')))
+      made = earlier.filter(seen => seen.stands).flat_map(seen => hops_of("{Char(seen.letter)}"))
       offers = drinks_on_offer(grow(:inga, 1), made)
       offers.all((_, drops) => drops <= offers[Int(judged.letter - 'A')])
     }
@@ -267,7 +252,7 @@ test "every excuse is true of what the page showed, whichever hop was taken back
   var drinks = List<Seen>()
   for made in 0..10 {
     letter = in_reach(tab)[rng.below(2)]
-    visit(tab, "{Char(letter)}")
+    hop(tab, "{Char(letter)}")
     has_shown_rate = remark(tab)[1].contains("so it gains")
     drinks.push(Seen { letter, time: tally(tab)[0], has_shown_rate, stands: made != undone })
     if made == undone { tab.press("u") }
@@ -281,13 +266,6 @@ test "every excuse is true of what the page showed, whichever hop was taken back
     at = drinks.find_where(seen => seen.stands and line.starts_with("Excused at {seen.time}:"))
       else panic("she had no drink then: {line}")
     expect is_true(line.cut_text(". ").1 else "", drinks[at], drinks[..at])
-  }
-}
-
-fn circle_until_noon(tab: BrowserTab) {
-  while tab.is_visible("Circle left") {
-    tab.press("left")
-    wait(1s)
   }
 }
 
@@ -313,7 +291,7 @@ test "it does nothing, and isn't spent, while she's in the air" {
   set_time_limit(120s)
   tab = open_after("B")
   tab.set_reduced_motion(each(false, true))
-  tab.press_in(butterfly, "enter")
+  tab.press_in(hole('A'), "enter")
   wait(each(0ms, 200ms))
   tab.click(button)
   tab.key_down("u")
@@ -324,14 +302,14 @@ test "it does nothing, and isn't spent, while she's in the air" {
   tab.key_up("u")
   expect tally(tab) == ["6:20", "33"]
   tab.press("u")
-  expect tally(tab) == ["6:10", "10"] and tab.is_disabled(snail)
+  expect tally(tab) == ["6:10", "10"] and tab.is_disabled(hole('B'))
 }
 
 test "at noon there's no button, and U does nothing" {
   tab = open_quiet_tab()
   come_near_noon(tab, laps_on(:inga, 1))
   expect tab.is_enabled(button)
-  visit(tab, "D")
+  hop(tab, "D")
   tab.press("u")
   expect not tab.is_visible(button) and tally(tab) == ["12:00", "524"]
   tab.click("See the noon map")
@@ -346,8 +324,7 @@ test "the last hop but one of the longest morning can be taken back, and it's en
   come_near_noon(tab, finished)
   tab.click(button)
   expect tally(tab)[0] == "11:48" and tab.is_visible("2 hops to noon")
-  make_last_hop(tab, Morning { ..finished, hops: finished.hops[..59] })
-  make_last_hop(tab, finished)
+  hop(tab, route_of(finished.hops[58..]), tree: finished.tree)
   tab.click("Diary")
   expect diary_rows(tab).size == 1 and diary_rows(tab)[0].contains(" | 1,761 | ")
 }

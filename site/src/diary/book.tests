@@ -1,9 +1,9 @@
 import json
 import test_tabs { BrowserTab, css, in_row, wait }
 import ../helpers {
-  NoneKept, berries, bromeliad, butterfly, diary_trees, finish, hop, laps_on, noon_news, open_entry,
-  open_inga, open_lens, open_noon, open_quiet_tab, open_tree, short_morning, snail, store_entries,
-  tally,
+  NoneKept, circle_until_noon, diary_trees, finish, hole, hop, laps_on, noon_news, open_entry,
+  open_inga, open_lens, open_quiet_tab, open_review, open_tree, short_morning, store_entries, tally,
+  worked_morning,
 }
 import ../kept_page { KeptPages }
 import ../rules/morning { Morning }
@@ -13,7 +13,7 @@ with test_tabs, KeptPages = NoneKept {}
 
 test "no key makes a hop while the diary is open, and they all work again once it's closed" {
   tab = open_inga()
-  hop(tab, [berries])
+  hop(tab, "H")
   if each(true, false) { tab.press("d") } else { tab.click("Diary") }
   expect tab.is_visible("Your diary")
   press_each(tab, ["left", "right", "1", "t", "escape"])
@@ -23,7 +23,7 @@ test "no key makes a hop while the diary is open, and they all work again once i
 }
 
 test "closing the diary returns to the same part of the review" {
-  tab = open_noon()
+  tab = open_review(worked_morning)
   open_lens(tab, "Neglected holes")
   tab.press("d")
   tab.click("Close the diary")
@@ -64,7 +64,7 @@ fn open_with_entries() -> BrowserTab {
 test "an entry opens the review that its morning had, which later entries don't change" {
   set_time_limit(120s)
   tab = open_quiet_tab()
-  finish(tab, short_morning())
+  finish(tab, short_morning)
   finish(tab, laps_on(:inga, 2))
   expect noon_news(tab) == ["Score 76", "Your best Inga yet."]
   at_noon = tab.texts(css(".noon"))
@@ -84,7 +84,7 @@ test "an entry opens the review that its morning had, which later entries don't 
 }
 
 test "an entry's review and this morning's each keep to their own map" {
-  tab = open_noon()
+  tab = open_review(worked_morning)
   store_entries(tab, [sample_entry(:cedro, 1)])
   open_lens(tab, "Neglected holes")
   tab.press("d")
@@ -103,11 +103,7 @@ test "partway up a tree, its entries are shut, and looking at others changes not
   tab.click("Diary")
   open_entry(tab, "Inga 1")
   tab.click("This tree again")
-  for target in [snail, butterfly, bromeliad] {
-    tab.press_in(target, "enter")
-    wait(1s)
-  }
-
+  hop(tab, "BAG")
   tab.click("Diary")
   expect diary_trees(tab) == ["Inga 2", "Inga 1"]
   expect tab.is_disabled(css(".mornings button", text: "Inga 1"))
@@ -122,11 +118,11 @@ test "partway up a tree, its entries are shut, and looking at others changes not
   tab.click("Close the diary")
   for _ in 0..2 {
     expect tally(tab) == ["6:30", "56"] and tab.is_visible("33 hops to noon")
-    expect tab.is_disabled(bromeliad)
+    expect tab.is_disabled(hole('G'))
     tab.reload()
   }
 
-  press_each(tab, List.filled(33, "left"))
+  circle_until_noon(tab)
   tab.click("Diary")
   expect not tab.is_visible(shut)
   tab.click(css(".mornings tbody tr:nth-of-type(3) button"))
@@ -148,7 +144,7 @@ test "an entry that's opened during the first hop on its tree shuts as she lands
 
 test "another tab's morning shuts nothing in this one" {
   tab = open_with_entries()
-  press_each(open_inga(), ["left"])
+  hop(open_inga(), "<")
   tab.press("d")
   open_entry(tab, "Inga 1")
   expect tab.is_visible(css(".map"))
@@ -259,7 +255,7 @@ test "a focused row's outline is clear of its first and last letters" {
 
 test "the review and the diary's list each stay scrolled to where they were" {
   set_time_limit(120s)
-  tab = open_noon()
+  tab = open_review(worked_morning)
   store_entries(tab, List.filled_by(20, i => sample_entry(:cedro, i + 1)))
   tab.scroll_by(css(".map"), 0.0, 300.0)
   wait(1s)

@@ -1,8 +1,7 @@
 import json
 import test_tabs { BrowserTab, css, open_tab, wait }
 import ../helpers {
-  NoneKept, come_near_noon, finish, laps_on, make_last_hop, noon_news, open_quiet_tab,
-  short_morning, tally,
+  NoneKept, come_near_noon, finish, hop, laps_on, noon_news, open_quiet_tab, short_morning, tally,
 }
 import ../kept_page { KeptPages }
 
@@ -43,7 +42,7 @@ test "an entry that the browser refuses is reported, and the review still opens"
   tab = open_quiet_tab()
   come_near_noon(tab, laps_on(:inga, 1))
   tab.set_storage_full(true)
-  make_last_hop(tab, laps_on(:inga, 1))
+  hop(tab, "D")
   expect tab.is_visible(loss) and tally(tab) == ["12:00", "524"]
   expect noon_news(tab).is_empty() and tab.has_text(css("h3"), "9 premature")
   wait(1m)
@@ -75,7 +74,7 @@ test "only a first climb that beats those before it is the best yet" {
 test "a repeat says which climb it is, and the best total before it" {
   set_time_limit(120s)
   tab = open_quiet_tab()
-  finish(tab, short_morning())
+  finish(tab, short_morning)
   expect noon_news(tab) == ["Score 0"]
   finish(tab, laps_on(:inga, 1))
   expect noon_news(tab) == ["Score 53", "Climb 2 of this tree. Your best before was 83 drops."]
@@ -87,7 +86,7 @@ test "two tabs that finish the same hops each have an entry, and keep it after a
   set_time_limit(120s)
   (first, second) = (open_quiet_tab(), open_quiet_tab())
   for tab in [first, second] { come_near_noon(tab, laps_on(:inga, 1)) }
-  for tab in [first, second] { make_last_hop(tab, laps_on(:inga, 1)) }
+  for tab in [first, second] { hop(tab, "D") }
   for _ in 0..2 {
     expect noon_news(first) == ["Score 53"]
     expect noon_news(second)[1] == "Climb 2 of this tree. Your best before was 524 drops."
@@ -101,7 +100,7 @@ test "the report of a refused entry is hidden by nothing, and doesn't cover the 
   tab = open_quiet_tab()
   come_near_noon(tab, laps_on(:inga, 1))
   tab.set_storage_full(true)
-  make_last_hop(tab, laps_on(:inga, 1))
+  hop(tab, "D")
   for (width, height) in [(320, 480), (568, 320), (1280, 800)] {
     tab.resize(width, height)
     report = tab.bounding_box(css(".notice", showing: loss))

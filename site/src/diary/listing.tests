@@ -1,10 +1,11 @@
 import json
 import test_tabs { css, open_tab, wait }
 import ../helpers {
-  NoneKept, come_near_noon, diary_rows, diary_trees, finish, laps_on, make_last_hop, noon_news,
-  open_entry, open_quiet_tab, short_morning, store_entries,
+  NoneKept, circle_until_noon, come_near_noon, diary_rows, diary_trees, finish, hop, laps_on,
+  noon_news, open_entry, open_quiet_tab, short_morning, store_entries,
 }
 import ../kept_page { KeptPages }
+import ../rules/morning { TreeName }
 import ../rules/samples { sample_entry }
 
 with test_tabs, KeptPages = NoneKept {}
@@ -51,7 +52,7 @@ test "a morning that was finished before there was a diary has its review, and n
 test "the last made is first, and repeats are marked" {
   set_time_limit(120s)
   tab = open_quiet_tab()
-  for morning in [short_morning(), laps_on(:inga, 1), laps_on(:inga, 2)] { finish(tab, morning) }
+  for morning in [short_morning, laps_on(:inga, 1), laps_on(:inga, 2)] { finish(tab, morning) }
   tab.click("Diary")
   expect diary_rows(tab) == [
     "Inga 2 | Mar 1, 2027 | 579 | 76 | 5 | 7 hops",
@@ -65,10 +66,10 @@ test "an open diary shows what another tab adds" {
   (first, second) = (open_quiet_tab(), open_quiet_tab())
   come_near_noon(first, laps_on(:inga, 1))
   come_near_noon(second, laps_on(:inga, 2))
-  make_last_hop(first, laps_on(:inga, 1))
+  hop(first, "D")
   first.click("Diary")
   expect diary_trees(first) == ["Inga 1"]
-  make_last_hop(second, laps_on(:inga, 2))
+  hop(second, "D", tree: TreeName { species: :inga, seed: 2 })
   expect diary_trees(first) == ["Inga 2", "Inga 1"]
 }
 
@@ -127,18 +128,14 @@ test "a refused entry is never listed, and costs neither earlier nor later ones"
   finish(tab, laps_on(:inga, 1))
   come_near_noon(tab, laps_on(:inga, 2))
   tab.set_storage_full(true)
-  make_last_hop(tab, laps_on(:inga, 2))
+  hop(tab, "D", tree: TreeName { species: :inga, seed: 2 })
   tab.press("d")
   expect diary_trees(tab) == ["Inga 1"]
   tab.set_storage_full(false)
   tab.click("Close the diary")
   tab.click("See the noon map")
   tab.click("This tree again")
-  for _ in 0..36 {
-    tab.press("left")
-    wait(1s)
-  }
-
+  circle_until_noon(tab)
   tab.press("d")
   expect diary_trees(tab) == ["Inga 2", "Inga 1"] and tab.count(css(".mornings .badge")) == 0
   expect tab.texts(css(".leaf .notice span"))

@@ -51,7 +51,7 @@ test "the earlier of two equal scores is the best" {
 test "repeats change none of a species' figures" {
   set_time_limit(120s)
   tab = open_quiet_tab()
-  for morning in [short_morning(), laps_on(:inga, 1), laps_on(:inga, 1)] {
+  for morning in [short_morning, laps_on(:inga, 1), laps_on(:inga, 1)] {
     finish(tab, morning)
     tab.click("Diary")
     expect trend(tab, "Inga") == [

@@ -1,8 +1,7 @@
 import test_tabs { css }
-import ../helpers { NoneKept, open_lens, open_noon_after, open_review }
+import ../helpers { NoneKept, open_lens, open_review, whole_morning }
 import ../kept_page { KeptPages }
 import ../rules/morning { Morning, TreeName }
-import ../rules/round { Hop }
 import ../rules/tree { Species }
 
 with test_tabs, KeptPages = NoneKept {}
@@ -17,7 +16,7 @@ test "the baby's figure is under the headline, and the player is told if theirs 
     ("ABCDEFGHABCDEFGHABCDEFGHABCDEFGHABCD", "7 hops", ""),
     ("", "untested", ""),
   )
-  tab = open_noon_after(letters)
+  tab = open_review(whole_morning(letters, circling: '>'))
   open_lens(tab, "Memory")
   expect tab.texts(css("[role=tab] strong"))[2] == figure
   expect tab.texts(css(".notes h3 + p")) == [baby_on_inga + remark]
@@ -25,14 +24,13 @@ test "the baby's figure is under the headline, and the player is told if theirs 
 
 test "the baby's figure is for the tree that was climbed" {
   (species, figure) = each((Species.cedro, "5 hops"), (Species.kapok, "8 hops"))
-  hops = List.filled(species.hops, Hop.circle_right)
-  tab = open_review(Morning { tree: TreeName { species, seed: 1 }, hops })
+  tab = open_review(whole_morning("", circling: '>', tree: TreeName { species, seed: 1 }))
   open_lens(tab, "Memory")
   expect tab.is_visible("The baby, who remembers nothing, gets {figure} on this tree by luck.")
 }
 
 test "the key says what each kind of ray means, beside a sample that's drawn as the map's are" {
-  tab = open_noon_after(each("", "BCDFDED"))
+  tab = open_review(whole_morning(each("", "BCDFDED"), circling: '>'))
   open_lens(tab, "Memory")
   expect tab.texts(css(".key p")) == [
     "Each ray is one hop for which a visit to that hole stayed with you.",

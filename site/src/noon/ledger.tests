@@ -1,5 +1,5 @@
 import test_tabs { BrowserTab, css }
-import ../helpers { NoneKept, open_noon, open_review }
+import ../helpers { NoneKept, open_review, worked_morning }
 import ../kept_page { KeptPages }
 import ../rules/morning { Morning, TreeName }
 import ../rules/rivals
@@ -8,7 +8,7 @@ import ../rules/tree { grow }
 with test_tabs, KeptPages = NoneKept {}
 
 test "the table gives each hole's figures, and can be sorted" {
-  tab = open_noon()
+  tab = open_review(worked_morning)
   expect tab.texts(css("tbody tr > *"))[..5] == ["A, below the butterfly", "1", "25", "27", "5"]
   tab.click("Spilled")
   tab.click("Spilled")
@@ -17,7 +17,7 @@ test "the table gives each hole's figures, and can be sorted" {
 
 // B has 9 drops at dawn and 16 at hop 7. It's full again at hop 30, and spills for the last 6.
 test "a hole's chart rises, drops at a drink, and marks the spill" {
-  tab = open_noon()
+  tab = open_review(worked_morning)
   chart = "[aria-label='Sap in hole B']"
   expect tab.count(css("{chart} .filling")) == 2
   expect tab.count(css("{chart} [d='M0 0V9L7.00 16H7V0z']")) == 1
@@ -52,7 +52,7 @@ test "from 320 pixels up, every hole's figures and whole chart are within the sc
 
 test "the holes can still be sorted on a phone" {
   set_time_limit(120s)
-  tab = open_noon()
+  tab = open_review(worked_morning)
   tab.resize(320, 800)
   tab.type("Sort by", "-spilled")
   expect tab.texts(css("tbody tr > *"))[..5] == ["H, below the berries", "7", "20", "88", "164"]

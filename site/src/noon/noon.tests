@@ -1,11 +1,10 @@
 import test_tabs { css }
 import ../helpers {
-  NoneKept, butterfly, hop, open_inga, open_lens, open_noon, open_review, play_until_noon, remark,
-  tally,
+  NoneKept, circle_until_noon, hole, hop, open_inga, open_lens, open_review, remark, route_of,
+  tally, whole_morning, worked_morning,
 }
 import ../kept_page { KeptPages }
 import ../rules/morning { Morning, TreeName }
-import ../rules/round { Hop }
 import ../rules/tree { grow }
 
 with test_tabs, KeptPages = NoneKept {}
@@ -14,16 +13,16 @@ test "at noon the last drink stays in view, and there are no more hops" {
   set_time_limit(120s)
   tab = open_inga()
   expect not tab.is_visible("See the noon map") and tab.is_visible("Circle left")
-  play_until_noon(tab)
+  hop(tab, route_of(worked_morning.hops), by: :click)
   expect tally(tab) == ["12:00", "187"] and remark(tab)[0] == "Round to the snail"
-  expect tab.is_disabled(butterfly) and not tab.is_visible("Circle left")
+  expect tab.is_disabled(hole('A')) and not tab.is_visible("Circle left")
   expect tab.is_focused("See the noon map")
   tab.press("enter")
   expect tab.is_visible("1 premature, 2 excused")
 }
 
 test "the player's total is set between the rivals'" {
-  tab = open_noon()
+  tab = open_review(worked_morning)
   tree = grow(:inga, 1)
   totals = [rivals.baby_total(tree), 187, rivals.grandmother(tree).drunk()]
   expect tab.texts(css(".amount")) == totals.map(total => "{total} drops")
@@ -32,7 +31,7 @@ test "the player's total is set between the rivals'" {
 }
 
 test "wasted returns are listed and mapped, and only the informed ones are premature" {
-  tab = open_noon()
+  tab = open_review(worked_morning)
   expect tab.is_visible("1 premature, 2 excused")
   expect tab.texts(css(".finding b")) == ["A", "A", "G"]
   expect tab.texts(css(".finding span")) == [
@@ -50,7 +49,7 @@ test "wasted returns are listed and mapped, and only the informed ones are prema
 
 // G spills 14, 2 and then 25 * 5 - 23. H spills 14, 1, 1 and then 24 * 7 - 20.
 test "neglected holes are listed with the worst first, and every spill is mapped" {
-  tab = open_noon()
+  tab = open_review(worked_morning)
   open_lens(tab, "Neglected holes")
   expect tab.is_visible("494 drops ran down the bark")
   expect tab.texts(css(".finding b")) == ["H", "G", "E", "D", "C", "F"]
@@ -66,7 +65,7 @@ test "neglected holes are listed with the worst first, and every spill is mapped
 // A slips at an age of 3, and its next visit is last passed by at 12. B's rate is never learned,
 // and G's last visit is only passed by while it holds the most in reach.
 test "memory is mapped for each hole, and charted for the morning" {
-  tab = open_noon()
+  tab = open_review(worked_morning)
   open_lens(tab, "Memory")
   expect tab.is_visible("A visit stayed with you for about 2 hops")
   expect tab.is_visible("2 visits were put to the test, and 1 slipped.")
@@ -77,9 +76,7 @@ test "memory is mapped for each hole, and charted for the morning" {
 }
 
 test "a visit that never slipped lasted at least until its hole was half full" {
-  drinks: List<Hop> = [:to_hole(0), :to_hole(7), :to_hole(0)]
-  hops = drinks + List.filled(33, Hop.circle_left)
-  tab = open_review(Morning { tree: TreeName { species: :inga, seed: 1 }, hops })
+  tab = open_review(whole_morning("AHA"))
   open_lens(tab, "Memory")
   expect tab.is_visible("A visit stayed with you for at least 12 hops")
   expect tab.is_visible("1 visit was put to the test, and 0 slipped.")
@@ -88,13 +85,13 @@ test "a visit that never slipped lasted at least until its hole was half full" {
 }
 
 test "the tabs sum up the morning" {
-  expect open_noon().texts(css("[role=tab] strong"))[..3] == ["3", "6", "2 hops"]
+  expect open_review(worked_morning).texts(css("[role=tab] strong"))[..3] == ["3", "6", "2 hops"]
 }
 
 test "a morning without a single drink still has a review" {
   set_time_limit(120s)
   tab = open_inga()
-  for _ in 0..36 { hop(tab, ["Circle right"]) }
+  circle_until_noon(tab, circling: '>')
   tab.click("See the noon map")
   expect tab.is_visible("You never came back too soon.")
   open_lens(tab, "Neglected holes")

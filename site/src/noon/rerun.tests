@@ -1,11 +1,11 @@
 import test_tabs { BrowserTab, css, wait }
-import ../helpers { NoneKept, open_lens, open_noon }
+import ../helpers { NoneKept, open_lens, open_review, worked_morning }
 import ../kept_page { KeptPages }
 
 with test_tabs, KeptPages = NoneKept {}
 
 fn open_replay() -> BrowserTab {
-  tab = open_noon()
+  tab = open_review(worked_morning)
   open_lens(tab, "Replay")
   tab
 }

@@ -1,6 +1,6 @@
 import test_tabs { BrowserTab, css, open_blank_tab }
 import ../helpers {
-  NoneKept, berries, bromeliad, butterfly, hop, open_lens, open_noon_after, snail,
+  NoneKept, circle_until_noon, hop, laps_on, open_lens, open_review, whole_morning,
 }
 import ../kept_page { KeptPages }
 
@@ -16,7 +16,12 @@ fn expect_memory(tab: BrowserTab, figure: Str, tests: Str) {
 // At the last drink A held 5, B 6 and G 10. The second time, the morning is loaded just as the
 // page saved it while such a return was still called premature.
 test "the best drink in reach is counted, listed and drawn as excused, and isn't a slip" {
-  tab = if each(true, false) { open_noon_after("BAGFGHG") } else { open_saved_earlier() }
+  tab = if each(true, false) {
+    open_review(whole_morning("BAGFGHG", circling: '>'))
+  } else {
+    open_saved_earlier()
+  }
+
   expect tab.is_visible("0 premature, 2 excused")
   expect tab.texts(css(".finding b")) == ["G", "G"]
   expect findings(tab) == [
@@ -44,7 +49,7 @@ fn open_saved_earlier() -> BrowserTab {
 
 // At the last drink B, D and E each held 6.
 test "a tie lets her off" {
-  tab = open_noon_after("BCEDECE")
+  tab = open_review(whole_morning("BCEDECE", circling: '>'))
   expect tab.is_visible("0 premature, 3 excused")
   expect findings(tab)[2]
     == "Excused at 7:10: 6 of 22 drops after 2 hops. Nothing in reach held more."
@@ -53,14 +58,14 @@ test "a tie lets her off" {
 
 // At the last drink C held 5 and D 4.
 test "one more drop in reach makes a return premature, and a slip" {
-  tab = open_noon_after("BCDFDED")
+  tab = open_review(whole_morning("BCDFDED", circling: '>'))
   expect findings(tab)[0]
     == "Premature at 7:10: 4 of 23 drops after 2 hops. You saw its rate at 6:50."
   expect_memory(tab, "1 hop", "2 visits were put to the test, and 1 slipped.")
 }
 
 test "going round and round makes every kind of wasted return" {
-  tab = open_noon_after("ABCDEFGH".repeat(4) + "ABCD")
+  tab = open_review(laps_on(:inga, 1))
   expect tab.texts(css(".amount"))[..2] == ["427 drops", "524 drops"]
   expect tab.is_visible("9 premature, 6 excused")
   expect findings(tab).count(line => line.ends_with("Nothing in reach held more.")) == 2
@@ -70,7 +75,7 @@ test "going round and round makes every kind of wasted return" {
 // G held the most in reach too, but that reason isn't given.
 test "each morning is judged by itself, even on a tree whose map was seen before" {
   set_time_limit(120s)
-  tab = open_noon_after("BAGHG")
+  tab = open_review(whole_morning("BAGHG", circling: '>'))
   expect findings(tab) == [
     "Excused at 6:50: 10 of 23 drops after 2 hops. No earlier visit on this map had shown you its rate.",
   ]
@@ -78,8 +83,8 @@ test "each morning is judged by itself, even on a tree whose map was seen before
   tab.set_frame_rate(8)
   tab.store(:local, "sound", "false")
   tab.click("This tree again")
-  hop(tab, [snail, butterfly, bromeliad, berries, bromeliad])
-  for _ in 5..36 { hop(tab, ["Circle right"]) }
+  hop(tab, "BAGHG")
+  circle_until_noon(tab, circling: '>')
   tab.click("See the noon map")
 
   // The first morning was loaded already finished, so only the second is entered and has a score.
