@@ -1,16 +1,9 @@
 import test_tabs { BrowserTab, css, open_tab, wait }
 import ./helpers {
-  NoneKept, hole, hop, open_inga, open_review, open_tree, remark, tally, worked_morning,
+  NoneKept, hole, hop, open_inga, open_review, open_tree, press_each, remark, tally, worked_morning,
 }
 
 with test_tabs, KeptPages = NoneKept {}
-
-fn press_each(tab: BrowserTab, names: [Str]) {
-  for name in names {
-    tab.press(name)
-    wait(1s)
-  }
-}
 
 test "the number keys count the holes from the left, and the arrows circle" {
   tab = open_inga()

@@ -2,20 +2,14 @@ import json
 import random
 import test_tabs { BrowserTab, css, open_blank_tab, open_tab, wait }
 import ./helpers {
-  NoneKept, hole, hop, hops_of, inga_1, open_inga, open_review, open_tree, remark, route_of, tally,
-  worked_morning,
+  NoneKept, choose_tree, climb, hole, hop, hops_of, inga_1, open_inga, open_review, open_saved,
+  open_tree, press_each, remark, route_of, tally, worked_morning,
 }
 import ./narration { time_of_day }
 import ./rules/samples { wandering }
 import ./rules/tree { Species }
 
 with test_tabs, KeptPages = NoneKept {}
-
-fn choose(tab: BrowserTab, species: Str, number: Str) {
-  tab.click("Inga 1: choose a tree")
-  tab.click(css(".kind strong", text: species))
-  tab.type("Tree number", number)
-}
 
 test "a morning survives a reload" {
   tab = open_inga()
@@ -97,8 +91,7 @@ test "whatever three tabs do, a reload takes back no hop, and a new tab has the 
       8 => {
         chosen = TreeName { species: :inga, seed: 1 + rng.below(2) }
         last_played = Morning { tree: chosen, id: "step {step}" }
-        tabs[i].press("t")
-        tabs[i].type("Tree number", "{last_played.tree.seed}")
+        choose_tree(tabs[i], "Inga", "{chosen.seed}")
         tabs[i].press("enter")
         started[i] = last_played
         mornings[i] = last_played
@@ -131,8 +124,7 @@ test "an old link still opens its tree" {
     ("kapok-42", "30 of 37 drops"),
   )
   tab = open_tree(code)
-  tab.press("1")
-  wait(1s)
+  press_each(tab, ["1"])
   expect remark(tab)[0] == first_drink
 }
 
@@ -143,9 +135,7 @@ test "an old saved morning still comes to the same total" {
     (`{"species":"kapok","seed":42}`, "6:30", 22 + 30 + 23),
   )
   made = `[{"to_hole":1},"circle_right",{"to_hole":4},"circle_left",{"to_hole":2}]`
-  tab = open_blank_tab()
-  tab.store(:local, "morning", `{"tree":` + tree_name + `,"hops":` + made + `}`)
-  tab.visit("/")
+  tab = open_saved(`{"tree":` + tree_name + `,"hops":` + made + `}`)
   expect tally(tab) == [time, "{drunk}"]
 }
 
@@ -167,8 +157,7 @@ test "a saved morning with an impossible hop carries on from just before it" {
 test "choosing a tree in the middle of a hop starts it from dawn, and outlasts the first link" {
   tab = open_inga()
   tab.click("Circle left")
-  choose(tab, "Kapok", "42")
-  tab.click("Climb it")
+  climb(tab, "Kapok", "42")
   wait(2s)
   expect tab.is_visible("60 hops to noon") and tab.count(css(".hole")) == 8
   tab.reload()
@@ -176,9 +165,8 @@ test "choosing a tree in the middle of a hop starts it from dawn, and outlasts t
 }
 
 test "a bad number can't be climbed, and canceling keeps the morning" {
-  tab = open_inga()
-  hop(tab, "H")
-  choose(tab, "Cedro", each("", "0", "100000", "oak"))
+  tab = open_inga(route: "H")
+  choose_tree(tab, "Cedro", each("", "0", "100000", "oak"))
   expect tab.is_disabled("Climb it")
     and tab.is_visible("This ends the morning that you're playing.")
   tab.click("Cancel")
@@ -194,8 +182,7 @@ test "a first visit is on today's tree" {
 }
 
 test "a link to another tree asks before it ends a morning" {
-  tab = open_inga()
-  hop(tab, "H")
+  tab = open_inga(route: "H")
   tab.visit("/?tree=cedro-7")
   tab.click("Stay here")
   expect tally(tab) == ["6:10", "20"]
@@ -205,8 +192,7 @@ test "a link to another tree asks before it ends a morning" {
 }
 
 test "a link to the same tree, or to none, leaves the morning alone" {
-  tab = open_inga()
-  hop(tab, "H")
+  tab = open_inga(route: "H")
   tab.visit("/?tree=inga-1")
   expect tally(tab) == ["6:10", "20"] and not tab.is_visible("Stay here")
   tab.visit("/?tree=oak-1")
@@ -224,24 +210,23 @@ test "a link asks before it ends a morning whose noon map hasn't been seen" {
   expect tab.is_visible("1 premature, 2 excused")
 }
 
-// Saves a morning that stops at or next to dawn or noon. Returns its tree, and its number of hops.
-fn store_some_morning(tab: BrowserTab) -> (TreeName, Int) {
+// A morning that stops at or next to dawn or noon.
+fn some_morning() -> Morning {
   played = TreeName { species: each(Species.inga, :cedro, :kapok), seed: 7 }
   noon = played.species.hops
   var rng = random.new(played.seed)
   made = wandering(grow(played.species, played.seed), rng.bytes(each(0, 1, noon - 1, noon))).hops
-  tab.store(:local, "morning", json.encode(Morning { tree: played, hops: made }))
-  (played, made.size)
+  Morning { tree: played, hops: made }
 }
 
 test "no link takes away a hop unless the player agrees" {
   set_time_limit(120s)
-  tab = open_blank_tab()
-  (played, made) = store_some_morning(tab)
+  saved = some_morning()
+  (played, made) = (saved.tree, saved.hops.size)
   next_species = Species.all[(Int(played.species) + 1) % 3]
   linked =
     each(played, TreeName { ..played, seed: 8 }, TreeName { ..played, species: next_species })
-  tab.visit("/?tree={linked.code()}")
+  tab = open_saved(json.encode(saved), address: "/?tree={linked.code()}")
   was_asked = tab.is_visible("Stay here")
   expect was_asked == (made > 0 and (linked != played or made == played.species.hops))
 
@@ -258,11 +243,10 @@ test "no link takes away a hop unless the player agrees" {
 
 test "the chooser warns from the first hop until the noon map is open" {
   set_time_limit(120s)
-  tab = open_blank_tab()
-  (played, made) = store_some_morning(tab)
-  tab.visit("/")
+  saved = some_morning()
+  tab = open_saved(json.encode(saved))
   tab.press("t")
-  expect tab.is_visible(css(".warning")) == (made > 0)
+  expect tab.is_visible(css(".warning")) == (saved.hops.size > 0)
 }
 
 test "the chooser doesn't warn someone who's looking at the noon map" {

@@ -23,34 +23,6 @@ import ./rules/tree { Seed, Species, grow }
 
 pub const inga_1 = TreeName { species: :inga, seed: 1 }
 
-// A morning that was worked out by hand.
-//
-//     hop    1   2   3   4   5   6   7   8   9   10  11  12
-//     hole   A   H   A   G   H   A   B   H   G   H   G   H
-//     drops  22  20  2   23  20  3   16  20  23  14  10  14
-pub const worked_morning = whole_morning("AHAGHABHGHGH")
-
-pub const short_morning = whole_morning("BCDFDED", circling: '>')
-
-// A page test's Back always loads the page. test/back-button.mjs tries the ones that are kept.
-pub data NoneKept {}
-
-pub NoneKept is KeptPages {
-  fn listen(self) {}
-  fn discard_all(self) {}
-}
-
-pub fn open_inga() -> BrowserTab { open_tree("inga-1") }
-
-pub fn open_tree(code: Str) -> BrowserTab {
-  tab = open_tab("/?tree={code}")
-  tab.set_frame_rate(8)
-
-  // Sound needs a real browser, which is much slower than the simulated one.
-  tab.store(:local, "sound", "false")
-  tab
-}
-
 pub fn hops_of(route: Str) -> List<Hop> {
   route.bytes.map(sign => match sign {
     '<' => Hop.circle_left
@@ -73,6 +45,62 @@ pub fn route_of(hops: [Hop]) -> Text {
 pub fn whole_morning(route: Str, circling: u8 = '<', tree: TreeName = inga_1) -> Morning {
   rest = "{Char(circling)}".repeat(tree.species.hops - route.size)
   Morning { tree, hops: hops_of(route + rest) }
+}
+
+pub fn laps_on(species: Species, seed: Seed) -> Morning {
+  Morning { tree: TreeName { species, seed }, hops: laps(species) }
+}
+
+// A morning that was worked out by hand.
+//
+//     hop    1   2   3   4   5   6   7   8   9   10  11  12
+//     hole   A   H   A   G   H   A   B   H   G   H   G   H
+//     drops  22  20  2   23  20  3   16  20  23  14  10  14
+pub const worked_morning = whole_morning("AHAGHABHGHGH")
+
+pub const short_morning = whole_morning("BCDFDED", circling: '>')
+
+// A page test's Back always loads the page. test/back-button.mjs tries the ones that are kept.
+pub data NoneKept {}
+
+pub NoneKept is KeptPages {
+  fn listen(self) {}
+  fn discard_all(self) {}
+}
+
+// Sound needs a real browser, which is much slower than the simulated one.
+pub fn open_quiet_tab() -> BrowserTab {
+  tab = open_blank_tab()
+  tab.set_frame_rate(8)
+  tab.store(:local, "sound", "false")
+  tab
+}
+
+pub fn open_tree(code: Str) -> BrowserTab {
+  tab = open_quiet_tab()
+  tab.visit("/?tree={code}")
+  tab
+}
+
+// Opens Inga 1, and follows the route.
+pub fn open_inga(route: Str = "") -> BrowserTab {
+  tab = open_tree("inga-1")
+  hop(tab, route)
+  tab
+}
+
+// Loads the page with this saved as the latest morning, which is far quicker than playing it.
+pub fn open_saved(saved: Str, address: Str = "/") -> BrowserTab {
+  tab = open_quiet_tab()
+  tab.store(:local, "morning", saved)
+  tab.visit(address)
+  tab
+}
+
+pub fn open_review(finished: Morning) -> BrowserTab {
+  tab = open_saved(json.encode(finished))
+  tab.click("See the noon map")
+  tab
 }
 
 // The label of the hole with this letter.
@@ -102,32 +130,6 @@ pub fn circle_until_noon(tab: BrowserTab, circling: u8 = '<') {
   hop(tab, "{Char(circling)}".repeat(left))
 }
 
-// The time of day, and the drops drunk.
-pub fn tally(tab: BrowserTab) -> List<Text> { tab.texts(css(".tally strong")) }
-
-pub fn remark(tab: BrowserTab) -> List<Text> { tab.texts(css(".remark > *")) }
-
-pub fn open_review(finished: Morning) -> BrowserTab {
-  tab = open_blank_tab()
-  tab.store(:local, "morning", json.encode(finished))
-  tab.visit("/")
-  tab.click("See the noon map")
-  tab
-}
-
-pub fn open_lens(tab: BrowserTab, title: Str) { tab.click(css("[role=tab] span", text: title)) }
-
-pub fn laps_on(species: Species, seed: Seed) -> Morning {
-  Morning { tree: TreeName { species, seed }, hops: laps(species) }
-}
-
-pub fn open_quiet_tab() -> BrowserTab {
-  tab = open_blank_tab()
-  tab.set_frame_rate(8)
-  tab.store(:local, "sound", "false")
-  tab
-}
-
 // Loads the tab with all but the last hop of this morning.
 pub fn come_near_noon(tab: BrowserTab, finished: Morning) {
   nearly = json.encode(Morning { ..finished, hops: finished.hops[..finished.hops.size - 1] })
@@ -140,6 +142,32 @@ pub fn finish(tab: BrowserTab, finished: Morning) {
   come_near_noon(tab, finished)
   hop(tab, route_of(finished.hops[finished.hops.size - 1..]), tree: finished.tree)
 }
+
+pub fn press_each(tab: BrowserTab, keys: [Str]) {
+  for key in keys {
+    tab.press(key)
+    wait(1s)
+  }
+}
+
+// Opens the chooser and fills it in.
+pub fn choose_tree(tab: BrowserTab, species: Str, number: Str) {
+  tab.press("t")
+  tab.click(css(".kind strong", text: species))
+  tab.type("Tree number", number)
+}
+
+pub fn climb(tab: BrowserTab, species: Str, number: Str) {
+  choose_tree(tab, species, number)
+  tab.click("Climb it")
+}
+
+// The time of day, and the drops drunk.
+pub fn tally(tab: BrowserTab) -> List<Text> { tab.texts(css(".tally strong")) }
+
+pub fn remark(tab: BrowserTab) -> List<Text> { tab.texts(css(".remark > *")) }
+
+pub fn open_lens(tab: BrowserTab, title: Str) { tab.click(css("[role=tab] span", text: title)) }
 
 // Opens the noon map, and returns its score and what it says of the diary's earlier entries.
 pub fn noon_news(tab: BrowserTab) -> List<Text> {
@@ -159,7 +187,7 @@ pub fn diary_rows(tab: BrowserTab) -> List<Text> {
   tab.texts(css(".mornings tbody tr > *")).chunks(6).map(cells => cells.join(" | "))
 }
 
+pub fn diary_trees(tab: BrowserTab) -> List<Text> { tab.texts(css(".mornings strong")) }
+
 // Opens the review of the only entry for this tree.
 pub fn open_entry(tab: BrowserTab, tree: Str) { tab.click(css(".mornings button", text: tree)) }
-
-pub fn diary_trees(tab: BrowserTab) -> List<Text> { tab.texts(css(".mornings strong")) }

@@ -1,7 +1,7 @@
 import test_tabs { BrowserTab, css, wait }
 import ./helpers {
-  NoneKept, circle_until_noon, come_near_noon, hole, hop, laps_on, open_inga, open_quiet_tab,
-  open_review, remark, tally,
+  NoneKept, circle_until_noon, climb, come_near_noon, hole, hop, laps_on, open_inga, open_quiet_tab,
+  open_review, press_each, remark, tally,
 }
 import ./kept_page { KeptPages }
 import ./rules/morning { Morning }
@@ -22,13 +22,6 @@ fn finish_unsaved(tab: BrowserTab) {
   come_near_noon(tab, laps_on(:inga, 1))
   tab.set_storage_full(true)
   hop(tab, "D")
-}
-
-fn start(tab: BrowserTab, species: Str, number: Str) {
-  tab.press("t")
-  tab.click(css(".kind strong", text: species))
-  tab.type("Tree number", number)
-  tab.click("Climb it")
 }
 
 test "on a phone that can't save, she can read the rate and press everything" {
@@ -58,7 +51,7 @@ test "the report of a refused entry names its tree, and leaves the next morning 
   tab = open_phone()
   finish_unsaved(tab)
   expect tab.is_visible(lost_inga)
-  start(tab, "Cedro", "7")
+  climb(tab, "Cedro", "7")
   hop(tab, "<")
   expect tab.is_visible(lost_inga) and tally(tab) == ["6:08", "0"]
   expect not tab.bounding_box(css("[role=alert]", showing: lost_inga))
@@ -71,14 +64,13 @@ test "each notice stays until it's dismissed, and the keys then still work" {
   set_time_limit(120s)
   tab = open_phone()
   finish_unsaved(tab)
-  start(tab, "Cedro", "7")
+  climb(tab, "Cedro", "7")
   wait(1m)
   expect tab.texts(css(".notice span")) == [unsaved, lost_inga]
   tab.tap(css(".notice + .notice button"))
   expect tab.texts(css(".notice span")) == [unsaved]
   tab.tap("Dismiss")
-  tab.press("left")
-  wait(1s)
+  press_each(tab, ["left"])
   expect tally(tab)[0] == "6:08" and tab.count(css(".notice")) == 0
 }
 
@@ -101,7 +93,7 @@ test "a failure to save is reported until saving works, and again if it then fai
 test "an entry that's found to be missing is reported in sight, under its own tree's name" {
   set_time_limit(120s)
   tab = open_review(Morning { ..laps_on(:inga, 1), entry_id: "missing" })
-  if each(true, false) { tab.scroll_by(css(".map"), 0.0, 600.0) } else { start(tab, "Cedro", "7") }
+  if each(true, false) { tab.scroll_by(css(".map"), 0.0, 600.0) } else { climb(tab, "Cedro", "7") }
   wait(3s)
   expect tab.texts(css(".notice span")) == [lost_inga] and tab.bounding_box(css(".notice")).y > -1.0
 }
@@ -136,7 +128,7 @@ test "on any screen, at any point in a morning, the notices about saving cover n
   tab.press_in("This tree again", "enter")
   circle_until_noon(tab)
   wait(3s)
-  start(tab, "Kapok", "42")
+  climb(tab, "Kapok", "42")
   expect_clear(tab, 3, game)
   hop(tab, "<")
   expect_clear(tab, 3, game)

@@ -1,8 +1,9 @@
 import random
 import test_tabs { BrowserTab, css, open_tab, wait }
 import ./helpers {
-  NoneKept, circle_until_noon, come_near_noon, diary_rows, hole, hop, hops_of, laps_on, open_entry,
-  open_inga, open_lens, open_quiet_tab, open_tree, remark, route_of, tally,
+  NoneKept, circle_until_noon, climb, come_near_noon, diary_rows, hole, hop, hops_of, laps_on,
+  open_entry, open_inga, open_lens, open_quiet_tab, open_saved, open_tree, press_each, remark,
+  route_of, tally,
 }
 import ./kept_page { KeptPages }
 import ./rules/morning { Morning }
@@ -14,12 +15,6 @@ with test_tabs, KeptPages = NoneKept {}
 
 const button = "Take back"
 const taken_back: List<Text> = ["Hop taken back.", "That was your one for this morning."]
-
-fn open_after(letters: Str) -> BrowserTab {
-  tab = open_inga()
-  hop(tab, letters)
-  tab
-}
 
 fn in_reach(tab: BrowserTab) -> List<u8> {
   "ABCDEFGH".bytes.filter(letter => tab.is_visible(hole(letter)) and tab.is_enabled(hole(letter)))
@@ -33,7 +28,7 @@ fn expect_nothing_to_take_back(tab: BrowserTab) {
 
 test "the button or U takes back the latest hop, once" {
   set_time_limit(120s)
-  tab = open_after("BAG")
+  tab = open_inga(route: "BAG")
   expect tally(tab) == ["6:30", "56"]
   if each(true, false) { tab.click(button) } else { tab.press("u") }
   expect tally(tab) == ["6:20", "33"] and tab.is_visible("34 hops to noon")
@@ -47,7 +42,7 @@ test "the button or U takes back the latest hop, once" {
 }
 
 test "the sap goes back too" {
-  tab = open_after("BC")
+  tab = open_inga(route: "BC")
   expect tally(tab) == ["6:20", "19"]
   tab.click(button)
   hop(tab, "A")
@@ -58,7 +53,7 @@ test "the sap goes back too" {
 }
 
 test "the hole that she drank from is as if she had never come" {
-  tab = open_after("BC")
+  tab = open_inga(route: "BC")
   tab.click(button)
   hop(tab, "C")
   expect remark(tab) == ["9 of 20 drops", "A first taste. Come back to learn how fast it refills."]
@@ -79,7 +74,7 @@ test "there's nothing to take back at dawn, and taking back the first hop spends
 }
 
 test "it stays taken back after a reload and in a new tab, but a new morning has its own" {
-  first = open_after("BAG")
+  first = open_inga(route: "BAG")
   first.click(button)
   first.reload()
   second = open_tab("/")
@@ -89,16 +84,14 @@ test "it stays taken back after a reload and in a new tab, but a new morning has
   }
 
   afresh = each(first, second)
-  afresh.press("t")
-  afresh.type("Tree number", "1")
-  afresh.click("Climb it")
+  climb(afresh, "Inga", "1")
   hop(afresh, "B")
   afresh.click(button)
   expect tally(afresh) == ["6:00", "0"] and remark(afresh) == taken_back
 }
 
 test "a tab that took a hop back doesn't get it again from one that played on" {
-  first = open_after("BAG")
+  first = open_inga(route: "BAG")
   second = open_tab("/")
   first.press("u")
   hop(second, "H")
@@ -109,7 +102,7 @@ test "a tab that took a hop back doesn't get it again from one that played on" {
 }
 
 test "a hop that's taken back in one tab isn't taken from another that has it" {
-  first = open_after("BAG")
+  first = open_inga(route: "BAG")
   second = open_tab("/")
   first.press("u")
   second.reload()
@@ -117,7 +110,7 @@ test "a hop that's taken back in one tab isn't taken from another that has it" {
 }
 
 test "a reloaded tab follows another that went on from its hops and took one back" {
-  first = open_after("BA")
+  first = open_inga(route: "BA")
   second = open_tab("/")
   hop(second, "G")
   second.press("u")
@@ -154,7 +147,7 @@ test "two tabs that began before any hop share a morning just if one took up the
 }
 
 test "it's spent if a new tab took up that very morning, and took a hop back" {
-  first = open_after("A")
+  first = open_inga(route: "A")
   second = open_tab("/")
   hop(second, "B")
   second.press("u")
@@ -164,7 +157,7 @@ test "it's spent if a new tab took up that very morning, and took a hop back" {
 }
 
 test "a morning whose only hop was taken back outlasts another tab's, and a link to its tree" {
-  first = open_after("A")
+  first = open_inga(route: "A")
   first.press("u")
   second = open_tab("/")
   _ = open_tree(each("inga-2", "cedro-7"))
@@ -181,7 +174,7 @@ test "a morning whose only hop was taken back outlasts another tab's, and a link
 
 test "the diary and the replay have just the hops that stand" {
   set_time_limit(120s)
-  tab = open_after("ABCDEFGHAB")
+  tab = open_inga(route: "ABCDEFGHAB")
   hop(tab, "<")
   tab.click(button)
   expect tab.is_disabled(hole('B')) and tally(tab)[0] == "7:40"
@@ -199,7 +192,7 @@ test "the diary and the replay have just the hops that stand" {
 
 test "a rate that only the hop taken back showed is excused, in words that are true" {
   set_time_limit(120s)
-  tab = open_after("BAB")
+  tab = open_inga(route: "BAB")
   expect remark(tab)[1] == "That took 2 hops, so it gains 1 drop a hop."
   tab.press("u")
   hop(tab, "HB")
@@ -277,7 +270,7 @@ fn expect_excused_at_b(tab: BrowserTab) {
 }
 
 test "U does nothing, and isn't spent, while the diary, the help or the chooser is open" {
-  tab = open_after("B")
+  tab = open_inga(route: "B")
   tab.press(each("d", "?", "t"))
   tab.press("u")
   expect tab.count(css("dialog")) == 1
@@ -289,7 +282,7 @@ test "U does nothing, and isn't spent, while the diary, the help or the chooser 
 
 test "it does nothing, and isn't spent, while she's in the air" {
   set_time_limit(120s)
-  tab = open_after("B")
+  tab = open_inga(route: "B")
   tab.set_reduced_motion(each(false, true))
   tab.press_in(hole('A'), "enter")
   wait(each(0ms, 200ms))
@@ -332,9 +325,7 @@ test "the last hop but one of the longest morning can be taken back, and it's en
 // The second has a hop that can't be made, so its latest is the one before that.
 test "a morning that was saved before there was a button has its own hop to take back" {
   made = `{"to_hole":1},{"to_hole":0},{"to_hole":6}` + each("", `,{"to_hole":99}`)
-  tab = open_quiet_tab()
-  tab.store(:local, "morning", `{"tree":{"species":"inga","seed":1},"hops":[` + made + "]}")
-  tab.visit("/")
+  tab = open_saved(`{"tree":{"species":"inga","seed":1},"hops":[` + made + "]}")
   expect tally(tab) == ["6:30", "56"]
   tab.click(button)
   expect tally(tab) == ["6:20", "33"]
@@ -342,13 +333,12 @@ test "a morning that was saved before there was a button has its own hop to take
 
 test "the keys still work once the button that had the focus is disabled" {
   set_time_limit(120s)
-  tab = open_after("B")
+  tab = open_inga(route: "B")
 
   // Asking for a box moves the test to Chromium, whose handling of the focus is what matters.
   _ = tab.bounding_box(button)
   tab.press_in(button, "enter")
-  tab.press("left")
-  wait(1s)
+  press_each(tab, ["left"])
   expect remark(tab)[0] == "Round to the bromeliad"
 }
 

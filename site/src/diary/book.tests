@@ -2,8 +2,8 @@ import json
 import test_tabs { BrowserTab, css, in_row, wait }
 import ../helpers {
   NoneKept, circle_until_noon, diary_trees, finish, hole, hop, laps_on, noon_news, open_entry,
-  open_inga, open_lens, open_quiet_tab, open_review, open_tree, short_morning, store_entries, tally,
-  worked_morning,
+  open_inga, open_lens, open_quiet_tab, open_review, open_tree, press_each, short_morning,
+  store_entries, tally, worked_morning,
 }
 import ../kept_page { KeptPages }
 import ../rules/morning { Morning }
@@ -12,8 +12,7 @@ import ../rules/samples { sample_entry }
 with test_tabs, KeptPages = NoneKept {}
 
 test "no key makes a hop while the diary is open, and they all work again once it's closed" {
-  tab = open_inga()
-  hop(tab, "H")
+  tab = open_inga(route: "H")
   if each(true, false) { tab.press("d") } else { tab.click("Diary") }
   expect tab.is_visible("Your diary")
   press_each(tab, ["left", "right", "1", "t", "escape"])
@@ -46,13 +45,6 @@ test "the help mentions the diary and its key" {
 }
 
 const shut = "Finish your morning on this tree first."
-
-fn press_each(tab: BrowserTab, keys: [Str]) {
-  for key in keys {
-    tab.press(key)
-    wait(1s)
-  }
-}
 
 // The tab is at dawn on Inga 1, and the diary has laps on Inga 1 and Cedro 1.
 fn open_with_entries() -> BrowserTab {
@@ -144,7 +136,7 @@ test "an entry that's opened during the first hop on its tree shuts as she lands
 
 test "another tab's morning shuts nothing in this one" {
   tab = open_with_entries()
-  hop(open_inga(), "<")
+  _ = open_inga(route: "<")
   tab.press("d")
   open_entry(tab, "Inga 1")
   expect tab.is_visible(css(".map"))

@@ -2,7 +2,7 @@ import json
 import test_tabs { css, open_tab, wait }
 import ../helpers {
   NoneKept, circle_until_noon, come_near_noon, diary_rows, diary_trees, finish, hop, laps_on,
-  noon_news, open_entry, open_quiet_tab, short_morning, store_entries,
+  noon_news, open_entry, open_quiet_tab, open_saved, short_morning, store_entries,
 }
 import ../kept_page { KeptPages }
 import ../rules/morning { TreeName }
@@ -39,10 +39,8 @@ test "a morning that's abandoned at its last hop leaves the diary empty" {
 }
 
 test "a morning that was finished before there was a diary has its review, and no entry" {
-  tab = open_quiet_tab()
   hops = json.encode(laps_on(:inga, 1).hops)
-  tab.store(:local, "morning", `{"tree":{"species":"inga","seed":1},"hops":` + hops + "}")
-  tab.visit("/")
+  tab = open_saved(`{"tree":{"species":"inga","seed":1},"hops":` + hops + "}")
   expect noon_news(tab).is_empty() and tab.is_visible("9 premature, 6 excused")
   wait(5s)
   tab.click("Diary")

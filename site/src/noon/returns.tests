@@ -1,6 +1,6 @@
 import test_tabs { BrowserTab, css, open_blank_tab }
 import ../helpers {
-  NoneKept, circle_until_noon, hop, laps_on, open_lens, open_review, whole_morning,
+  NoneKept, circle_until_noon, hop, laps_on, open_lens, open_review, open_saved, whole_morning,
 }
 import ../kept_page { KeptPages }
 
@@ -40,9 +40,7 @@ test "the best drink in reach is counted, listed and drawn as excused, and isn't
 fn open_saved_earlier() -> BrowserTab {
   drinks = `{"to_hole":1},{"to_hole":0},{"to_hole":6},{"to_hole":5},{"to_hole":6},{"to_hole":7},`
   hops = drinks + `{"to_hole":6}` + `,"circle_right"`.repeat(29)
-  tab = open_blank_tab()
-  tab.store(:local, "morning", `{"tree":{"species":"inga","seed":1},"hops":[` + hops + `]}`)
-  tab.visit("/")
+  tab = open_saved(`{"tree":{"species":"inga","seed":1},"hops":[` + hops + `]}`)
   tab.click("See the noon map")
   tab
 }
@@ -80,8 +78,6 @@ test "each morning is judged by itself, even on a tree whose map was seen before
     "Excused at 6:50: 10 of 23 drops after 2 hops. No earlier visit on this map had shown you its rate.",
   ]
   first_review = tab.texts(css(".noon"))
-  tab.set_frame_rate(8)
-  tab.store(:local, "sound", "false")
   tab.click("This tree again")
   hop(tab, "BAGHG")
   circle_until_noon(tab, circling: '>')
