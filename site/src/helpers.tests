@@ -12,14 +12,18 @@
 //
 // A route has a sign for each hop: a hole's letter on the noon map, or "<" or ">" for circling.
 import json
-import test_tabs { BrowserTab, css, open_blank_tab, open_tab, wait }
+import random
+import test_tabs { BrowserTab, css, open_blank_tab, wait }
 import ./kept_page { KeptPages }
 import ./rules/entry { Entry }
 import ./rules/morning { Morning, TreeName }
 import ./rules/review { letter_of }
 import ./rules/round { Hop }
-import ./rules/samples { laps }
+import ./rules/samples { laps, wandering }
 import ./rules/tree { Seed, Species, grow }
+
+// Each is at or next to a width where the layout changes.
+pub const widths = [320, 390, 480, 481, 640, 768, 769, 1024, 1280]
 
 pub const inga_1 = TreeName { species: :inga, seed: 1 }
 
@@ -43,8 +47,7 @@ pub fn route_of(hops: [Hop]) -> Text {
 
 // She follows the route, and then circles until noon.
 pub fn whole_morning(route: Str, circling: u8 = '<', tree: TreeName = inga_1) -> Morning {
-  rest = "{Char(circling)}".repeat(tree.species.hops - route.size)
-  Morning { tree, hops: hops_of(route + rest) }
+  Morning { tree, hops: hops_of(route.pad_end(tree.species.hops, fill: circling)) }
 }
 
 pub fn laps_on(species: Species, seed: Seed) -> Morning {
@@ -59,6 +62,15 @@ pub fn laps_on(species: Species, seed: Seed) -> Morning {
 pub const worked_morning = whole_morning("AHAGHABHGHGH")
 
 pub const short_morning = whole_morning("BCDFDED", circling: '>')
+
+// The test runs once for each species, with a morning that stops at or next to dawn or noon.
+pub fn each_edge_morning() -> Morning {
+  played = TreeName { species: each(Species.inga, :cedro, :kapok), seed: 7 }
+  noon = played.species.hops
+  var rng = random.new(played.seed)
+  made = wandering(grow(played.species, played.seed), rng.bytes(each(0, 1, noon - 1, noon))).hops
+  Morning { tree: played, hops: made }
+}
 
 // A page test's Back always loads the page. test/back-button.mjs tries the ones that are kept.
 pub data NoneKept {}
@@ -167,6 +179,11 @@ pub fn tally(tab: BrowserTab) -> List<Text> { tab.texts(css(".tally strong")) }
 
 pub fn remark(tab: BrowserTab) -> List<Text> { tab.texts(css(".remark > *")) }
 
+// The letters of the holes that she can hop to, on Inga 1.
+pub fn in_reach(tab: BrowserTab) -> List<u8> {
+  "ABCDEFGH".bytes.filter(letter => tab.is_visible(hole(letter)) and tab.is_enabled(hole(letter)))
+}
+
 pub fn open_lens(tab: BrowserTab, title: Str) { tab.click(css("[role=tab] span", text: title)) }
 
 // Opens the noon map, and returns its score and what it says of the diary's earlier entries.
@@ -191,3 +208,11 @@ pub fn diary_trees(tab: BrowserTab) -> List<Text> { tab.texts(css(".mornings str
 
 // Opens the review of the only entry for this tree.
 pub fn open_entry(tab: BrowserTab, tree: Str) { tab.click(css(".mornings button", text: tree)) }
+
+pub const taken_back: List<Text> = ["Hop taken back.", "That was your one for this morning."]
+
+pub fn expect_nothing_to_take_back(tab: BrowserTab) {
+  before = (tally(tab), remark(tab))
+  tab.press("u")
+  expect tab.is_disabled("Take back") and (tally(tab), remark(tab)) == before
+}

@@ -24,6 +24,13 @@ fn finish_unsaved(tab: BrowserTab) {
   hop(tab, "D")
 }
 
+test "the game goes on when nothing can be saved" {
+  tab = open_inga()
+  tab.set_storage_full(true)
+  hop(tab, "HB")
+  expect tally(tab) == ["6:20", "31"]
+}
+
 test "on a phone that can't save, she can read the rate and press everything" {
   set_time_limit(120s)
   tab = open_phone()
@@ -132,4 +139,18 @@ test "on any screen, at any point in a morning, the notices about saving cover n
   expect_clear(tab, 3, game)
   hop(tab, "<")
   expect_clear(tab, 3, game)
+}
+
+test "the report of a refused entry is hidden by nothing, and doesn't cover the way to the map" {
+  set_time_limit(120s)
+  tab = open_quiet_tab()
+  finish_unsaved(tab)
+  for (width, height) in [(320, 480), (568, 320), (1280, 800)] {
+    tab.resize(width, height)
+    report = tab.bounding_box(css(".notice", showing: lost_inga))
+    others = tab.bounding_boxes(css("header button, .controls button"))
+      + [tab.bounding_box(css(".notice", showing: "couldn't be saved"))]
+    expect report.x >= 0.0 and report.x + report.width <= F64(width)
+    expect others.size == 6 and not others.any(other => other.overlaps(report))
+  }
 }

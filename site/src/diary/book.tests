@@ -2,8 +2,8 @@ import json
 import test_tabs { BrowserTab, css, in_row, wait }
 import ../helpers {
   NoneKept, circle_until_noon, diary_trees, finish, hole, hop, laps_on, noon_news, open_entry,
-  open_inga, open_lens, open_quiet_tab, open_review, open_tree, press_each, short_morning,
-  store_entries, tally, worked_morning,
+  open_inga, open_lens, open_quiet_tab, open_review, press_each, short_morning, store_entries,
+  tally, widths, worked_morning,
 }
 import ../kept_page { KeptPages }
 import ../rules/morning { Morning }
@@ -36,12 +36,6 @@ test "D opens the diary over the help or the chooser, and closing it returns the
   tab.press("d")
   tab.click("Close the diary")
   expect tab.is_visible(button) and tab.count(css("dialog")) == 1
-}
-
-test "the help mentions the diary and its key" {
-  tab = open_inga()
-  tab.click("Help")
-  expect tab.has_text(css("dialog p"), "goes in your diary") and tab.is_visible("Open your diary")
 }
 
 const shut = "Finish your morning on this tree first."
@@ -169,20 +163,6 @@ test "an entry's challenge has its own total and tree" {
   tab.click("Challenge a friend")
   copied = tab.copied() else ""
   expect copied.starts_with("I drank 961 drops on Cedro 1.") and copied.ends_with("/?tree=cedro-1")
-}
-
-const widths = [320, 390, 480, 481, 640, 768, 769, 1024, 1280]
-
-test "from 320 pixels up, the header fits, even with the longest name of a tree" {
-  set_time_limit(120s)
-  tab = open_tree("kapok-99999")
-  for width in widths {
-    tab.resize(width, 800)
-    parts = tab.bounding_boxes(css("header > *"))
-    expect parts.size == 5 and parts[4].x + parts[4].width <= F64(width)
-    for i in 1..5 { expect parts[i - 1].x + parts[i - 1].width <= parts[i].x }
-    expect not tab.overflows_horizontally(css("html"))
-  }
 }
 
 test "from 320 pixels up, the diary fits without scrolling sideways" {

@@ -94,19 +94,3 @@ test "two tabs that finish the same hops each have an entry, and keep it after a
     second.reload()
   }
 }
-
-test "the report of a refused entry is hidden by nothing, and doesn't cover the way to the map" {
-  set_time_limit(120s)
-  tab = open_quiet_tab()
-  come_near_noon(tab, laps_on(:inga, 1))
-  tab.set_storage_full(true)
-  hop(tab, "D")
-  for (width, height) in [(320, 480), (568, 320), (1280, 800)] {
-    tab.resize(width, height)
-    report = tab.bounding_box(css(".notice", showing: loss))
-    others = tab.bounding_boxes(css("header button, .controls button"))
-      + [tab.bounding_box(css(".notice", showing: "couldn't be saved"))]
-    expect report.x >= 0.0 and report.x + report.width <= F64(width)
-    expect others.size == 6 and not others.any(other => other.overlaps(report))
-  }
-}

@@ -1,7 +1,7 @@
 import test_tabs { css }
 import ../helpers { NoneKept, open_lens, open_review, whole_morning }
 import ../kept_page { KeptPages }
-import ../rules/morning { Morning, TreeName }
+import ../rules/morning { TreeName }
 import ../rules/tree { Species }
 
 with test_tabs, KeptPages = NoneKept {}
