@@ -2,18 +2,8 @@
 // Presses Chromium's own Back and Forward, which bring a page back just as it was left.
 // It's a script because a page test's `back` never does that.
 import assert from "node:assert/strict";
-import { test } from "node:test";
 import { setTimeout as pause } from "node:timers/promises";
-import { withChromium } from "./support/chromium.mjs";
-import { laps, openPlayer } from "./support/player.mjs";
-
-function playing(title, steps) {
-  test(title, () => withChromium(async (openTab) => {
-    const tab = await openPlayer(openTab);
-    await tab.visit("/?tree=inga-1");
-    await steps(tab, () => openPlayer(openTab));
-  }));
-}
+import { laps, playing } from "./support/player.mjs";
 
 // The cells of each row, from the latest.
 async function diary(tab) {
@@ -105,12 +95,11 @@ for (const seed of [1, 2, 3, 4]) {
     let state = seed;
     const below = (count) => (state = (state * 48_271) % 2_147_483_647) % count;
     const pick = (choices) => choices[below(choices.length)];
-    const hopsLeft = async (player) => parseInt((await player.texts(".clock span"))[0]);
     const isAsking = async () => (await tab.texts("dialog")).length > 0;
     let finished = 0;
 
     async function play(player) {
-      const left = await hopsLeft(player);
+      const left = await player.hopsLeft();
       const count = Math.min(left, pick([1, 2, 3, Math.max(1, left - 1)]));
       await player.hop(Array.from({ length: count }, () => pick("<>")));
       if (below(3) === 0) await player.press("u");
@@ -122,7 +111,7 @@ for (const seed of [1, 2, 3, 4]) {
     async function travel(expected) {
       const { currentIndex, entries } = await tab.call("Page.getNavigationHistory");
       const steps = entries.flatMap(({ url }, at) => (url.startsWith(tab.origin) ? [at - currentIndex] : []));
-      if (!(await isAsking()) && (await hopsLeft(tab)) > 0 && below(2) === 0) await tab.hangInTheAir();
+      if (!(await isAsking()) && (await tab.hopsLeft()) > 0 && below(2) === 0) await tab.hangInTheAir();
       await tab.go(pick(steps.filter((step) => step !== 0 && Math.abs(step) <= 4)));
       await pause(50);
       assert.deepEqual(await tab.morning(), expected);

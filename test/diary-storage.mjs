@@ -2,144 +2,137 @@
 // Tries the diary on Chromium's own storage: with 1,000 Kapok entries, and with writes that fail.
 // It's a script because a page test's clock isn't real, and its storage fails in only one way.
 import assert from "node:assert/strict";
-import { runInPage } from "./support/chromium.mjs";
+import { setTimeout as pause } from "node:timers/promises";
+import { playing } from "./support/player.mjs";
 
-async function fillAndTime() {
-  const pause = (ms = 0) => new Promise((resolve) => setTimeout(resolve, ms));
-  const answer = (request) => new Promise((resolve) => (request.onsuccess = () => resolve(request.result)));
+const desktop = { width: 1200, height: 800 };
 
-  // The page is loaded in a frame, so that it can be loaded again while this goes on.
-  let page;
-  const all = (selector) => [...page.document.querySelectorAll(selector)];
-  const texts = (selector) => all(selector).map((element) => element.textContent);
-  const click = (element) => element.dispatchEvent(new page.MouseEvent("click", { bubbles: true }));
-  const press = (text) => click(all("button").find((button) => button.textContent === text));
-
-  async function until(condition) {
-    const deadline = performance.now() + 60_000;
-    while (!condition()) {
-      if (performance.now() > deadline) throw new Error(`it never came true that ${condition}`);
-      await pause();
-    }
-  }
-
-  async function load(tree) {
-    document.querySelector("iframe")?.remove();
+// Loads the page at dawn on this tree, without the sound, and with the diary as it is.
+async function startAfresh(tab, tree) {
+  await tab.run(() => {
     sessionStorage.clear();
     localStorage.removeItem("morning");
     localStorage.setItem("sound", "false");
-    const frame = Object.assign(document.createElement("iframe"), { src: `/?tree=${tree}`, width: 1200, height: 800 });
-    await new Promise((resolve) => (document.body.appendChild(frame).onload = resolve));
-    page = frame.contentWindow;
-    await until(() => all(".hole").length > 0);
+  });
+  await tab.visit(`/?tree=${tree}`);
+}
 
-    // A leap ends at its second frame, so a hop takes only as long as its work.
-    let now = 0;
-    page.requestAnimationFrame = (callback) => setTimeout(() => callback((now += 500)));
-  }
+// Runs `use` in the page, on the IndexedDB store that has the entries, and returns the result of
+// the request that it returns.
+async function onDisk(tab, use) {
+  await pause(300); // The page may still be writing.
+  return tab.run(`async () => {
+    const answer = (request) => new Promise((resolve) => (request.onsuccess = () => resolve(request.result)));
+    const database = await answer(indexedDB.open("stet-files/"));
+    return answer((${use})(database.transaction("files", "readwrite").objectStore("files")));
+  }`);
+}
 
-  async function timed(start, isDone) {
-    const began = performance.now();
-    start();
-    await until(isDone);
-    page.document.body.getBoundingClientRect();
-    return Math.round(performance.now() - began);
-  }
+const countStored = (tab) => onDisk(tab, (files) => files.count());
 
-  // Returns how long each hop took. She stops to think before the last.
-  async function playUntilNoon() {
-    const times = [];
-    while (all("[aria-label^=Circle]").length > 0) {
-      const [clock] = texts(".clock span");
-      if (clock === "1 hop to noon") await pause(200);
-      const holes = all(".hole:not([aria-disabled=true])");
-      const hole = holes[(times.length * 5) % holes.length];
-      times.push(await timed(() => click(hole), () => texts(".clock span")[0] !== clock));
+// This runs in the page. The latest entries, which the diary has to review, are repeats of those
+// that are there. The rest are each on a tree of their own, where she only circled.
+function fillToAThousand(files) {
+  const reading = files.getAll();
+  reading.addEventListener("success", () => {
+    const played = reading.result;
+    for (let i = played.length; i < 1000; i++) {
+      const entry = JSON.parse(played[i % played.length].body);
+      const idle = { tree: { species: "kapok", seed: i + 1 }, hops: Array(60).fill("circle_left"), drops: 0, score: 0 };
+      const changes = i < 900 ? { ...idle, order: i } : { order: Date.now() };
+      files.put({ ...played[0], key: `diary/${i}`, body: JSON.stringify({ ...entry, ...changes }) });
     }
+  });
+  return reading;
+}
 
-    return times;
+// Returns how long each hop took. She stops to think before the last.
+async function playUntilNoon(tab) {
+  const times = [];
+  for (let left = await tab.hopsLeft(); left > 0; left--) {
+    if (left === 1) await pause(200);
+    const holes = await tab.holesInReach();
+    times.push(await tab.timeClick(holes[(times.length * 5) % holes.length], ".clock"));
   }
 
-  const files = async (mode) =>
-    (await answer(indexedDB.open("stet-files/"))).transaction("files", mode).objectStore("files");
+  return times;
+}
 
-  async function countStored() {
-    await pause(300);
-    return answer((await files("readonly")).count());
+// Plays a morning on each tree, and returns the median hop's time and the quickest last hop's.
+async function timeHops(tab, trees) {
+  const mornings = [];
+  for (const tree of trees) {
+    await startAfresh(tab, tree);
+    mornings.push(await playUntilNoon(tab));
+    await tab.settleDiary();
   }
 
-  async function timeHops(trees) {
-    const mornings = [];
-    for (const tree of trees) {
-      await load(tree);
-      mornings.push(await playUntilNoon());
-      await countStored();
-    }
+  const sorted = mornings.flat().sort((a, b) => a - b);
+  return { usual: sorted[sorted.length >> 1], last: Math.min(...mornings.map((times) => times.at(-1))) };
+}
 
-    const sorted = mornings.flat().sort((a, b) => a - b);
-    return { usual: sorted[sorted.length >> 1], last: Math.min(...mornings.map((times) => times.at(-1))) };
-  }
+playing("a diary of 1,000 entries opens within a second, and slows no hop", desktop, async (tab) => {
+  const hopsBefore = await timeHops(tab, [1, 2, 3, 4, 5].map((seed) => `kapok-${seed}`));
+  await onDisk(tab, fillToAThousand);
+  assert.equal(await countStored(tab), 1000);
 
-  await until(() => document.querySelector("header"));
-  const hopsBefore = await timeHops([1, 2, 3, 4, 5].map((seed) => `kapok-${seed}`));
-
-  // The latest, which the diary has to review, are repeats of those five. The rest are each on a
-  // tree of their own, where she only circled.
-  const played = await answer((await files("readonly")).getAll());
-  const store = await files("readwrite");
-  for (let i = 5; i < 1000; i++) {
-    const entry = JSON.parse(played[i % 5].body);
-    const idle = { tree: { species: "kapok", seed: i + 1 }, hops: Array(60).fill("circle_left"), drops: 0, score: 0 };
-    const changes = i < 900 ? { ...idle, order: i } : { order: Date.now() };
-    store.put({ ...played[0], key: `diary/${i}`, body: JSON.stringify({ ...entry, ...changes }) });
-  }
-
-  await countStored();
   const openings = [];
   for (let i = 0; i < 3; i++) {
-    await load("kapok-1");
-    openings.push(await timed(() => press("Diary"), () => all(".mornings tbody button").length === 25));
+    await startAfresh(tab, "kapok-1");
+    openings.push(await tab.timeClick("Diary", ".mornings tbody button"));
+    assert.equal((await tab.texts(".mornings tbody button")).length, 25);
   }
 
-  const shown = texts(".trend .title p, .alert");
-  const hopsAfter = await timeHops(["kapok-1", "kapok-2", "kapok-3"]);
+  assert.deepEqual(await tab.texts(".trend .title p, .alert"), ["900 first climbs"]);
+  const hopsAfter = await timeHops(tab, ["kapok-1", "kapok-2", "kapok-3"]);
+  console.log({ hopsBefore, hopsAfter, openings });
+  assert.ok(Math.min(...openings) < 1000, "the diary took over a second to open");
 
-  // After each kind of refusal, the same page has to store the next morning.
-  const refuse = () => { throw new page.DOMException("refused", "QuotaExceededError"); };
-  const refusals = [
-    ["IDBObjectStore", "put", refuse],
-    ["IDBObjectStore", "put", function () { this.transaction.abort(); }],
-    ["IDBDatabase", "transaction", refuse],
-  ];
-  const afterRefusals = [];
-  for (const [type, method, failing] of refusals) {
-    await load("inga-1");
-    const before = await countStored();
-    const working = page[type].prototype[method];
-    page[type].prototype[method] = failing;
-    await playUntilNoon();
-    await until(() => all(".notice").length > 0);
-    const addedMeanwhile = (await countStored()) - before;
-    page[type].prototype[method] = working;
-    press("See the noon map");
-    await until(() => all(".noon").length > 0);
-    press("This tree again");
-    await until(() => all(".hole").length > 0);
-    await playUntilNoon();
+  // This allows for a busy machine. Reading the diary at a hop would add 100 ms or more.
+  for (const kind of ["usual", "last"]) {
+    assert.ok(hopsAfter[kind] <= hopsBefore[kind] * 2 + 30, `the ${kind} hop got slower`);
+  }
+});
+
+// This runs in the page. One of IndexedDB's methods fails until `stopRefusing` is called.
+function refuse(type, method, way) {
+  const { prototype } = window[type];
+  const working = prototype[method];
+  window.stopRefusing = () => void (prototype[method] = working);
+  prototype[method] = function () {
+    if (way === "throws") throw new DOMException("refused", "QuotaExceededError");
+    this.transaction.abort();
+  };
+}
+
+const refusals = [
+  ["IDBObjectStore", "put", "throws"],
+  ["IDBObjectStore", "put", "aborts"],
+  ["IDBDatabase", "transaction", "throws"],
+];
+
+playing("however an entry is refused, it's reported, and the same page stores the next", desktop, async (tab) => {
+  await playUntilNoon(tab);
+  await tab.settleDiary();
+  await onDisk(tab, fillToAThousand);
+  for (const refusal of refusals) {
+    await startAfresh(tab, "inga-1");
+    const before = await countStored(tab);
+    await tab.run(refuse, ...refusal);
+    await playUntilNoon(tab);
+    await tab.until(() => all(".notice").length > 0);
+    await pause(300);
+    await tab.run(() => stopRefusing());
+    assert.equal(await countStored(tab), before, refusal.join(" "));
+
+    await tab.click("See the noon map");
+    await tab.click("This tree again");
+    await tab.until(() => all(".hole").length > 0);
+    await playUntilNoon(tab);
+
+    // The page takes two seconds to decide that an entry is missing.
     await pause(2500);
-    afterRefusals.push([addedMeanwhile, (await countStored()) - before, all(".notice").length]);
+    assert.equal(await countStored(tab), before + 1, refusal.join(" "));
+    assert.equal((await tab.texts(".notice")).length, 1, refusal.join(" "));
   }
-
-  return { hopsBefore, hopsAfter, openings, shown, afterRefusals };
-}
-
-const found = await runInPage({ address: "/", width: 1280, height: 900 }, fillAndTime);
-console.log(found);
-assert.deepEqual(found.shown, ["900 first climbs"]);
-assert.ok(Math.min(...found.openings) < 1000, "the diary took over a second to open");
-assert.deepEqual(found.afterRefusals, Array(3).fill([0, 1, 1]));
-
-// This allows for a busy machine. Reading the diary at a hop would add 100 ms or more.
-for (const kind of ["usual", "last"]) {
-  assert.ok(found.hopsAfter[kind] <= found.hopsBefore[kind] * 2 + 30, `the ${kind} hop got slower`);
-}
+});

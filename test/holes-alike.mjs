@@ -2,16 +2,16 @@
 // Plays a whole morning on each species, and checks that no hole ever looks different from another.
 // It's a script because a page test can't list an element's attributes, or read its computed style.
 import assert from "node:assert/strict";
-import { runInPage } from "./support/chromium.mjs";
+import { describe } from "node:test";
+import { playing } from "./support/player.mjs";
 
-async function playAndCompare() {
-  const all = (selector) => [...document.querySelectorAll(selector)];
-  let hops = 0, framesInAir = 0, revisits = 0;
+// This runs in the page, and gives it the checks that the steps below call.
+function installChecks() {
   function check(holds, problem) {
-    if (!holds) throw new Error(`at hop ${hops}, ${problem}`);
+    if (!holds) throw new Error(`at ${texts(".clock strong")}, ${problem}`);
   }
 
-  // The page draws a frame only when it's told to, so every run sees the same ones.
+  // From here on the page draws a frame only when it's told to, so every run sees the same ones.
   let waiting = [], now = 0;
   window.requestAnimationFrame = (callback) => waiting.push(callback);
   async function drawFrame() {
@@ -63,25 +63,18 @@ async function playAndCompare() {
     }
   }
 
-  async function hover(element) {
-    const { x, y, width, height } = element.getBoundingClientRect();
-    moveMouse(JSON.stringify({ x: x + width / 2, y: y + height / 2 }));
-    while (!element.matches(":hover")) await drawFrame();
+  const isLit = (hole) => getComputedStyle(hole.querySelector(".halo")).opacity === "1";
+
+  async function compareHovered(label) {
     await settle();
+    check(isLit(control(label)), `"${label}" doesn't show that it's hovered`);
+    compareHole(control(label), "hovered");
   }
 
-  // Neither the pointer nor the keyboard can find out anything about a hole without a hop.
-  async function probeHoles() {
-    const inReach = all(".hole:not([aria-disabled=true])");
-    const isLit = (hole) => getComputedStyle(hole.querySelector(".halo")).opacity === "1";
-    for (const hole of inReach) {
-      await hover(hole);
-      check(isLit(hole), `"${hole.ariaLabel}" doesn't show that it's hovered`);
-      compareHole(hole, "hovered");
-    }
-
+  async function compareFromKeyboard(labels) {
+    await settle();
+    const inReach = labels.map(control);
     const title = document.querySelector("h1");
-    await hover(title);
     title.dispatchEvent(new KeyboardEvent("keydown", { key: "Tab", bubbles: true }));
     const place = (hole) => hole.transform.baseVal[0].matrix;
     const fromLeft = all(".hole").sort((a, b) => place(a).e - place(b).e || place(a).f - place(b).f);
@@ -102,60 +95,70 @@ async function playAndCompare() {
   }
 
   // From one landmark the whole trunk always looks the same, whatever has been drunk since.
+  // Returns whether she has been here before.
   const views = new Map();
   function compareWithLastTimeHere() {
-    const here = document.querySelector(".remark strong").textContent;
+    const [here] = texts(".remark strong");
     const view = document.querySelector(".scene").cloneNode(true);
-    if (views.has(here)) {
-      check(view.isEqualNode(views.get(here)), `the trunk has changed since "${here}"`);
-      revisits += 1;
-    }
-
+    const earlier = views.get(here);
+    check(!earlier || view.isEqualNode(earlier), `the trunk has changed since "${here}"`);
     views.set(here, view);
+    return earlier !== undefined;
   }
 
-  async function hopTo(target) {
-    const clock = () => document.querySelector(".clock").textContent;
-    const before = clock();
-    hops += 1;
-    target.dispatchEvent(new MouseEvent("click", { bubbles: true }));
+  // Compares the holes at each frame until she has landed. Returns how many she was in the air for.
+  async function watchLeap() {
+    const [before] = texts(".clock");
     await drawFrame(); // A leap's first frame only starts its clock.
-    while (clock() === before) {
+    for (let framesInAir = 0; ; framesInAir++) {
+      check(framesInAir < 20, "she never landed");
       await drawFrame();
       compareHoles();
-      if (clock() === before) framesInAir += 1;
-      check(framesInAir < hops * 20, "she never landed");
+      if (texts(".clock")[0] !== before) return framesInAir;
     }
   }
 
-  while (all(".hole").length === 0) await drawFrame();
-  compareHoles();
-  const isNoon = () => all("[aria-label^=Circle]").length === 0;
-  while (!isNoon()) {
-    if (hops % 11 === 0) await probeHoles();
-    const isCircling = hops % 5 >= 3;
-    const choices = all(isCircling ? "[aria-label^=Circle]" : ".hole:not([aria-disabled=true])");
-    await hopTo(choices[Math.floor((hops * hops) / 7) % choices.length]);
+  window.checks = { compareHoles, compareHovered, compareFromKeyboard, compareWithLastTimeHere, watchLeap };
+}
 
-    // At noon the view does change, since every hole is disabled.
-    if (isCircling && !isNoon()) compareWithLastTimeHere();
+// Neither the pointer nor the keyboard can find out anything about a hole without a hop.
+async function probeHoles(tab) {
+  const labels = await tab.holesInReach();
+  for (const label of labels) {
+    await tab.hover(`[aria-label="${label}"]`);
+    await tab.run((label) => checks.compareHovered(label), label);
   }
 
-  return { hops, framesInAir, revisits };
+  await tab.hover("h1");
+  await tab.run((labels) => checks.compareFromKeyboard(labels), labels);
+}
+
+async function playAndCompare(tab, noon) {
+  await tab.run(installChecks);
+  await tab.run(() => checks.compareHoles());
+  let framesInAir = 0, revisits = 0;
+  for (let made = 0; made < noon; made++) {
+    if (made % 11 === 0) await probeHoles(tab);
+    const isCircling = made % 5 >= 3;
+    const choices = isCircling ? ["Circle left", "Circle right"] : await tab.holesInReach();
+    await tab.click(choices[Math.floor((made * made) / 7) % choices.length]);
+    framesInAir += await tab.run(() => checks.watchLeap());
+
+    // At noon the view does change, since every hole is disabled.
+    if (isCircling && made + 1 < noon && (await tab.run(() => checks.compareWithLastTimeHere()))) revisits += 1;
+  }
+
+  assert.equal(await tab.hopsLeft(), 0);
+  assert.ok(framesInAir >= noon, "too few frames were seen in mid-hop");
+  assert.ok(revisits >= 3, "too few landmarks were visited twice");
 }
 
 const mornings = [
-  { address: "/?tree=inga-1", width: 1280, height: 800, noon: 36 },
-  { address: "/?tree=cedro-7", width: 800, height: 390, noon: 45 },
-  { address: "/?tree=kapok-42", width: 390, height: 800, noon: 60 },
+  { tree: "inga-1", width: 1280, height: 800, noon: 36 },
+  { tree: "cedro-7", width: 800, height: 390, noon: 45 },
+  { tree: "kapok-42", width: 390, height: 800, noon: 60 },
 ];
 
-const outcomes = await Promise.allSettled(mornings.map(async (morning) => {
-  const played = await runInPage(morning, playAndCompare);
-  console.log(morning.address, played);
-  assert.equal(played.hops, morning.noon);
-  assert.ok(played.framesInAir >= played.hops, "too few frames were seen in mid-hop");
-  assert.ok(played.revisits >= 3, "too few landmarks were visited twice");
-}));
-
-for (const outcome of outcomes) assert.ifError(outcome.reason);
+describe("no hole ever looks different from another", { concurrency: true }, () => {
+  for (const { noon, ...setup } of mornings) playing(setup.tree, setup, (tab) => playAndCompare(tab, noon));
+});

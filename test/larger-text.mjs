@@ -2,9 +2,7 @@
 // Lays the page out with the browser's font size from 16 to 24.
 // It's a script because a page test can't change that setting.
 import assert from "node:assert/strict";
-import { test } from "node:test";
-import { withChromium } from "./support/chromium.mjs";
-import { openPlayer } from "./support/player.mjs";
+import { playing } from "./support/player.mjs";
 
 // This runs in the page. A phone zooms out to fit what's too wide, so it's told the screen's size.
 function findFaults(width, height, mustFit) {
@@ -80,21 +78,14 @@ async function faultsOn(tab, screens) {
   return found;
 }
 
-function onTree(title, code, isTouch, steps) {
-  test(title, () => withChromium(async (openTab) => {
-    const tab = await openPlayer(openTab, { width: 360, height: 640, isTouch });
-    await tab.visit(`/?tree=${code}`);
-    await steps(tab);
-  }));
-}
-
+const longestName = { tree: "kapok-99999", isTouch: true };
 const phones = [20, 24].flatMap((size) => [[size, 320, 480], [size, 360, 640], [size, 390, 800]]);
 
-onTree("the longest name of a tree fits three phones, at sizes 20 and 24", "kapok-99999", true, async (tab) => {
+playing("the longest name of a tree fits three phones, at sizes 20 and 24", longestName, async (tab) => {
   assert.deepEqual(await faultsOn(tab, phones), []);
 });
 
-onTree("so do the controls at noon, the diary and an entry", "kapok-99999", true, async (tab) => {
+playing("so do the controls at noon, the diary and an entry", longestName, async (tab) => {
   await tab.hop("<".repeat(60));
   assert.deepEqual(await faultsOn(tab, phones), []);
   await tab.click("Diary");
@@ -106,8 +97,8 @@ onTree("so do the controls at noon, the diary and an entry", "kapok-99999", true
 
 const widths = [320, 330, 344, 360, 375, 390, 412, 430, 480, 481, 540, 600, 601, 720, 721, 1024, 1600];
 
-for (const [code, isTouch] of [["inga-1", true], ["cedro-777", false], ["kapok-99999", true]]) {
-  onTree(`${code} fits every width, at each size from 16 to 24`, code, isTouch, async (tab) => {
+for (const [tree, isTouch] of [["inga-1", true], ["cedro-777", false], ["kapok-99999", true]]) {
+  playing(`${tree} fits every width, at each size from 16 to 24`, { tree, isTouch }, async (tab) => {
     for (let size = 16; size <= 24; size++) {
       const screens = widths.map((width) => [size, width, size <= 20 ? 640 : 800]);
       assert.deepEqual(await faultsOn(tab, screens), []);
@@ -116,10 +107,10 @@ for (const [code, isTouch] of [["inga-1", true], ["cedro-777", false], ["kapok-9
 }
 
 // The remarks and the figures change in length, so the limits are tried after every hop.
-onTree("a whole morning and its review fit, with larger text", "kapok-99999", true, async (tab) => {
+playing("a whole morning and its review fit, with larger text", longestName, async (tab) => {
   const limits = [[20, 360, 640], [24, 390, 800], [24, 320, 480]];
   for (let made = 0; (await tab.texts(".clock strong"))[0] !== "12:00"; made++) {
-    const holes = await tab.run(() => all(".hole:not([aria-disabled=true])").map((hole) => hole.ariaLabel));
+    const holes = await tab.holesInReach();
     await tab.hop([made % 6 === 5 ? ">" : holes[(made * made) % holes.length]]);
     if (made === 30) await tab.press("u");
     assert.deepEqual(await faultsOn(tab, limits), []);

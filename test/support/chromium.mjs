@@ -94,16 +94,3 @@ export async function withChromium(use) {
     await rm(profile, { recursive: true, force: true, maxRetries: 10 });
   }
 }
-
-// Runs `steps` in a page of its own, which can move the real pointer by `moveMouse(JSON.stringify({ x, y }))`.
-export function runInPage({ address, width, height }, steps) {
-  return withChromium(async (openTab) => {
-    const tab = await openTab({ width, height });
-    tab.on("Runtime.bindingCalled", ({ payload }) =>
-      tab.call("Input.dispatchMouseEvent", { type: "mouseMoved", ...JSON.parse(payload) }));
-    await tab.call("Page.navigate", { url: tab.origin + address });
-    await tab.call("Runtime.enable");
-    await tab.call("Runtime.addBinding", { name: "moveMouse" });
-    return tab.run(steps).catch((error) => Promise.reject(new Error(`${address}: ${error.message}`)));
-  });
-}

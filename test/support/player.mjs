@@ -1,6 +1,8 @@
 // Plays the game in a tab of Chromium. Holes are named by their letters on Inga 1's noon map.
 import assert from "node:assert/strict";
+import { test } from "node:test";
 import { setTimeout as pause } from "node:timers/promises";
+import { withChromium } from "./chromium.mjs";
 
 const labels = {
   A: "Hole below the butterfly",
@@ -17,12 +19,13 @@ const labels = {
 
 export const laps = "ABCDEFGH".repeat(5).slice(0, 36);
 
-// This runs in each page before the game does.
+// This runs in each page before the game does. Code that a script runs there can use its functions.
 function prepare() {
   window.all = (selector) => [...document.querySelectorAll(selector)];
   window.texts = (selector) => all(selector).map((element) => element.textContent);
   window.control = (label) =>
     all("button, [role=button]").findLast((it) => [it.ariaLabel, it.textContent].includes(label));
+  window.click = (label) => control(label).dispatchEvent(new MouseEvent("click", { bubbles: true }));
 
   // A leap ends at its second frame, so a hop takes only as long as its work.
   let now = 0;
@@ -38,7 +41,7 @@ function prepare() {
   });
 }
 
-export async function openPlayer(openTab, screen = { width: 360, height: 640 }) {
+async function openPlayer(openTab, screen) {
   const tab = await openTab(screen);
   await tab.call("Page.enable");
   await tab.call("Page.addScriptToEvaluateOnNewDocument", { source: `(${prepare})()` });
@@ -72,7 +75,7 @@ export async function openPlayer(openTab, screen = { width: 360, height: 640 }) 
 
   async function click(label) {
     await until((label) => control(label) !== undefined, label);
-    await tab.run((label) => control(label).dispatchEvent(new MouseEvent("click", { bubbles: true })), label);
+    await tab.run((label) => window.click(label), label);
   }
 
   return {
@@ -87,6 +90,18 @@ export async function openPlayer(openTab, screen = { width: 360, height: 640 }) 
     returns: () => returns,
     texts: (selector) => tab.run((selector) => texts(selector), selector),
 
+    // The labels of the holes that she can hop to.
+    holesInReach: () => tab.run(() => all(".hole:not([aria-disabled=true])").map((hole) => hole.ariaLabel)),
+
+    hopsLeft: () => tab.run(() => parseInt(texts(".clock span")[0])),
+
+    // Moves the real pointer.
+    async hover(selector) {
+      const { x, y, width, height } = await tab.run((it) => all(it)[0].getBoundingClientRect().toJSON(), selector);
+      await tab.call("Input.dispatchMouseEvent", { type: "mouseMoved", x: x + width / 2, y: y + height / 2 });
+      await until((it) => all(it)[0].matches(":hover"), selector);
+    },
+
     async press(key) {
       for (const type of ["keyDown", "keyUp"]) await tab.call("Input.dispatchKeyEvent", { type, key });
     },
@@ -99,6 +114,21 @@ export async function openPlayer(openTab, screen = { width: 360, height: 640 }) 
         await until((before) => texts(".clock")[0] !== before, before);
       }
     },
+
+    // Clicks, and returns the milliseconds until the selector's text has changed and been laid out.
+    // That's measured in the page, so that the calls to Chromium don't count.
+    timeClick: (label, selector) => tab.run(async (label, selector) => {
+      const before = texts(selector).join();
+      const began = performance.now();
+      window.click(label);
+      while (texts(selector).join() === before) {
+        if (performance.now() - began > 60_000) throw new Error(`"${label}" never changed ${selector}`);
+        await new Promise((resolve) => setTimeout(resolve));
+      }
+
+      document.body.getBoundingClientRect();
+      return Math.round(performance.now() - began);
+    }, label, selector),
 
     // Begins a hop that can't land until the page has been left and brought back.
     async hangInTheAir() {
@@ -113,4 +143,17 @@ export async function openPlayer(openTab, screen = { width: 360, height: 640 }) 
     morning: () =>
       tab.run(() => [texts("header button")[0], ...texts(".tally strong"), control("Take back")?.disabled === false]),
   };
+}
+
+// A test that begins by following a link to a tree, in a Chromium of its own. As with `test`, the
+// setup may be left out. Its steps are given the tab, and a function that opens another, blank one.
+export function playing(title, setup, steps) {
+  if (!steps) return playing(title, {}, setup);
+  const { tree = "inga-1", width = 360, height = 640, isTouch = false } = setup;
+  test(title, () => withChromium(async (openTab) => {
+    const openAnother = () => openPlayer(openTab, { width, height, isTouch });
+    const tab = await openAnother();
+    await tab.visit(`/?tree=${tree}`);
+    await steps(tab, openAnother);
+  }));
 }
