@@ -62,8 +62,25 @@ playing("Back doesn't let a morning be finished twice", async (tab) => {
 
 // Chromium may load the game in another process after a visit to another site, and then the page
 // that was left doesn't even see the tab's storage change.
+const visitAnotherSite = (tab) => tab.visit(tab.origin.replace("127.0.0.1", "localhost"));
+
+playing("Back from another site closes the review, and keeps the morning and its entry", async (tab) => {
+  await tab.hop(laps);
+  await tab.click("See the noon map");
+  await tab.until(() => all(".noon").length > 0);
+  await tab.settleDiary();
+  await visitAnotherSite(tab);
+  await tab.back();
+  assert.deepEqual(await tab.morning(), ["Inga 1", "12:00", "524", false]);
+  assert.deepEqual(await tab.texts(".noon"), []);
+  await tab.click("See the noon map");
+  await tab.until(() => all(".entered").length > 0);
+  assert.deepEqual(await tab.texts(".entered"), ["Score 53"]);
+  assert.equal((await diary(tab)).length, 1);
+});
+
 async function openLink(tab, code, isFromElsewhere) {
-  if (isFromElsewhere) await tab.visit(tab.origin.replace("127.0.0.1", "localhost"));
+  if (isFromElsewhere) await visitAnotherSite(tab);
   await tab.visit(`/?tree=${code}`);
 }
 

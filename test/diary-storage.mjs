@@ -1,5 +1,6 @@
 #!/usr/bin/env node
-// Tries the diary on Chromium's own storage: with 1,000 Kapok entries, and with writes that fail.
+// Tries the diary on Chromium's own storage: with 1,000 Kapok entries, with writes that fail, and
+// with site data blocked.
 // It's a script because a page test's clock isn't real, and its storage fails in only one way.
 import assert from "node:assert/strict";
 import { setTimeout as pause } from "node:timers/promises";
@@ -135,4 +136,13 @@ playing("however an entry is refused, it's reported, and the same page stores th
     assert.equal(await countStored(tab), before + 1, refusal.join(" "));
     assert.equal((await tab.texts(".notice")).length, 1, refusal.join(" "));
   }
+});
+
+const blocksSiteData = { profile: { default_content_setting_values: { cookies: 2 } } };
+
+playing("a diary that can't be read isn't called empty", { preferences: blocksSiteData }, async (tab) => {
+  await tab.click("Diary");
+  await tab.until(() => all(".leaf .alert").length > 0);
+  assert.deepEqual(await tab.texts(".leaf .alert"), ["This browser wouldn't let your diary be read."]);
+  assert.doesNotMatch((await tab.texts(".leaf"))[0], /No mornings yet/);
 });

@@ -1,4 +1,4 @@
-import test_tabs { css }
+import test_tabs { css, wait }
 import ./helpers {
   NoneKept, hole, hop, open_inga, open_review, press_each, remark, tally, worked_morning,
 }
@@ -14,6 +14,21 @@ test "the number keys count the holes from the left, and the arrows circle" {
   expect remark(tab)[0] == "10 of 26 drops"
   press_each(tab, ["9", "left", "left", "right"])
   expect remark(tab)[0] == "Round to the orchid" and tally(tab) == ["6:50", "32"]
+}
+
+test "an arrow that's held down makes one hop" {
+  tab = open_inga()
+  tab.key_down("left")
+  for _ in 0..30 {
+    wait(100ms)
+    tab.key_repeat("left")
+  }
+
+  tab.key_up("left")
+  wait(1s)
+  expect tally(tab)[0] == "6:10"
+  press_each(tab, ["left"])
+  expect tally(tab)[0] == "6:20"
 }
 
 test "holes are numbered only for someone who's using the keyboard" {

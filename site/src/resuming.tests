@@ -2,10 +2,7 @@
 import json
 import random
 import test_tabs { BrowserTab, open_tab, wait }
-import ./helpers {
-  NoneKept, choose_tree, expect_nothing_to_take_back, hole, hop, hops_of, inga_1, open_inga,
-  open_saved, open_tree, remark, route_of, taken_back, tally,
-}
+import ./helpers { NoneKept, choose_tree, expect_nothing_to_take_back, hole, hop, hops_of, inga_1, open_inga, open_saved, open_tree, remark, route_of, taken_back, tally }
 import ./kept_page { KeptPages }
 import ./narration { time_of_day }
 import ./rules/morning { Morning, TreeName }

@@ -1,8 +1,8 @@
 import test_tabs { css, open_tab, wait }
 import ./helpers {
-  NoneKept, climb, come_near_noon, diary_rows, expect_nothing_to_take_back, hole, hop, in_reach,
-  laps_on, open_entry, open_inga, open_lens, open_quiet_tab, open_saved, open_tree, press_each,
-  remark, route_of, taken_back, tally,
+  NoneKept, circle_until_noon, climb, come_near_noon, diary_rows, expect_nothing_to_take_back, hole,
+  hop, in_reach, laps_on, open_entry, open_inga, open_lens, open_quiet_tab, open_saved, open_tree,
+  press_each, remark, route_of, taken_back, tally,
 }
 import ./kept_page { KeptPages }
 import ./rules/round { Hop }
@@ -89,6 +89,18 @@ test "the diary and the replay have just the hops that stand" {
     tab.type("Hop", "{made + 1}")
     expect tab.has_text(css(".leaf p"), " at {Char(letter)}, ")
   }
+}
+
+test "a hole whose only visit was taken back is one that she never came to" {
+  set_time_limit(120s)
+  tab = open_inga(route: "H")
+  tab.click("Take back")
+  circle_until_noon(tab)
+  tab.click("See the noon map")
+  open_lens(tab, "Neglected holes")
+  findings = tab.texts(css(".finding span"))
+  expect findings.size == 8
+  expect findings[0] == "The hole below the berries spilled 252 drops. You never came."
 }
 
 test "U does nothing, and isn't spent, while the diary, the help or the chooser is open" {

@@ -1,7 +1,7 @@
 // Serves the built site, and opens it in a Chromium of its own.
 import { spawn } from "node:child_process";
 import { EventEmitter, once } from "node:events";
-import { mkdtemp, readFile, rm } from "node:fs/promises";
+import { mkdir, mkdtemp, readFile, rm, writeFile } from "node:fs/promises";
 import { createServer } from "node:http";
 import { tmpdir } from "node:os";
 import { extname, join } from "node:path";
@@ -52,10 +52,13 @@ function connect(chromium, onEvent) {
     });
 }
 
-// Calls `use` with a function that opens a blank tab. The tabs share one new profile.
-export async function withChromium(use) {
+// Calls `use` with a function that opens a blank tab. The tabs share one new profile, which has
+// these of Chromium's preferences.
+export async function withChromium(preferences, use) {
   const server = await serveSite();
   const profile = await mkdtemp(join(tmpdir(), "marmoset-"));
+  await mkdir(join(profile, "Default"));
+  await writeFile(join(profile, "Default", "Preferences"), JSON.stringify(preferences));
   const chromium = startChromium(profile);
   const closed = once(chromium, "close");
   const events = new EventEmitter();

@@ -149,8 +149,8 @@ async function openPlayer(openTab, screen) {
 // setup may be left out. Its steps are given the tab, and a function that opens another, blank one.
 export function playing(title, setup, steps) {
   if (!steps) return playing(title, {}, setup);
-  const { tree = "inga-1", width = 360, height = 640, isTouch = false } = setup;
-  test(title, () => withChromium(async (openTab) => {
+  const { tree = "inga-1", width = 360, height = 640, isTouch = false, preferences = {} } = setup;
+  test(title, () => withChromium(preferences, async (openTab) => {
     const openAnother = () => openPlayer(openTab, { width, height, isTouch });
     const tab = await openAnother();
     await tab.visit(`/?tree=${tree}`);

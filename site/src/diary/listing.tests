@@ -2,7 +2,7 @@ import json
 import test_tabs { css, open_tab, wait }
 import ../helpers {
   NoneKept, circle_until_noon, come_near_noon, diary_rows, diary_trees, finish, hop, laps_on,
-  noon_news, open_entry, open_quiet_tab, open_saved, short_morning, store_entries,
+  noon_news, open_entry, open_inga, open_quiet_tab, open_saved, short_morning, store_entries,
 }
 import ../kept_page { KeptPages }
 import ../rules/morning { TreeName }
@@ -118,6 +118,16 @@ test "a damaged entry is left out and counted, and costs no other" {
     expect tab.texts(css(".amount"))[1] == drops
     tab.click("Back to the diary")
   }
+}
+
+test "a diary whose entries are all damaged counts them, and has no mornings" {
+  tab = open_inga()
+  for seed in [1, 2] {
+    tab.store_file("diary/{seed}", json.encode(sample_entry(:inga, seed)).first_bytes(90).bytes)
+  }
+
+  tab.click("Diary")
+  expect tab.is_visible("2 entries couldn't be read.") and tab.is_visible("No mornings yet")
 }
 
 test "a refused entry is never listed, and costs neither earlier nor later ones" {

@@ -1,6 +1,7 @@
 import test_tabs { BrowserTab, css }
 import ../helpers {
-  NoneKept, diary_rows, finish, laps_on, noon_news, open_quiet_tab, short_morning, store_entries,
+  NoneKept, diary_rows, finish, laps_on, noon_news, open_inga, open_quiet_tab, short_morning,
+  store_entries,
 }
 import ../kept_page { KeptPages }
 import ../rules/samples { sample_entry }
@@ -76,4 +77,14 @@ test "a long chart still has every score" {
   tab.click("Diary")
   points = (tab.attribute(css(".trend polyline"), "points") else "").split(' ').list()
   expect points.size == 41 and points[0] == "3.4,100" and points[40] == "276.6,60"
+}
+
+test "the chart gives up its figures after 12 climbs, and its dots after 40" {
+  set_time_limit(120s)
+  (climbs, dots, labeled) = each((12, 12, 12), (13, 13, 0), (40, 40, 0), (41, 0, 0))
+  tab = open_inga()
+  store_entries(tab, List.filled_by(climbs, i => sample_entry(:inga, i + 1, score: i)))
+  tab.click("Diary")
+  expect tab.count(css(".trend polyline")) == 1 and tab.count(css(".trend circle")) == dots
+  expect tab.texts(css(".trend .score")) == List.filled_by(labeled, i => "{i}")
 }

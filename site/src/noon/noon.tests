@@ -1,7 +1,7 @@
 import test_tabs { css }
 import ../helpers {
-  NoneKept, circle_until_noon, hole, hop, open_inga, open_lens, open_review, remark, route_of,
-  tally, whole_morning, worked_morning,
+  NoneKept, circle_until_noon, hole, hop, laps_on, open_inga, open_lens, open_review, remark,
+  route_of, tally, whole_morning, worked_morning,
 }
 import ../kept_page { KeptPages }
 import ../rules/morning { Morning, TreeName }
@@ -28,6 +28,16 @@ test "the player's total is set between the rivals'" {
   expect tab.texts(css(".amount")) == totals.map(total => "{total} drops")
   expect tab.is_visible("A hungry morning")
   expect (tab.attribute(css(".player .bar"), "style") else "").contains(" 30%")
+}
+
+test "the review is headed by the rank that her total earns" {
+  (morning, total, rank) = each(
+    (whole_morning("ABCDEFGH".repeat(3) + "ABCDEF"), "441 drops", "Getting the hang of it"),
+    (laps_on(:inga, 1), "524 drops", "A well-fed marmoset"),
+    (laps_on(:inga, 2), "579 drops", "You know this tree by heart"),
+  )
+  tab = open_review(morning)
+  expect tab.texts(css(".amount"))[1] == total and tab.texts(css("h2")) == [rank]
 }
 
 test "wasted returns are listed and mapped, and only the informed ones are premature" {
