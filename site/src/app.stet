@@ -11,7 +11,7 @@ import ./kept_page { KeptPages, OverChannel }
 import ./keys
 import ./noon/noon { Noon }
 import ./play { Play }
-import ./rules/morning { TreeName }
+import ./rules/tree_name { TreeName }
 import ./saving { SavingNotices }
 import ./sound
 

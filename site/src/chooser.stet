@@ -1,12 +1,13 @@
 // The dialog that starts a morning on another tree.
 import widgets/dialog
 import ./game
-import ./rules/morning { TreeName }
 import ./rules/tree { Seed, Species, last_seed }
+import ./rules/tree_name { TreeName }
+import ./seeds { random_seed, todays_seed }
 
 pub view Chooser(on.close, ...dialog) {
   var species = game.name.species
-  var seed: Seed? = game.random_seed()
+  var seed: Seed? = random_seed()
 
   fn climb() {
     number = @seed else return
@@ -35,7 +36,7 @@ pub view Chooser(on.close, ...dialog) {
       </div>
       <div class="numbering">
         <label>"Tree number" <input inputmode="numeric" value={edit @seed}/></label>
-        <button type="button" on.click={@seed = game.todays_seed()}>"Today's tree"</button>
+        <button type="button" on.click={@seed = todays_seed()}>"Today's tree"</button>
       </div>
       <p class="muted">"Each number from 1 to {last_seed} grows the same tree for everyone."</p>
       if game.is_under_way {

@@ -1,6 +1,9 @@
 import json
 import test_tabs { css, open_tab, wait }
-import ./helpers { NoneKept, choose_tree, climb, each_edge_morning, open_inga, open_review, open_saved, tally, worked_morning }
+import ./helpers {
+  NoneKept, choose_tree, climb, each_edge_morning, open_inga, open_review, open_saved, tally,
+  worked_morning,
+}
 import ./kept_page { KeptPages }
 
 with test_tabs, KeptPages = NoneKept {}

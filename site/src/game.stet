@@ -1,5 +1,4 @@
 // The morning that's being played.
-import locale
 import page
 import router
 import storage
@@ -7,11 +6,13 @@ import widgets/dialog
 import widgets/toasts
 import ./diary/diary
 import ./kept_page { KeptPages }
-import ./rules/morning { Morning, TreeName, read_code, resumed, seed_of_day }
+import ./rules/morning { Morning, resumed }
 import ./rules/rivals { Standing }
 import ./rules/round { Hop, replay }
-import ./rules/tree { Seed, grow, last_seed }
+import ./rules/tree { grow }
+import ./rules/tree_name { TreeName, read_code }
 import ./scene/leap { Leap }
+import ./seeds { todays_seed }
 import ./sound
 
 const leap_milliseconds = 480.0
@@ -42,13 +43,6 @@ pub live is_partway = not @round.hops.is_empty() and not @round.is_noon()
 
 // Whether a map of this tree would give away the morning that's being played.
 pub fn is_partway_up(other: TreeName) -> Bool { @is_partway and other == @name }
-
-pub fn random_seed() -> Seed { 1 + Random.below(last_seed) }
-
-pub fn todays_seed() -> Seed {
-  today = locale.local_date(Clock.now()) else return 1
-  seed_of_day(today)
-}
 
 fn new_morning(take chosen: TreeName) -> Morning { Morning { tree: chosen, id: page.uuid() } }
 

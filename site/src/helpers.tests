@@ -16,11 +16,12 @@ import random
 import test_tabs { BrowserTab, css, open_blank_tab, wait }
 import ./kept_page { KeptPages }
 import ./rules/entry { Entry }
-import ./rules/morning { Morning, TreeName }
+import ./rules/morning { Morning }
 import ./rules/review { letter_of }
 import ./rules/round { Hop }
 import ./rules/samples { laps, wandering }
 import ./rules/tree { Seed, Species, grow }
+import ./rules/tree_name { TreeName }
 
 // Each is at or next to a width where the layout changes.
 pub const widths = [320, 390, 480, 481, 640, 768, 769, 1024, 1280]

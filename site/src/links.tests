@@ -1,9 +1,12 @@
 import json
 import test_tabs
-import ./helpers { NoneKept, each_edge_morning, hop, open_inga, open_saved, open_tree, press_each, remark, route_of, tally, worked_morning }
+import ./helpers {
+  NoneKept, each_edge_morning, hop, open_inga, open_saved, open_tree, press_each, remark, route_of,
+  tally, worked_morning,
+}
 import ./kept_page { KeptPages }
-import ./rules/morning { TreeName }
 import ./rules/tree { Species }
+import ./rules/tree_name { TreeName }
 
 with test_tabs, KeptPages = NoneKept {}
 

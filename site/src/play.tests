@@ -2,9 +2,9 @@ import random
 import test_tabs { css, role, wait }
 import ./helpers { NoneKept, hole, hop, open_inga, open_tree, remark, route_of, tally }
 import ./kept_page { KeptPages }
-import ./rules/morning { TreeName }
 import ./rules/samples { wandering }
 import ./rules/tree { Species, grow }
+import ./rules/tree_name { TreeName }
 
 with test_tabs, KeptPages = NoneKept {}
 

@@ -2,12 +2,16 @@
 import json
 import random
 import test_tabs { BrowserTab, open_tab, wait }
-import ./helpers { NoneKept, choose_tree, expect_nothing_to_take_back, hole, hop, hops_of, inga_1, open_inga, open_saved, open_tree, remark, route_of, taken_back, tally }
+import ./helpers {
+  NoneKept, choose_tree, expect_nothing_to_take_back, hole, hop, hops_of, inga_1, open_inga,
+  open_saved, open_tree, remark, route_of, taken_back, tally,
+}
 import ./kept_page { KeptPages }
 import ./narration { time_of_day }
-import ./rules/morning { Morning, TreeName }
+import ./rules/morning { Morning }
 import ./rules/round { Hop, replay }
 import ./rules/tree { grow }
+import ./rules/tree_name { TreeName }
 
 with test_tabs, KeptPages = NoneKept {}
 

@@ -1,5 +1,8 @@
 import test_tabs { BrowserTab, css, wait }
-import ./helpers { NoneKept, circle_until_noon, climb, come_near_noon, hole, hop, laps_on, open_inga, open_quiet_tab, open_review, press_each, remark, tally }
+import ./helpers {
+  NoneKept, circle_until_noon, climb, come_near_noon, hole, hop, laps_on, open_inga, open_quiet_tab,
+  open_review, press_each, remark, tally,
+}
 import ./kept_page { KeptPages }
 import ./rules/morning { Morning }
 

@@ -5,7 +5,7 @@ import widgets/dialog
 import ../game
 import ../noon/noon { Noon }
 import ../rules/entry { Entry }
-import ../rules/morning { TreeName }
+import ../rules/tree_name { TreeName }
 import ../saving { SavingNotices }
 import ./diary
 import ./listing { Listing }

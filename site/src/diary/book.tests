@@ -1,6 +1,10 @@
 import json
 import test_tabs { BrowserTab, css, in_row, wait }
-import ../helpers { NoneKept, circle_until_noon, diary_trees, finish, hole, hop, laps_on, noon_news, open_entry, open_inga, open_lens, open_quiet_tab, open_review, press_each, short_morning, store_entries, tally, widths, worked_morning }
+import ../helpers {
+  NoneKept, circle_until_noon, diary_trees, finish, hole, hop, laps_on, noon_news, open_entry,
+  open_inga, open_lens, open_quiet_tab, open_review, press_each, short_morning, store_entries,
+  tally, widths, worked_morning,
+}
 import ../kept_page { KeptPages }
 import ../rules/morning { Morning }
 import ../rules/samples { sample_entry }

@@ -3,8 +3,9 @@ import locale
 import storage
 import time
 import ../rules/entry { Diary, Entry, next_order }
-import ../rules/morning { Morning, TreeName }
+import ../rules/morning { Morning }
 import ../rules/rivals { Standing }
+import ../rules/tree_name { TreeName }
 
 const time_to_store = 2s
 

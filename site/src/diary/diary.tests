@@ -1,6 +1,8 @@
 import json
 import test_tabs { BrowserTab, css, open_tab, wait }
-import ../helpers { NoneKept, come_near_noon, finish, hop, laps_on, noon_news, open_quiet_tab, short_morning, tally }
+import ../helpers {
+  NoneKept, come_near_noon, finish, hop, laps_on, noon_news, open_quiet_tab, short_morning, tally,
+}
 import ../kept_page { KeptPages }
 
 with test_tabs, KeptPages = NoneKept {}

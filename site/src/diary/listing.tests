@@ -5,8 +5,8 @@ import ../helpers {
   noon_news, open_entry, open_inga, open_quiet_tab, open_saved, short_morning, store_entries,
 }
 import ../kept_page { KeptPages }
-import ../rules/morning { TreeName }
 import ../rules/samples { sample_entry }
+import ../rules/tree_name { TreeName }
 
 with test_tabs, KeptPages = NoneKept {}
 

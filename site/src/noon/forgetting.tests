@@ -1,8 +1,8 @@
 import test_tabs { css }
 import ../helpers { NoneKept, open_lens, open_review, whole_morning }
 import ../kept_page { KeptPages }
-import ../rules/morning { TreeName }
 import ../rules/tree { Species }
+import ../rules/tree_name { TreeName }
 
 with test_tabs, KeptPages = NoneKept {}
 

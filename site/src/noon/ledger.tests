@@ -1,9 +1,10 @@
 import test_tabs { BrowserTab, css }
 import ../helpers { NoneKept, open_review, worked_morning }
 import ../kept_page { KeptPages }
-import ../rules/morning { Morning, TreeName }
+import ../rules/morning { Morning }
 import ../rules/rivals
 import ../rules/tree { grow }
+import ../rules/tree_name { TreeName }
 
 with test_tabs, KeptPages = NoneKept {}
 

@@ -5,11 +5,11 @@ import ../diary/diary
 import ../narration { in_drops }
 import ../rules/entry { Entry }
 import ../rules/memory { span }
-import ../rules/morning { TreeName }
 import ../rules/progress { news_of }
 import ../rules/review { Review }
 import ../rules/rivals { Standing }
 import ../rules/round { Round }
+import ../rules/tree_name { TreeName }
 import ./forgetting { Forgetting, in_brief }
 import ./ledger { Ledger }
 import ./neglect { Neglect }

@@ -4,8 +4,9 @@ import ../helpers {
   route_of, tally, whole_morning, worked_morning,
 }
 import ../kept_page { KeptPages }
-import ../rules/morning { Morning, TreeName }
+import ../rules/morning { Morning }
 import ../rules/tree { grow }
+import ../rules/tree_name { TreeName }
 
 with test_tabs, KeptPages = NoneKept {}
 

@@ -2,8 +2,8 @@
 import browser
 import icons { Icon }
 import widgets/toasts
-import ../game
-import ../rules/morning { TreeName }
+import ../rules/tree_name { TreeName }
+import ../seeds { random_seed }
 
 action share(name: TreeName, drunk: Int) {
   skip if running
@@ -19,7 +19,7 @@ action share(name: TreeName, drunk: Int) {
 
 pub view Onward(name: TreeName, drunk: Int, on.climb: TreeName) {
   <div class="row">
-    <button class="primary" on.click={on.climb(TreeName { ..name, seed: game.random_seed() })}>
+    <button class="primary" on.click={on.climb(TreeName { ..name, seed: random_seed() })}>
       <Icon name={icons.sunrise}/>"Another {name.species.title}"
     </button>
     <button on.click={on.climb(name)}>

@@ -1,6 +1,9 @@
 import random
 import test_tabs { BrowserTab, css }
-import ../helpers { NoneKept, circle_until_noon, hop, hops_of, in_reach, laps_on, open_entry, open_inga, open_lens, open_review, open_saved, remark, tally, whole_morning }
+import ../helpers {
+  NoneKept, circle_until_noon, hop, hops_of, in_reach, laps_on, open_entry, open_inga, open_lens,
+  open_review, open_saved, remark, tally, whole_morning,
+}
 import ../kept_page { KeptPages }
 import ../rules/samples { drinks_on_offer }
 import ../rules/tree { grow }

@@ -1,10 +1,10 @@
 // What the diary keeps of a finished morning, and the order that its entries are in.
 import json { Json }
 import time
-import ./morning { TreeName }
 import ./rivals { Score }
 import ./round { Hop, replay }
 import ./tree { grow }
+import ./tree_name { TreeName }
 
 // The score is kept because Grandmother is slow to work out, and the drops to show damaged hops.
 // A later entry has a greater `order`.

@@ -1,14 +1,3 @@
-test "a tree's code reads back" (name: TreeName) { expect read_code(name.code()) == name }
-
-test "a damaged code names no tree" {
-  expect read_code(each("", "inga", "inga-", "inga-0", "inga--1", "inga-100000", "oak-1")) is none
-}
-
-test "each day has its own seed" {
-  days = ["2027-01-01", "2027-01-31", "2027-02-01", "2028-01-01", "2026-12-31"]
-  expect days.filter_map(day => time.Date.parse(day)).map(seed_of_day) == [1, 31, 32, 373, 99_999]
-}
-
 test "a reloaded tab keeps its own entry, when another has finished with the same hops" {
   tree = TreeName { species: :inga, seed: 1 }
   own = Morning { tree, hops: List.filled(36, Hop.circle_left), entry_id: "own" }

@@ -1,9 +1,9 @@
 // What the diary's entries add up to. Every list of them here is in order, from the earliest.
 import ./entry { Entry }
 import ./memory { Span, recalls, span }
-import ./morning { TreeName }
 import ./rivals { Score, baby_recalls }
 import ./tree { Species, grow }
+import ./tree_name { TreeName }
 
 const recent_count = 5
 

@@ -2,10 +2,10 @@
 import time
 import ./entry { Entry }
 import ./hole { Flow }
-import ./morning { TreeName }
 import ./rivals { Score }
 import ./round { Hop, Round, replay }
 import ./tree { Mark, Seed, Site, Species, Tree, grow }
+import ./tree_name { TreeName }
 import ./trunk { Landmark, Spot, side_count }
 
 pub const quick = 0
