@@ -69,7 +69,7 @@ task stop_once_left {
 
 // Another tab may replace the latest morning before this one has made a hop.
 task keep_resumed_morning {
-  if @playing.has_begun() { @own.set(@playing) }
+  if @playing.has_ever_hopped() { @own.set(@playing) }
 }
 
 task check_resumed_entry {
@@ -94,7 +94,7 @@ task follow_link {
     return
   }
 
-  is_playing_it = linked == @name and @playing.has_begun() and not @round.is_noon()
+  is_playing_it = linked == @name and @playing.has_ever_hopped() and not @round.is_noon()
   if is_playing_it { return }
   if @is_under_way and not await agrees_to_leave(linked) { return }
   start(linked)

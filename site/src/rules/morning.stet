@@ -63,61 +63,67 @@ pub proof fn taking_back_restores(
     and replay(tree, earlier.hops) == before
 }
 
-// Whether any hop has been made, even one that was then taken back.
-pub fn Morning.has_begun(self) -> Bool { not @hops.is_empty() or @taken_back_at is not none }
+// A hop counts here even if it was then taken back.
+pub fn Morning.has_ever_hopped(self) -> Bool { not @hops.is_empty() or @taken_back_at is not none }
+
+spec fn is_untouched(morning: Morning) -> Bool {
+  morning.hops.size == 0 and morning.taken_back_at is none
+}
+
+// Whether `later` is the same morning as `earlier`, and still has all of its hops.
+spec fn continues(later: Morning, earlier: Morning) -> Bool {
+  later.id == earlier.id
+    and later.tree == earlier.tree
+    and every i, hop in earlier.hops { later.hops.get(i) == hop }
+}
 
 // The morning that a tab takes up as it loads, given its own and the one that any tab played last.
 pub fn resumed(own: Morning, latest: Morning) -> Morning {
-  // Whatever other tabs have done, none of this tab's hops is lost.
-  claim every i, hop in own.hops { result.tree == own.tree and result.hops.get(i) == hop }
+  // Whatever other tabs have done, this one loses no hop, and gets no second one to take back.
   claim result == latest or result == own
-
-  // Nor does it get another hop to take back.
+  claim every i, hop in own.hops { result.tree == own.tree and result.hops.get(i) == hop }
   claim if own.taken_back_at is not none {
     result.tree == own.tree and result.taken_back_at == own.taken_back_at
   }
 
-  // A tab that hasn't played takes up the latest morning, unless that's only its own tree at dawn.
-  claim if own.hops.size == 0 and own.taken_back_at is none {
-    is_alike = latest.tree == own.tree and latest.hops.size == 0 and latest.taken_back_at is none
-    result == if is_alike { own } else { latest }
+  // There are four cases. A tab that hasn't played takes up anything but its own tree at dawn.
+  claim if is_untouched(own) {
+    result == if is_untouched(latest) and latest.tree == own.tree { own } else { latest }
   }
 
-  // A tab that has played is left just as it was by a morning that was started separately.
-  claim if latest.id != own.id and (own.hops.size > 0 or own.taken_back_at is not none) {
-    result == own
-  }
+  // A tab that has played is left as it was by another morning, or by one that went another way.
+  claim if not is_untouched(own) and not continues(latest, own) { result == own }
 
-  // One that shares the morning catches up with its later hops.
-  claim if latest.id == own.id and latest.tree == own.tree and latest.hops.size > own.hops.size {
-    keeps_hops = every i, hop in own.hops { latest.hops[i] == hop }
+  // It catches up with later hops, unless it has taken one back and the latest hasn't there.
+  claim if continues(latest, own) and latest.hops.size > own.hops.size {
     stays_spent = own.taken_back_at is none or own.taken_back_at == latest.taken_back_at
-    if keeps_hops and stays_spent { result == latest }
+    result == if stays_spent { latest } else { own }
   }
 
-  // A finished morning keeps its own entry, even if another tab has made the very same hops. An
-  // unfinished one gives way to the same hops just if they've had one taken back, and it hasn't.
-  claim if own.hops.size > 0 and own.hops.size >= latest.hops.size {
-    is_shared = latest.id == own.id and latest.tree == own.tree
-    is_twin = own.entry_id is none and is_shared and latest.hops == own.hops
-    is_behind = is_twin and own.taken_back_at is none and latest.taken_back_at is not none
-    result == if is_behind { latest } else { own }
+  // With the very same hops, it only catches up with a take-back, and only before noon.
+  claim if not is_untouched(own) and continues(latest, own) and latest.hops.size == own.hops.size {
+    was_spent_there = own.taken_back_at is none and latest.taken_back_at is not none
+    result == if was_spent_there and own.entry_id is none { latest } else { own }
   }
 
-  if not own.has_begun() {
+  if not own.has_ever_hopped() {
     // Two tabs that each started this tree stay separate, even if one is reloaded before any hop.
-    return if latest.tree == own.tree and not latest.has_begun() { own } else { latest }
+    return if latest.tree == own.tree and not latest.has_ever_hopped() { own } else { latest }
   }
 
-  if latest.id != own.id { return own }
-  is_longer = latest.hops.size > own.hops.size
-  is_further = match (own.taken_back_at, latest.taken_back_at) {
-    (none, some(_)) => is_longer or own.entry_id is none
-    (mine, theirs) => is_longer and mine == theirs
+  // The latest has to be this tab's morning, with all of its hops.
+  if latest.id != own.id or latest.tree != own.tree or not latest.hops.starts_with(own.hops) {
+    return own
   }
 
-  has_gone_on = is_further and latest.tree == own.tree and latest.hops.starts_with(own.hops)
-  if has_gone_on { latest } else { own }
+  // It has to have this tab's take-back too, or a reload would give the player a second one.
+  if own.taken_back_at is not none and latest.taken_back_at != own.taken_back_at { return own }
+
+  if latest.hops.size > own.hops.size { return latest }
+
+  // The hops are the same, but another tab may have made one more and taken it back. A finished
+  // morning has no use for that news, and would swap its diary entry for the other tab's.
+  if latest.taken_back_at != own.taken_back_at and own.entry_id is none { latest } else { own }
 }
 
 // What can happen to a tab's morning. A reload may find any morning at all to be the latest.
