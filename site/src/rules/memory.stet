@@ -7,7 +7,7 @@ import ./choice { had_better, has_better }
 import ./round { Hop, Round, arrivals, spot_after }
 import ./tree { Tree }
 import ./trunk { is_in_sight }
-import ./verdict { is_low, judge, lesson, rate_shown }
+import ./verdict { is_low, lesson, rate_shown }
 
 // The last test of one visit, which came `age` hops after it.
 pub data Recall { hole: Int, age: Int, has_slipped: Bool }
@@ -154,7 +154,7 @@ proof fn traps_in_reach_are_tested(round: Round, index: Int) {
 }
 
 // Whether a hop to this hole would be premature.
-fn is_a_trap(round: Round, index: Int) -> Bool {
+pub fn is_a_trap(round: Round, index: Int) -> Bool {
   require not round.is_noon() and 0 <= index < round.holes.size
   claim never panics
 
@@ -162,19 +162,6 @@ fn is_a_trap(round: Round, index: Int) -> Bool {
   lesson(hole.sips) is not none
     and is_low(hole.next_drink(), hole.flow.capacity)
     and has_better(round, index)
-}
-
-// So a slip is just what the map of wasted returns calls premature.
-pub fn traps_are_premature(round: Round, index: Int) -> Bool {
-  require round.allows(:to_hole(index))
-  claim result
-
-  hole = round.holes[index]
-  var visited = copy hole
-  visited.seep()
-  visited.drink()
-  is_a_trap(round, index)
-    == (judge(visited, hole.sips.size, has_better(round, index)) == :premature)
 }
 
 pub const certain = 10_000

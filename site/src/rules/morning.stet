@@ -1,7 +1,7 @@
 // What's kept of a morning between visits to the page, and which one a tab takes up.
 import json { Json }
 import ./round { Hop, Round, replay }
-import ./tree { Tree, grow }
+import ./tree { Tree }
 import ./tree_name { TreeName }
 
 // Everything else about a morning follows from these, so a saved one can't break the rules.
@@ -124,30 +124,4 @@ pub fn resumed(own: Morning, latest: Morning) -> Morning {
   // The hops are the same, but another tab may have made one more and taken it back. A finished
   // morning has no use for that news, and would swap its diary entry for the other tab's.
   if latest.taken_back_at != own.taken_back_at and own.entry_id is none { latest } else { own }
-}
-
-// What can happen to a tab's morning. A reload may find any morning at all to be the latest.
-pub type Step = hop(Hop) | take_back | reload(latest: Morning)
-
-// However often a tab is reloaded, it takes back one hop at most until another morning is started.
-pub fn hops_taken_back(first: Morning, steps: [Step]) -> Int {
-  claim result <= if first.taken_back_at is none { 1 } else { 0 }
-
-  var morning = copy first
-  var count = 0
-  for step in steps {
-    invariant if morning.taken_back_at is none { count == 0 and first.taken_back_at is none }
-
-    round = replay(grow(morning.tree.species, morning.tree.seed), morning.hops)
-    match step {
-      :hop(hop) => morning = morning.with_hop(round, hop)
-      :reload(latest) => morning = resumed(morning, latest)
-      :take_back => {
-        morning = morning.with_hop_taken_back(round) else continue
-        count += 1
-      }
-    }
-  }
-
-  count
 }

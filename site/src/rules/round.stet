@@ -205,19 +205,3 @@ pub fn Round.make(edit self, hop: Hop) -> Bool {
   @hops.push(hop)
   true
 }
-
-// Nobody is ever stuck, or made to waste a return: from any point in any morning, she can reach
-// noon without another drink.
-pub fn can_wait_for_noon(round: Round) -> Bool {
-  claim result
-
-  var later = copy round
-  for made in round.hops.size..round.tree.hops {
-    invariant later.tree == round.tree and later.hops.size == made
-    invariant every i, hole in round.holes { later.holes[i].sips == hole.sips }
-
-    _ = later.make(:circle_left)
-  }
-
-  later.is_noon() and later.holes.map(hole => hole.sips) == round.holes.map(hole => hole.sips)
-}
