@@ -5,6 +5,7 @@ import widgets/shortcuts
 import widgets/toasts
 import ./chooser { Chooser }
 import ./diary/book { Book }
+import ./diary/entered { Entered }
 import ./game
 import ./help { Help }
 import ./kept_page { KeptPages, OverChannel }
@@ -93,12 +94,9 @@ view Game() {
     </header>
     <SavingNotices/>
     if game.is_reviewing {
-      <Noon
-        name={game.name}
-        round={game.round}
-        entry_id={game.entry_id}
-        on.climb={game.start(value)}
-      />
+      <Noon name={game.name} round={game.round} on.climb={game.start(value)}>
+        if game.entry_id is some(id) { <Entered id={id}/> }
+      </Noon>
     } else {
       <Play shows_keys={@is_using_keys}/>
     }

@@ -1,5 +1,6 @@
-// What the page says about the morning as it goes by.
+// The words that the screens share, and what the page says about the morning as it goes by.
 import ./rules/hole { Sip }
+import ./rules/memory { Span }
 import ./rules/round { Round }
 import ./rules/verdict { rate_shown }
 
@@ -11,6 +12,14 @@ pub fn time_of_day(hop: Int, hops: Int) -> Text {
 
 pub fn in_hops(count: Int) -> Text { count.with_noun("hop", "hops") }
 pub fn in_drops(count: Int) -> Text { count.with_noun("drop", "drops") }
+
+pub fn in_brief(lasted: Span) -> Text {
+  match lasted {
+    :untested => "untested"
+    :at_least(hops) => "{hops}+ hops"
+    :about(hops) => in_hops(hops)
+  }
+}
 
 pub data Remark { headline: Text, detail: Text }
 

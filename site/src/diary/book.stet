@@ -8,6 +8,7 @@ import ../rules/entry { Entry }
 import ../rules/tree_name { TreeName }
 import ../saving { SavingNotices }
 import ./diary
+import ./entered { Entered }
 import ./listing { Listing }
 import ./trends { Trends }
 
@@ -43,11 +44,13 @@ pub view Book(on.close, on.climb: TreeName) {
   </dialog.Dialog>
 
   // This is asked again here, since a first hop may land after its tree's entry has been opened.
-  if @opened is some(id) and diary.entry(id) is some(entry) and not game.is_partway_up(entry.tree) {
+  if @opened is some(id)
+      and diary.contents.look_up(id) is some(found)
+      and not game.is_partway_up(found.entry.tree) {
     <LookingBack
       key={id}
       id={id}
-      entry={entry}
+      entry={found.entry}
       on.back={@opened = none}
       on.close={on.close()}
       on.climb={on.climb(value)}
@@ -64,7 +67,9 @@ view LookingBack(id: Text, entry: Entry, on.back, on.close, on.climb: TreeName) 
       <h2 class="dated">"{entry.tree.title()}, " <span>{locale.date(entry.date)}</span></h2>
       <Close on.close={on.close()}/>
     </div>
-    <Noon name={entry.tree} round={entry.round()} entry_id={id} on.climb={on.climb(value)}/>
+    <Noon name={entry.tree} round={entry.round()} on.climb={on.climb(value)}>
+      <Entered id={id}/>
+    </Noon>
   </dialog.Dialog>
 }
 

@@ -23,8 +23,6 @@ pub var losses = List<Loss>()
 
 pub fn dismiss(id: Str) { @losses.retain(loss => loss.id != id) }
 
-pub fn entry(id: Str) -> Entry? { @contents.entries[try @contents.ids.find(id)] }
-
 pub action add(id: Text, finished: Morning, standing: Standing, now: Moment) {
   queue if running
 

@@ -3,7 +3,7 @@ import fields
 import locale
 import extra/data_table { column }
 import ../game
-import ../noon/forgetting { in_brief }
+import ../narration { in_brief }
 import ../rules/entry { Diary, Entry }
 import ../rules/memory { recalls, span }
 import ../rules/progress { repeats }

@@ -1,5 +1,5 @@
 // How she's getting on with each species, from her first climbs.
-import ../noon/forgetting { in_brief }
+import ../narration { in_brief }
 import ../rules/entry { Entry }
 import ../rules/progress { Progress, progress_on }
 import ../rules/rivals { Score, is_no_better_than_luck }

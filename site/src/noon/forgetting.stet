@@ -1,18 +1,10 @@
 // The map of how long visits stayed in memory, and the player's own forgetting curve.
-import ../narration { in_hops }
+import ../narration { in_brief, in_hops }
 import ../rules/memory { Span, certain, curve, span }
 import ../rules/review { Review }
 import ../rules/rivals { is_no_better_than_luck }
 import ../rules/tree { Tree }
 import ./map { Caption, Spread, TrunkMap }
-
-pub fn in_brief(lasted: Span) -> Text {
-  match lasted {
-    :untested => "untested"
-    :at_least(hops) => "{hops}+ hops"
-    :about(hops) => in_hops(hops)
-  }
-}
 
 fn headline(lasted: Span) -> Text {
   match lasted {

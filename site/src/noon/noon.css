@@ -10,9 +10,6 @@
 .outcome { display: grid; gap: 1.25rem 3rem; align-items: center; }
 .outcome h2 { margin: 0; font-size: clamp(1.8rem, 4vw, 2.6rem); line-height: 1.1; outline: none; }
 
-.entered { display: flex; flex-wrap: wrap; align-items: baseline; gap: 0 1rem; margin: 0; }
-.entered strong { color: var(--sap); font: 700 1.6rem / 1.2 var(--font-heading); }
-
 .totals { display: grid; grid-template-columns: 1fr; gap: 0.55rem; margin: 0; }
 .totals div { display: grid; grid-template-columns: 1fr auto; gap: 0.15rem 1rem; color: var(--muted-foreground); }
 .totals dt, .totals dd { margin: 0; color: inherit; font-weight: inherit; }

@@ -1,16 +1,13 @@
 // The review that comes at noon.
 import page
 import widgets/tabs
-import ../diary/diary
-import ../narration { in_drops }
-import ../rules/entry { Entry }
+import ../narration { in_brief, in_drops }
 import ../rules/memory { span }
-import ../rules/progress { news_of }
 import ../rules/review { Review }
 import ../rules/rivals { Standing }
 import ../rules/round { Round }
 import ../rules/tree_name { TreeName }
-import ./forgetting { Forgetting, in_brief }
+import ./forgetting { Forgetting }
 import ./ledger { Ledger }
 import ./neglect { Neglect }
 import ./onward { Onward }
@@ -24,7 +21,8 @@ table Lens | title: Str {
   rerun    | "Replay"
 }
 
-pub view Noon(name: TreeName, round: Round, entry_id: Text?, on.climb: TreeName) {
+// `children` go under the heading.
+pub view Noon(name: TreeName, round: Round, children: view(), on.climb: TreeName) {
   live review = Review(round)
   live grandmother = rivals.grandmother(round.tree)
   live standing = Standing {
@@ -37,9 +35,7 @@ pub view Noon(name: TreeName, round: Round, entry_id: Text?, on.climb: TreeName)
     <div class="outcome">
       <div class="stack">
         <h2 tabindex="-1" autofocus>{@standing.rank().title}</h2>
-        if entry_id is some(id) and diary.contents.ids.find(id) is some(at) {
-          <Entered entry={diary.contents.entries[at]} earlier={diary.contents.entries[..at]}/>
-        }
+        children()
         <Onward name={name} drunk={round.drunk()} on.climb={on.climb(value)}/>
       </div>
       <Totals standing={@standing}/>
@@ -47,19 +43,6 @@ pub view Noon(name: TreeName, round: Round, entry_id: Text?, on.climb: TreeName)
     <Lenses round={round} review={@review} grandmother={@grandmother}/>
     <Ledger review={@review} noon={round.tree.hops}/>
   </main>
-}
-
-view Entered(entry: Entry, earlier: [Entry]) {
-  <p class="entered">
-    <strong>"Score {entry.score}"</strong>
-    match news_of(entry, earlier) {
-      :nothing => {}
-      :best_yet => <span>"Your best {entry.tree.species.title} yet."</span>
-      :repeat(climb, best_drops) => {
-        <span>"Climb {climb} of this tree. Your best before was {in_drops(best_drops)}."</span>
-      }
-    }
-  </p>
 }
 
 view Lenses(round: Round, review: Review, grandmother: Round) {
@@ -112,7 +95,7 @@ view Totals(standing: Standing) {
 view Total(who: Str, drops: Int, most: Int, is_player: Bool = false) {
   <div class.player={is_player}>
     <dt>{who}</dt>
-    <dd class="amount">{drops.with_noun("drop", "drops")}</dd>
+    <dd class="amount">{in_drops(drops)}</dd>
     <dd class="bar" aria-hidden="true" style.width="{drops * 100 / most}%"></dd>
   </div>
 }

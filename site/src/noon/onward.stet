@@ -2,6 +2,7 @@
 import browser
 import icons { Icon }
 import widgets/toasts
+import ../narration { in_drops }
 import ../rules/tree_name { TreeName }
 import ../seeds { random_seed }
 
@@ -9,7 +10,7 @@ action share(name: TreeName, drunk: Int) {
   skip if running
 
   link = "{window.location.origin}/?tree={name.code()}"
-  boast = "I drank {drunk.with_noun("drop", "drops")} on {name.title()}."
+  boast = "I drank {in_drops(drunk)} on {name.title()}."
   if await Clipboard.write("{boast} Can you do better? {link}") {
     toasts.show("Copied your total, and a link to this tree.", kind: :success)
   } else {

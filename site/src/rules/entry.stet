@@ -54,3 +54,11 @@ pub fn Diary.new(stored: Map<Text, Entry>) -> Diary {
   ids = whole.sorted_by(id => (stored[id].order, id))
   Diary { ids, entries: ids.map(id => stored[id]) }
 }
+
+pub data Found { entry: Entry, earlier: [Entry] }
+
+// The entry that's stored under this key, and those that come before it.
+pub fn Diary.look_up(self, id: Str) -> Found? {
+  at = try @ids.find(id)
+  Found { entry: @entries[at], earlier: @entries[..at] }
+}

@@ -7,6 +7,8 @@ test "entries are in the order that they were made, and a tie goes by their keys
   diary = Diary(Map.of(found, ((id, order)) => (id, Entry { ..first, order })))
   expect diary.ids == ["b", "c", "a"]
   expect diary.entries.map(entry => entry.order) == [7, 7, 9]
+  expect diary.look_up("a") is some(last) and last.entry.order == 9 and last.earlier.size == 2
+  expect diary.look_up("d") is none
 }
 
 test "an entry that isn't a whole morning with its own total is left out" {
