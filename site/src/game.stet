@@ -7,7 +7,7 @@ import widgets/toasts
 import ./diary/diary
 import ./kept_page { KeptPages }
 import ./rules/morning { Morning, resumed }
-import ./rules/rivals { Standing }
+import ./rules/rivals { Rivals }
 import ./rules/round { Hop, replay }
 import ./rules/tree { grow }
 import ./rules/tree_name { TreeName, read_code }
@@ -34,7 +34,7 @@ pub live entry_id = @playing.entry_id
 pub live can_take_back = @playing.can_take_back(@round)
 pub live has_just_taken_back = @playing.taken_back_at == @round.hops.size
 
-live rival_totals = (rivals.baby_total(@tree), rivals.grandmother(@tree).drunk())
+live others = Rivals(@tree)
 
 // The noon map is what a morning is played for, so it isn't over until that's open.
 pub live is_under_way = not @round.hops.is_empty() and not @is_reviewing
@@ -81,7 +81,7 @@ task work_out_rivals {
   run while @round.hops.size == @tree.hops - 1
 
   await sleep(20ms)
-  _ = @rival_totals
+  _ = @others
 }
 
 task follow_link {
@@ -126,10 +126,7 @@ fn land(hop: Hop) {
   landed = @playing.with_hop(@round, hop)
   id = if landed.hops.size == @tree.hops { some(page.uuid()) } else { none }
   play_and_save(Morning { ..landed, entry_id: id })
-  if id is some(new_id) {
-    (baby, grandmother) = @rival_totals
-    diary.add(new_id, @playing, Standing { player: @round.drunk(), baby, grandmother }, Clock.now())
-  }
+  if id is some(new_id) { diary.add(new_id, @playing, @others.standing(@round), Clock.now()) }
 }
 
 pub fn take_back() {

@@ -4,7 +4,7 @@ import widgets/tabs
 import ../narration { in_brief, in_drops }
 import ../rules/memory { span }
 import ../rules/review { Review }
-import ../rules/rivals { Standing }
+import ../rules/rivals { Rivals, Standing }
 import ../rules/round { Round }
 import ../rules/tree_name { TreeName }
 import ./forgetting { Forgetting }
@@ -24,12 +24,8 @@ table Lens | title: Str {
 // `children` go under the heading.
 pub view Noon(name: TreeName, round: Round, children: view(), on.climb: TreeName) {
   live review = Review(round)
-  live grandmother = rivals.grandmother(round.tree)
-  live standing = Standing {
-    player: round.drunk(),
-    baby: rivals.baby_total(round.tree),
-    grandmother: @grandmother.drunk(),
-  }
+  live others = Rivals(round.tree)
+  live standing = @others.standing(round)
 
   <main class="noon">
     <div class="outcome">
@@ -40,7 +36,7 @@ pub view Noon(name: TreeName, round: Round, children: view(), on.climb: TreeName
       </div>
       <Totals standing={@standing}/>
     </div>
-    <Lenses round={round} review={@review} grandmother={@grandmother}/>
+    <Lenses round={round} review={@review} grandmother={@others.grandmother}/>
     <Ledger review={@review} noon={round.tree.hops}/>
   </main>
 }

@@ -3,7 +3,6 @@ import ./choice { are_misses, had_better }
 import ./hole { Flow, Hole, Sip, fits }
 import ./memory { Recall, Span, had_test, is_span_of, span }
 import ./round { Round, arrivals, arrivals_grow }
-import ./trunk { Spot }
 import ./verdict { Verdict, judge, lesson }
 
 // `missed_better` says whether another hole in reach held more than this drink.
@@ -14,7 +13,6 @@ pub type Excuse = rate_unknown | nothing_better
 pub type Report {
   pub readonly key letter: Text,
   pub readonly place: Text,
-  pub readonly spot: Spot,
   pub readonly flow: Flow,
   pub readonly visits: List<Visit>,
   pub readonly drunk: Int,
@@ -90,8 +88,7 @@ pub fn visits_to(hole: Hole, missed: [Bool]) -> List<Visit> {
 spec fn describes(report: Report, round: Round, hole: Int) -> Bool {
   site = round.tree.sites[hole]
   made = site.flow.at_dawn + site.flow.rate * round.hops.size
-  report.spot == site.spot
-    and report.flow == site.flow
+  report.flow == site.flow
     and report.visits.map(visit => visit.sip) == round.holes[hole].sips
     and report.visits.map(visit => visit.sip.hop) == arrivals(round.hops, hole)
     and report.spilled == made - report.drunk - round.holes[hole].drops
@@ -120,7 +117,6 @@ fn report_on(round: Round, index: Int, missed: [Bool], recalls: [Recall]) -> Rep
   Report {
     letter: letter_of(index),
     place: round.tree.place_of(index),
-    spot: round.tree.sites[index].spot,
     flow: hole.flow,
     visits: visits_to(hole, missed),
     drunk: hole.drunk(),

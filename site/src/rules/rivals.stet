@@ -73,6 +73,18 @@ fn hop_or_circle(edit round: Round, hole: Int?) {
 
 pub data Standing { player: Int, baby: Int, grandmother: Int }
 
+// What the two of them make of one tree. It's slow to work out, and the same for every morning
+// there.
+pub data Rivals { baby_total: Int, grandmother: Round }
+
+pub fn Rivals.new(tree: Tree) -> Rivals {
+  Rivals { baby_total: baby_total(tree), grandmother: grandmother(tree) }
+}
+
+pub fn Rivals.standing(self, played: Round) -> Standing {
+  Standing { player: played.drunk(), baby: @baby_total, grandmother: @grandmother.drunk() }
+}
+
 pub type Score = Int where 0 <= it <= 100
 
 // The percentage of the way that the player got from the baby's total to Grandmother's.
