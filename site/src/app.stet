@@ -4,12 +4,15 @@ import widgets/dialog
 import widgets/shortcuts
 import widgets/toasts
 import ./chooser { Chooser }
+import ./current
 import ./diary/book { Book }
 import ./diary/entered { Entered }
 import ./game
 import ./help { Help }
 import ./kept_page { KeptPages, OverChannel }
 import ./keys
+import ./leaving { may_leave_by_entry }
+import ./links
 import ./noon/noon { Noon }
 import ./play { Play }
 import ./rules/tree_name { TreeName }
@@ -29,11 +32,13 @@ live commands = if @is_diary_open {
   []
 } else if @overlay is not none {
   [keys.diary]
-} else if game.round.is_noon() {
+} else if current.round.is_noon() {
   keys.everywhere
 } else {
-  keys.drinking(game.round) + keys.circling + [keys.take_back] + keys.everywhere
+  keys.drinking(current.round) + keys.circling + [keys.take_back] + keys.everywhere
 }
+
+task follow_link { await links.follow() }
 
 fn press(event: KeyEvent) {
   @is_using_keys = true
@@ -51,7 +56,7 @@ fn press(event: KeyEvent) {
 action climb_from_diary(chosen: TreeName) {
   skip if running
 
-  if game.is_partway and not await game.agrees_to_leave(chosen) { return }
+  if not await may_leave_by_entry(chosen) { return }
   game.start(chosen)
   @is_diary_open = false
   @overlay = none
@@ -74,8 +79,8 @@ view Game() {
       <h1 aria-label="The Marmoset's Morning Round">
         <span><span>"The Marmoset's "</span>"Morning Round"</span>
       </h1>
-      <button aria-label="{game.name.title()}: choose a tree" on.click={@overlay = :chooser}>
-        <Icon name={icons.trees}/>{game.name.title()}
+      <button aria-label="{current.name.title()}: choose a tree" on.click={@overlay = :chooser}>
+        <Icon name={icons.trees}/>{current.name.title()}
       </button>
       <button on.click={@is_diary_open = true}>
         <Icon name={icons.book_open}/>"Diary"
@@ -94,8 +99,8 @@ view Game() {
     </header>
     <SavingNotices/>
     if game.is_reviewing {
-      <Noon name={game.name} round={game.round} on.climb={game.start(value)}>
-        if game.entry_id is some(id) { <Entered id={id}/> }
+      <Noon name={current.name} round={current.round} on.climb={game.start(value)}>
+        if current.morning.entry_id is some(id) { <Entered id={id}/> }
       </Noon>
     } else {
       <Play shows_keys={@is_using_keys}/>

@@ -1,12 +1,14 @@
 // The dialog that starts a morning on another tree.
 import widgets/dialog
+import ./current
 import ./game
+import ./leaving
 import ./rules/tree { Seed, Species, last_seed }
 import ./rules/tree_name { TreeName }
 import ./seeds { random_seed, todays_seed }
 
 pub view Chooser(on.close, ...dialog) {
-  var species = game.name.species
+  var species = current.name.species
   var seed: Seed? = random_seed()
 
   fn climb() {
@@ -39,7 +41,7 @@ pub view Chooser(on.close, ...dialog) {
         <button type="button" on.click={@seed = todays_seed()}>"Today's tree"</button>
       </div>
       <p class="muted">"Each number from 1 to {last_seed} grows the same tree for everyone."</p>
-      if game.is_under_way {
+      if leaving.has_unreviewed_hops {
         <p class="warning">"This ends the morning that you're playing."</p>
       }
       <footer>

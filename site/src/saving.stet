@@ -1,11 +1,11 @@
 // Notices of what couldn't be saved. They stay up, so they take room of their own and cover
 // nothing.
 import page
+import ./current
 import ./diary/diary
-import ./game
 import ./sound
 
-live is_failing = game.has_failed_to_save or sound.has_failed_to_save
+live is_failing = current.has_failed_to_save or sound.has_failed_to_save
 var is_dismissed = false
 
 // Once saving has worked again, the next failure is news.

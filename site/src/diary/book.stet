@@ -2,7 +2,7 @@
 import icons { Icon }
 import locale
 import widgets/dialog
-import ../game
+import ../current
 import ../noon/noon { Noon }
 import ../rules/entry { Entry }
 import ../rules/tree_name { TreeName }
@@ -46,7 +46,7 @@ pub view Book(on.close, on.climb: TreeName) {
   // This is asked again here, since a first hop may land after its tree's entry has been opened.
   if @opened is some(id)
       and diary.contents.look_up(id) is some(found)
-      and not game.is_partway_up(found.entry.tree) {
+      and not current.is_given_away_by(found.entry.tree) {
     <LookingBack
       key={id}
       id={id}

@@ -2,7 +2,7 @@
 import fields
 import locale
 import extra/data_table { column }
-import ../game
+import ../current
 import ../narration { in_brief }
 import ../rules/entry { Diary, Entry }
 import ../rules/memory { recalls, span }
@@ -38,7 +38,7 @@ pub view Listing(contents: Diary, on.open: Text) {
   <data_table.Table table={@mornings} label="Every morning" class="mornings">
     view cell(line, field) {
       if field == "tree" {
-        is_shut = game.is_partway_up(contents.entries[line.at].tree)
+        is_shut = current.is_given_away_by(contents.entries[line.at].tree)
         <button class="plain row-link" disabled={is_shut} on.click={on.open(line.id)}>
           <strong>{line.tree}</strong>
         </button>

@@ -29,7 +29,7 @@ pub fn Morning.with_hop(self, round: Round, hop: Hop) -> Morning {
 }
 
 pub fn Morning.can_take_back(self, round: Round) -> Bool {
-  @taken_back_at is none and not round.hops.is_empty() and not round.is_noon()
+  @taken_back_at is none and round.is_between_dawn_and_noon()
 }
 
 pub fn Morning.with_hop_taken_back(self, round: Round) -> Morning? {

@@ -77,6 +77,7 @@ pub fn replay(tree: Tree, hops: [Hop]) -> Round {
 }
 
 pub fn Round.is_noon(self) -> Bool { @hops.size == @tree.hops }
+pub fn Round.is_between_dawn_and_noon(self) -> Bool { not @hops.is_empty() and not @is_noon() }
 pub fn Round.drunk(self) -> Int { @holes.sum(hole => hole.drunk()) }
 
 // Where she was at dawn, and after each hop.
