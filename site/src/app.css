@@ -1,13 +1,6 @@
 .app { display: flex; flex-direction: column; min-height: 100dvh; outline: none; }
 
-header {
-  display: flex;
-  align-items: center;
-  gap: 0.25rem;
-  min-height: 3.1rem;
-  padding: 0.3rem clamp(0.6rem, 2vw, 1.5rem);
-  border-bottom: 1px solid var(--border);
-}
+.top-bar { gap: 0.25rem; }
 
 h1 { flex: 1; margin: 0; font-size: clamp(0.95rem, 3.6vw, 1.3rem); line-height: 1.1; container-type: inline-size; }
 
@@ -24,7 +17,7 @@ h1 { flex: 1; margin: 0; font-size: clamp(0.95rem, 3.6vw, 1.3rem); line-height: 
 /* A phone's header has no room for both the picture and the words on a button. Its spaces are in
    pixels, so that they don't grow with the text. */
 @media (max-width: 30rem) {
-  header { gap: 3.2px; padding-inline: 9.6px; }
+  .top-bar { gap: 3.2px; padding-inline: 9.6px; }
   h1 { font-size: clamp(0.8rem, 3.8vw, 0.95rem); }
   header button { padding-inline: 8px; }
   header button.icon { width: 32px; min-width: 0; padding-inline: 0; }

@@ -75,7 +75,7 @@ view Page() {
 
 view Game() {
   <div class="app dark" on.keydown={press(event)} on.pointerdown={@is_using_keys = false}>
-    <header>
+    <header class="top-bar">
       <h1 aria-label="The Marmoset's Morning Round">
         <span><span>"The Marmoset's "</span>"Morning Round"</span>
       </h1>

@@ -56,7 +56,7 @@ strong { font-family: var(--font-heading); line-height: 1.15; }
 .remark strong { font-size: clamp(1rem, 4.2vw, 1.45rem); }
 .remark span { font-size: clamp(0.82rem, 3.4vw, 1rem); }
 
-/* With larger text on a phone, the words need the room that the spaces round them would take. */
+/* With larger text on a phone (see style.css), the words need the room of the spaces round them. */
 @media (width < 20rem) {
   .tally { margin: 8px 8px 0; padding-inline: 12px; }
   .controls { gap: 6px; width: calc(100% - 16px); padding: 8px; }

@@ -16,12 +16,12 @@ pub view Book(on.close, on.climb: TreeName) {
   var opened: Text? = none
 
   <dialog.Dialog class="leaf" aria-label="Your diary" on.close={on.close()}>
-    <div class="bar">
+    <div class="top-bar">
       <h2 tabindex="-1" autofocus>"Your diary"</h2>
       <Close on.close={on.close()}/>
     </div>
     <SavingNotices/>
-    <div class="pages">
+    <div class="reading-column">
       if diary.is_unavailable {
         <p class="alert warning">"This browser wouldn't let your diary be read."</p>
       }
@@ -60,7 +60,7 @@ pub view Book(on.close, on.climb: TreeName) {
 
 view LookingBack(id: Text, entry: Entry, on.back, on.close, on.climb: TreeName) {
   <dialog.Dialog class="leaf" aria-label={entry.tree.title()} on.close={on.back()}>
-    <div class="bar">
+    <div class="top-bar">
       <button aria-label="Back to the diary" on.click={on.back()}>
         <Icon name={icons.arrow_left}/>"Diary"
       </button>

@@ -20,13 +20,10 @@ i {
   :global(.mornings tr > :last-child) { padding-inline-end: 0.75rem; }
 }
 
-/* Up to this width data_table makes each morning a card. Its figures go side by side. */
+/* Up to this width data_table makes each morning a card. */
 @media (max-width: 48rem) {
   i { display: none; }
   :global(.mornings tbody tr) { padding-inline: 0.4rem; }
-  :global(.mornings tr td:not(:first-child)) { padding-inline: 0; }
-  :global(.mornings tr td::before) { position: static; float: none; width: auto; margin: 0; }
   :global(.mornings tr td:nth-child(2)) { color: var(--muted-foreground); }
   :global(.mornings tr td:nth-child(2)::before) { display: none; }
-  :global(.mornings tr td.numeric) { flex: 1 1 0; }
 }

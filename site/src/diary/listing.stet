@@ -35,7 +35,7 @@ pub view Listing(contents: Diary, on.open: Text) {
   live mornings = data_table.table(@lines, line => line.id, columns)
 
   <h3>"Morning by morning"</h3>
-  <data_table.Table table={@mornings} label="Every morning" class="mornings">
+  <data_table.Table table={@mornings} label="Every morning" class="mornings figures-abreast">
     view cell(line, field) {
       if field == "tree" {
         is_shut = current.is_given_away_by(contents.entries[line.at].tree)

@@ -28,7 +28,7 @@ dl { display: flex; justify-content: space-between; gap: 0.6rem; }
 dt, dd + dd { font-size: 0.85rem; font-weight: 400; }
 dt + dd { color: var(--sap); font: 700 1.5rem / 1.2 var(--font-heading); white-space: nowrap; }
 
-/* With larger text on a phone, these may not fit side by side. */
+/* With larger text on a phone (see style.css), these may not fit side by side. */
 @media (width < 20rem) {
   .title, dl { flex-wrap: wrap; }
 }

@@ -11,10 +11,7 @@ h3 { margin: 0.75rem 0 0; font-size: 1.3rem; }
   :global(.ledger tr > :not(:first-child)) { padding-inline: 0 0.75rem; }
 }
 
-/* Up to this width data_table makes each hole a card. Its figures go side by side, over its chart. */
+/* Up to this width data_table makes each hole a card. Its name has a line to itself. */
 @media (max-width: 48rem) {
-  :global(.ledger tr td:not(:first-child)) { padding-inline: 0; }
-  :global(.ledger tr td::before) { position: static; float: none; width: auto; margin: 0; }
   :global(.ledger tr td:first-child) { flex-basis: 100%; }
-  :global(.ledger tr td.numeric) { flex: 1 1 0; }
 }

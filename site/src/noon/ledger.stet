@@ -40,7 +40,7 @@ pub view Ledger(review: Review, noon: Int) {
   live holes = data_table.table(@lines, line => line.hole, @columns)
 
   <div class="heading"><h3>"Hole by hole"</h3><Legend/></div>
-  <data_table.Table table={@holes} label="Every hole" class="ledger">
+  <data_table.Table table={@holes} label="Every hole" class="ledger figures-abreast">
     view cell(line, field) {
       if field == "chart" {
         <Chart report={review.reports[line.index]} noon={noon}/>

@@ -1,12 +1,3 @@
-.noon {
-  display: grid;
-  grid-template-columns: minmax(0, 1fr);
-  gap: 1.25rem;
-  width: min(78rem, 100%);
-  margin-inline: auto;
-  padding: 1.5rem clamp(0.75rem, 2vw, 1.5rem) 3rem;
-}
-
 .outcome { display: grid; gap: 1.25rem 3rem; align-items: center; }
 .outcome h2 { margin: 0; font-size: clamp(1.8rem, 4vw, 2.6rem); line-height: 1.1; outline: none; }
 

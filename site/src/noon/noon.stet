@@ -27,7 +27,7 @@ pub view Noon(name: TreeName, round: Round, children: view(), on.climb: TreeName
   live others = Rivals(round.tree)
   live standing = @others.standing(round)
 
-  <main class="noon">
+  <main class="noon reading-column">
     <div class="outcome">
       <div class="stack">
         <h2 tabindex="-1" autofocus>{@standing.rank().title}</h2>
