@@ -1,7 +1,26 @@
 import test_tabs { css }
-import ./helpers { NoneKept, open_inga, open_review, open_tree, widths, worked_morning }
+import ./helpers {
+  NoneKept, circle_until_noon, hop, open_inga, open_review, open_tree, remark, tally, widths,
+  worked_morning,
+}
 
 with test_tabs, KeptPages = NoneKept {}
+
+test "the example in README.md plays as it says" {
+  set_time_limit(120s)
+  tab = open_inga()
+  expect tally(tab)[0] == "6:00" and tab.is_visible("36 hops to noon")
+  hop(tab, "B")
+  expect remark(tab)[0] == "10 of 23 drops"
+  hop(tab, "A")
+  expect remark(tab)[0] == "23 of 25 drops"
+  hop(tab, "B")
+  expect tally(tab) == ["6:30", "35"]
+  expect remark(tab) == ["2 of 23 drops", "That took 2 hops, so it gains 1 drop a hop."]
+  circle_until_noon(tab)
+  tab.click("See the noon map")
+  expect tab.is_visible("A hungry morning") and tab.is_visible("0 premature, 1 excused")
+}
 
 test "nothing breaks under random use" {
   set_time_limit(120s)

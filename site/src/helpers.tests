@@ -55,7 +55,7 @@ pub fn laps_on(species: Species, seed: Seed) -> Morning {
   Morning { tree: TreeName { species, seed }, hops: laps(species) }
 }
 
-// A morning that was worked out by hand.
+// These drinks were worked out by hand.
 //
 //     hop    1   2   3   4   5   6   7   8   9   10  11  12
 //     hole   A   H   A   G   H   A   B   H   G   H   G   H
